@@ -1,0 +1,21 @@
+# Notes
+
+## Open questions
+- **Is a request from an outdated directory refused, or carried out?** SPEC.md only says that it
+  returns the correction. It always does. It's also carried out if it reached the right shard
+  anyway, since otherwise a split anywhere in the map would turn away every caller.
+- **Do both neighbors have to be quiet to merge?** We take it that they do. So a small shard can
+  stay between two larger ones, but a shard that has just split doesn't merge straight back.
+- **What if keys that are already in different shards are declared inseparable?** The boundary is
+  moved out of the way at once. We don't refuse the declaration.
+- **What if one key, or one inseparable group, is over an upper limit by itself?** The write is
+  accepted, and the key or group gets a shard of its own, which stays over the limit.
+
+## Rules that must always hold
+1. Every possible key belongs to exactly one shard: there are no gaps and no overlaps.
+2. Keys that I declared inseparable are always in the same shard.
+3. A merge never makes a shard that qualifies for splitting.
+4. However old my directory is, my write goes to the shard that owns the key, or changes nothing.
+5. A request made with an outdated directory returns a correction that brings it up to date.
+6. Splitting and merging never lose, repeat or change an entry.
+7. No shard stays over an upper limit if it could be split.
