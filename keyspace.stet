@@ -1,0 +1,72 @@
+// Places between keys, and the ranges of keys that they enclose.
+
+// A place in the key space. It's never on a key, so every key is either above or below it. Having
+// an edge on each side of a key lets one hot key be fenced off alone, whatever the type of the
+// keys.
+pub type Edge<K: Key + Ordered + Copy + Owned> = bottom | before(K) | after(K) | top
+
+pub fn Edge.is_below(self, key: K) -> Bool {
+  match self {
+    :bottom => true
+    :before(mine) => mine <= key
+    :after(mine) => mine < key
+    :top => false
+  }
+}
+
+// The order of edges, which is strict and total.
+pub fn Edge.precedes(self, other: Edge<K>) -> Bool {
+  match other {
+    :bottom => false
+    :before(key) => match self {
+      :bottom => true
+      :before(mine) | :after(mine) => mine < key
+      :top => false
+    }
+    :after(key) => @is_below(key)
+    :top => self is not :top
+  }
+}
+
+// The keys between two edges. There are none unless start precedes end.
+pub data KeyRange<K: Key + Ordered + Copy + Owned> { start: Edge<K>, end: Edge<K> }
+
+pub fn KeyRange.all() -> KeyRange<K> { KeyRange { start: :bottom, end: :top } }
+
+// The keys from first to last, including both.
+pub fn KeyRange.inclusive(take first: K, take last: K) -> KeyRange<K> {
+  KeyRange { start: :before(first), end: :after(last) }
+}
+
+// The keys from first up to limit, which is left out.
+pub fn KeyRange.half_open(take first: K, take limit: K) -> KeyRange<K> {
+  KeyRange { start: :before(first), end: :before(limit) }
+}
+
+pub fn KeyRange.has(self, key: K) -> Bool { @start.is_below(key) and not @end.is_below(key) }
+
+// Whether a cut at this edge would leave a part of the range on each side.
+pub fn KeyRange.is_cut_by(self, edge: Edge<K>) -> Bool {
+  @start.precedes(edge) and edge.precedes(@end)
+}
+
+// Prints as an interval, such as [3, 8) or (8, ..).
+pub KeyRange<K: Key + Ordered + Copy + Owned + Shown> is Shown {
+  fn text(self) -> Text {
+    start = match @start {
+      :bottom => "(.."
+      :before(key) => "[{key}"
+      :after(key) => "({key}"
+      :top => "(top"
+    }
+
+    end = match @end {
+      :bottom => "bottom)"
+      :before(key) => "{key})"
+      :after(key) => "{key}]"
+      :top => "..)"
+    }
+
+    "{start}, {end}"
+  }
+}
