@@ -3,6 +3,13 @@
 pub module
 
 import ./keyspace
+import ./limits
+
+pub type Measure = limits.Measure
 
 pub type Edge<K: Key + Ordered + Copy + Owned> = keyspace.Edge<K>
 pub type KeyRange<K: Key + Ordered + Copy + Owned> = keyspace.KeyRange<K>
+pub type Amount = limits.Amount
+pub type Bounds = limits.Bounds
+pub type Limits = limits.Limits
+pub type Load = limits.Load

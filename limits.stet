@@ -1,0 +1,47 @@
+// The load on a shard, and the rules that say when it's too much or too little.
+
+pub type Amount = Int where it >= 0
+
+pub data Load {
+  weight: Amount = 0,        // The total weight of the entries.
+  traffic: Amount = 0,       // Requests in this period.
+  last_traffic: Amount = 0,  // Requests in the period before.
+}
+
+pub fn Load.plus(self, other: Load) -> Load {
+  Load {
+    weight: @weight + other.weight,
+    traffic: @traffic + other.traffic,
+    last_traffic: @last_traffic + other.last_traffic,
+  }
+}
+
+// A shard that's over the upper limit splits. One that's at or under the lower limit may merge.
+pub data Bounds { lower: Amount, upper: Amount } where lower <= upper
+
+pub data Limits {
+  weight: Bounds,
+  traffic: Bounds? = none,  // In requests per period. With none, requests aren't counted.
+}
+
+pub type Measure = weight | traffic
+
+// Says which upper limit the load is over, if any. If it's over both, weight comes first.
+pub fn Limits.exceeded_by(self, load: Load) -> Measure? {
+  if load.weight > @weight.upper { return :weight }
+  if @traffic is some(bounds) and load.traffic > bounds.upper { return :traffic }
+  none
+}
+
+// Whether two neighbors are both quiet, and would be within the upper limits together. The last
+// period counts too, or else every shard would look quiet at the start of a new one.
+pub fn Limits.allow_merging(self, left: Load, right: Load) -> Bool {
+  if not @weight.allow_merging(left.weight, right.weight) { return false }
+  bounds = @traffic else return true
+  bounds.allow_merging(left.traffic, right.traffic)
+    and bounds.allow_merging(left.last_traffic, right.last_traffic)
+}
+
+fn Bounds.allow_merging(self, left: Amount, right: Amount) -> Bool {
+  left <= @lower and right <= @lower and left <= @upper - right
+}
