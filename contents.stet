@@ -1,0 +1,119 @@
+// The entries, and the requests that each key has had.
+//
+// These are kept in key order for the whole map, and a shard owns a range of them. So a split or a
+// merge moves nothing, and can't lose anything.
+
+import sorted { Iter, SortedMap }
+import ./keyspace { KeyRange }
+import ./limits { Amount, Load, Measure }
+
+pub data Stored<V: Copy + Owned> { value: V, weight: Amount }
+
+pub type Contents<K: Key + Ordered + Copy + Owned, V: Copy + Owned> {
+  pub readonly stored: SortedMap<K, Stored<V>>,
+  pub readonly weight: Amount,
+
+  // A request is work for its shard even if it finds nothing, so these have keys with no entry too.
+  traffic: SortedMap<K, Amount>,
+  last_traffic: SortedMap<K, Amount>,
+}
+
+pub fn Contents.new() -> Contents<K, V> {
+  Contents {
+    stored: SortedMap.new(),
+    weight: 0,
+    traffic: SortedMap.new(),
+    last_traffic: SortedMap.new(),
+  }
+}
+
+pub data TooHeavy {}
+
+pub TooHeavy is Shown {
+  fn text(self) -> Text { "the map's total weight wouldn't fit in an Int" }
+}
+
+// Returns what the key held before.
+pub fn Contents.put(edit self, key: K, take value: V, weight: Amount) -> Stored<V>? fails TooHeavy {
+  room = Int.max_value() - @weight
+  if weight > room and weight - weight_of(@stored.get(key)) > room { fail TooHeavy {} }
+
+  replaced = @stored.put(key, Stored { value, weight })
+  @weight = @weight - weight_of(replaced) + weight
+  replaced
+}
+
+pub fn Contents.remove(edit self, key: K) -> Stored<V>? {
+  removed = @stored.remove(key)
+  @weight -= weight_of(removed)
+  removed
+}
+
+pub fn weight_of<V: Copy + Owned>(stored: Stored<V>?) -> Amount { stored?.weight else 0 }
+
+pub fn Contents.count_request(edit self, key: K) { @traffic.get_or_insert(key, 0) += 1 }
+
+pub fn Contents.end_period(edit self) { @last_traffic = replace(edit @traffic, SortedMap.new()) }
+
+pub fn Contents.stored_in(self, range: KeyRange<K>) -> Iter<K, Stored<V>> { inside(@stored, range) }
+
+pub fn Contents.load_in(self, range: KeyRange<K>) -> Load {
+  Load {
+    weight: total(inside(@stored, range), stored => stored.weight),
+    traffic: total(inside(@traffic, range), count => count),
+    last_traffic: total(inside(@last_traffic, range), count => count),
+  }
+}
+
+// Returns a key in the range that has at most half of its load on each side. `load` is the range's
+// own, and this measure of it mustn't be 0.
+pub fn Contents.midpoint(self, range: KeyRange<K>, load: Load, measure: Measure) -> K {
+  match measure {
+    :weight => key_past(load.weight / 2, inside(@stored, range), stored => stored.weight)
+    :traffic => key_past(load.traffic / 2, inside(@traffic, range), count => count)
+  }
+}
+
+fn total<K: Key + Ordered, T>(items: Iter<K, T>, amount_of: fn(T) -> Amount) -> Amount {
+  var sum = 0
+  for item in copy items { sum += amount_of(item.value) }
+  sum
+}
+
+// Returns the key at which the running total passes the mark.
+fn key_past<K: Key + Ordered + Copy + Owned, T>(
+  mark: Amount,
+  items: Iter<K, T>,
+  amount_of: fn(T) -> Amount,
+) -> K {
+  var left = mark
+  for item in copy items {
+    left -= amount_of(item.value)
+    if left < 0 { return item.key }
+  }
+
+  panic("a shard's load is more than its contents")
+}
+
+fn inside<K: Key + Ordered + Copy + Owned, T>(
+  map: SortedMap<K, T>,
+  range: KeyRange<K>,
+) -> Iter<K, T> {
+  from_start = match range.start {
+    :bottom => map.iter()
+    :before(key) => map.iter().at_least(key)
+    :after(key) => map.iter().greater_than(key)
+    :top => nothing_of(map)
+  }
+
+  match range.end {
+    :bottom => nothing_of(map)
+    :before(key) => from_start.less_than(key)
+    :after(key) => from_start.at_most(key)
+    :top => from_start
+  }
+}
+
+fn nothing_of<K: Key + Ordered, T>(map: SortedMap<K, T>) -> Iter<K, T> {
+  if map.first() is some(first) { map.iter().less_than(first.key) } else { map.iter() }
+}
