@@ -2,6 +2,7 @@
 
 pub module
 
+import ./directory
 import ./keyspace
 import ./limits
 
@@ -13,3 +14,9 @@ pub type Amount = limits.Amount
 pub type Bounds = limits.Bounds
 pub type Limits = limits.Limits
 pub type Load = limits.Load
+pub type Correction<K: Key + Ordered + Copy + Owned> = directory.Correction<K>
+pub type Directory<K: Key + Ordered + Copy + Owned> = directory.Directory<K>
+pub type Listing<K: Key + Ordered + Copy + Owned> = directory.Listing<K>
+pub type Route = directory.Route
+pub type ShardId = directory.ShardId
+pub type Version = directory.Version

@@ -1,0 +1,83 @@
+// A caller's copy of which shard owns which keys, and the messages that keep it up to date.
+
+import ./keyspace { Edge, KeyRange }
+
+// Shards are numbered from 1 in the order that they're made. A shard's range never changes, since a
+// split or a merge makes new shards, and a number is never used again.
+pub type ShardId = Int
+
+// A directory's version is the number of the newest shard that it knows of. So what it lacks is
+// just the shards with higher numbers.
+pub type Version = Int
+
+// The version of a directory that knows nothing yet, and the shard that it names.
+internal const blank = 0
+
+// What a caller sends with a request: where its directory says to go, and how old that advice is.
+pub data Route { version: Version, shard: ShardId }
+
+pub data Listing<K: Key + Ordered + Copy + Owned> { id: ShardId, range: KeyRange<K> }
+
+// The shards of `version` that are newer than `since`, in key order. If `since` is 0, that's all.
+pub data Correction<K: Key + Ordered + Copy + Owned> {
+  since: Version,
+  version: Version,
+  shards: List<Listing<K>>,
+}
+
+// A shard runs from its start to the next one's, so there can be no gap or overlap.
+type Start<K: Key + Ordered + Copy + Owned> { edge: Edge<K>, shard: ShardId }
+
+pub type Directory<K: Key + Ordered + Copy + Owned> {
+  pub readonly version: Version,
+  starts: List<Start<K>>,
+}
+
+// Returns a directory that knows nothing. The reply to its first request fills it in.
+pub fn Directory.new() -> Directory<K> {
+  Directory { version: blank, starts: [Start { edge: :bottom, shard: blank }] }
+}
+
+pub fn Directory.route(self, key: K) -> Route {
+  passed = @starts.partition_point(start => start.edge.is_below(key))
+  Route { version: @version, shard: @starts[passed - 1].shard }
+}
+
+// Returns the shards that this copy knows of, in key order.
+pub fn Directory.shards(self) -> List<Listing<K>> {
+  List.filled_by(@starts.size, at => {
+    end = @starts.get(at + 1)?.edge else Edge<K>.top
+    Listing { id: @starts[at].shard, range: KeyRange { start: @starts[at].edge, end } }
+  })
+}
+
+// Brings the directory up to the correction's version. It returns false, and changes nothing, if
+// the correction is older than this copy, or builds on a version that this copy hasn't reached.
+//
+// A whole directory is always taken, whatever its version, since the map may have been rebuilt.
+pub fn Directory.apply(edit self, correction: Correction<K>) -> ignorable Bool {
+  if correction.since == blank {
+    self = Directory.new()
+  } else if not (correction.since <= @version <= correction.version) {
+    return false
+  }
+
+  for listing in correction.shards { assign(edit @starts, listing) }
+  @version = correction.version
+  true
+}
+
+// Gives a range to a shard, and leaves every other key where it was.
+fn assign<K: Key + Ordered + Copy + Owned>(edit starts: List<Start<K>>, listing: Listing<K>) {
+  range = listing.range
+  if not range.start.precedes(range.end) { return }
+
+  from = starts.partition_point(start => start.edge.precedes(range.start))
+  to = starts.partition_point(start => not range.end.precedes(start.edge))
+  var fresh: List<Start<K>> = [Start { edge: range.start, shard: listing.id }]
+  if range.end is not :top {
+    fresh.push(Start { edge: range.end, shard: starts[to - 1].shard })
+  }
+
+  starts.replace_range(from, to, fresh)
+}

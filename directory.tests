@@ -1,0 +1,56 @@
+fn listing(id: ShardId, start: Edge<Int>, end: Edge<Int>) -> Listing<Int> {
+  Listing { id, range: KeyRange { start, end } }
+}
+
+fn halves() -> Correction<Int> {
+  shards: List<Listing<Int>> = [listing(2, :bottom, :before(50)), listing(3, :before(50), :top)]
+  Correction { since: 0, version: 3, shards }
+}
+
+fn upper_half_split() -> Correction<Int> {
+  shards: List<Listing<Int>> = [listing(4, :before(50), :after(70)), listing(5, :after(70), :top)]
+  Correction { since: 3, version: 5, shards }
+}
+
+test "a new directory names no real shard" {
+  expect Directory<Int>.new().route(7) == Route { version: 0, shard: 0 }
+}
+
+test "a correction replaces just the ranges that it lists" {
+  var directory = Directory<Int>.new()
+  expect directory.apply(halves()) and directory.apply(upper_half_split())
+  expect directory.version == 5
+  expect [49, 50, 70, 71].map(key => directory.route(key).shard) == [2, 4, 4, 5]
+  expect directory.shards() == halves().shards[..1] + upper_half_split().shards
+}
+
+test "a correction that comes late, or skips a version, is ignored" {
+  var directory = Directory<Int>.new()
+  expect not directory.apply(upper_half_split())
+
+  directory.apply(halves())
+  merged = listing(6, :bottom, :top)
+  expect directory.apply(Correction { since: 3, version: 6, shards: [merged] })
+  expect not directory.apply(upper_half_split())
+  expect directory.version == 6 and directory.shards() == [merged]
+}
+
+test "a whole directory replaces a newer one" {
+  var directory = Directory<Int>.new()
+  for correction in [halves(), upper_half_split(), halves()] { expect directory.apply(correction) }
+  expect directory.version == 3 and directory.shards() == halves().shards
+}
+
+type SmallKey = Int where 0 <= it <= 4
+
+test "any list of ranges, however damaged, leaves each key with the last shard that had it" (
+  shards: List<Listing<SmallKey>>,
+) {
+  var directory = Directory<SmallKey>.new()
+  directory.apply(Correction { since: 0, version: 1, shards })
+  for key in 0..=4 {
+    expected = shards.last_where(shard => shard.range.has(key))?.id else blank
+    expect directory.route(key).shard == expected
+    expect directory.shards().count(shard => shard.range.has(key)) == 1
+  }
+}
