@@ -67,7 +67,7 @@ pub fn Contents.load_in(self, range: KeyRange<K>) -> Load {
 
 // Returns a key in the range that has at most half of its load on each side. `load` is the range's
 // own, and this measure of it mustn't be 0.
-pub fn Contents.midpoint(self, range: KeyRange<K>, load: Load, measure: Measure) -> K {
+internal fn Contents.midpoint(self, range: KeyRange<K>, load: Load, measure: Measure) -> K {
   match measure {
     :weight => key_past(load.weight / 2, inside(@stored, range), stored => stored.weight)
     :traffic => key_past(load.traffic / 2, inside(@traffic, range), count => count)

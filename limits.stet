@@ -24,10 +24,17 @@ pub data Limits {
   traffic: Bounds? = none,  // In requests per period. With none, requests aren't counted.
 }
 
-pub type Measure = weight | traffic
+internal type Measure = weight | traffic
+
+internal fn Load.amount(self, measure: Measure) -> Amount {
+  match measure {
+    :weight => @weight
+    :traffic => @traffic
+  }
+}
 
 // Says which upper limit the load is over, if any. If it's over both, weight comes first.
-pub fn Limits.exceeded_by(self, load: Load) -> Measure? {
+internal fn Limits.exceeded_by(self, load: Load) -> Measure? {
   if load.weight > @weight.upper { return :weight }
   if @traffic is some(bounds) and load.traffic > bounds.upper { return :traffic }
   none
@@ -35,7 +42,7 @@ pub fn Limits.exceeded_by(self, load: Load) -> Measure? {
 
 // Whether two neighbors are both quiet, and would be within the upper limits together. The last
 // period counts too, or else every shard would look quiet at the start of a new one.
-pub fn Limits.allow_merging(self, left: Load, right: Load) -> Bool {
+internal fn Limits.allow_merging(self, left: Load, right: Load) -> Bool {
   if not @weight.allow_merging(left.weight, right.weight) { return false }
   bounds = @traffic else return true
   bounds.allow_merging(left.traffic, right.traffic)

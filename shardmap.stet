@@ -6,8 +6,6 @@ import ./directory
 import ./keyspace
 import ./limits
 
-pub type Measure = limits.Measure
-
 pub type Edge<K: Key + Ordered + Copy + Owned> = keyspace.Edge<K>
 pub type KeyRange<K: Key + Ordered + Copy + Owned> = keyspace.KeyRange<K>
 pub type Amount = limits.Amount

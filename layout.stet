@@ -1,0 +1,138 @@
+// The shards, and how they split and merge.
+
+import ./contents { Contents }
+import ./directory { ShardId, Version }
+import ./groups { Groups }
+import ./keyspace { Edge, KeyRange }
+import ./limits { Limits, Load, Measure }
+
+pub data Shard<K: Key + Ordered + Copy + Owned> { id: ShardId, range: KeyRange<K>, load: Load }
+
+pub type Layout<K: Key + Ordered + Copy + Owned> {
+  pub readonly shards: List<Shard<K>>,  // In key order.
+  pub readonly version: Version,        // The newest shard's id.
+  pub readonly rules: Rules<K>,
+}
+
+// What the user has asked of every shard.
+pub data Rules<K: Key + Ordered + Copy + Owned> { limits: Limits, groups: Groups<K> }
+
+// A shard qualifies for splitting if it's over an upper limit, and has somewhere to be cut.
+fn Rules.reason_to_split(self, shard: Shard<K>) -> Measure? {
+  measure = try @limits.exceeded_by(shard.load)
+  if @groups.is_unit(shard.range) { none } else { measure }
+}
+
+pub fn Layout.new(limits: Limits) -> Layout<K> {
+  Layout {
+    shards: [Shard { id: 1, range: KeyRange.all(), load: Load {} }],
+    version: 1,
+    rules: Rules { limits, groups: Groups.new() },
+  }
+}
+
+// Returns the position of the shard that owns the key.
+pub fn Layout.find(self, key: K) -> Int {
+  @shards.partition_point(shard => shard.range.end.is_below(key))
+}
+
+// Notes a change to the load of the shard at this position, and splits or merges as needed.
+pub fn Layout.set_load<K: Key + Ordered + Copy + Owned, V: Copy + Owned>(
+  edit self,
+  at: Int,
+  load: Load,
+  contents: Contents<K, V>,
+) {
+  @shards[at].load = load
+
+  limits = @rules.limits
+  if @rules.reason_to_split(@shards[at]) is not none
+      or (at > 0 and limits.allow_merging(@shards[at - 1].load, load))
+      or (at + 1 < @shards.size and limits.allow_merging(load, @shards[at + 1].load)) {
+    rebalance(edit @shards, edit @version, at, at + 1, @rules, contents)
+  }
+}
+
+// Splits and merges the shards at from..to, and their two neighbors, until none of them needs it.
+// Those that are left as they were keep their ids.
+fn rebalance<K: Key + Ordered + Copy + Owned, V: Copy + Owned>(
+  edit shards: List<Shard<K>>,
+  edit version: Version,
+  from: Int,
+  to: Int,
+  rules: Rules<K>,
+  contents: Contents<K, V>,
+) {
+  low = max(from - 1, 0)
+  high = min(to + 1, shards.size)
+  var run = Run<K> { shards: [], version }
+  for shard in shards[low..high] { run.add_splitting(shard, rules, contents) }
+  version = run.version
+  shards.replace_range(low, high, take run.shards)
+}
+
+// Neighboring shards that need no splitting or merging, built up from the lowest keys.
+type Run<K: Key + Ordered + Copy + Owned> { shards: List<Shard<K>>, version: Version }
+
+// Two cuts at most either fence off the midpoint or halve the load, so the recursion is shallow.
+fn Run.add_splitting<K: Key + Ordered + Copy + Owned, V: Copy + Owned>(
+  edit self,
+  take shard: Shard<K>,
+  rules: Rules<K>,
+  contents: Contents<K, V>,
+) {
+  measure = rules.reason_to_split(shard) else return @add_merging(shard, rules.limits)
+  cut = best_cut(shard, measure, rules.groups, contents)
+  lower = new_shard(edit @version, KeyRange { start: shard.range.start, end: cut }, contents)
+  upper = new_shard(edit @version, KeyRange { start: cut, end: shard.range.end }, contents)
+  @add_splitting(lower, rules, contents)
+  @add_splitting(upper, rules, contents)
+}
+
+// A merged shard has at least the load of its lower part, which couldn't merge with the shard
+// before it. So there's no need to look further back.
+fn Run.add_merging(edit self, take shard: Shard<K>, limits: Limits) {
+  last = @shards.size - 1
+  if last >= 0 and limits.allow_merging(@shards[last].load, shard.load) {
+    @version += 1
+    @shards[last] = joined(@version, @shards[last], shard)
+  } else {
+    @shards.push(shard)
+  }
+}
+
+// Returns the cut that leaves the least load on the fuller side. That's at one edge or the other of
+// the key or block that holds the midpoint.
+fn best_cut<K: Key + Ordered + Copy + Owned, V: Copy + Owned>(
+  shard: Shard<K>,
+  measure: Measure,
+  groups: Groups<K>,
+  contents: Contents<K, V>,
+) -> Edge<K> {
+  range = shard.range
+  middle = groups.unit_around(contents.midpoint(range, shard.load, measure))
+  if middle.start == range.start { return middle.end }
+  if middle.end == range.end { return middle.start }
+
+  below = contents.load_in(KeyRange { start: range.start, end: middle.start })
+  above = contents.load_in(KeyRange { start: middle.end, end: range.end })
+  if below.amount(measure) >= above.amount(measure) { middle.start } else { middle.end }
+}
+
+fn new_shard<K: Key + Ordered + Copy + Owned, V: Copy + Owned>(
+  edit version: Version,
+  take range: KeyRange<K>,
+  contents: Contents<K, V>,
+) -> Shard<K> {
+  version += 1
+  Shard { id: version, load: contents.load_in(range), range }
+}
+
+fn joined<K: Key + Ordered + Copy + Owned>(
+  id: ShardId,
+  lower: Shard<K>,
+  upper: Shard<K>,
+) -> Shard<K> {
+  range = KeyRange { start: lower.range.start, end: upper.range.end }
+  Shard { id, range, load: lower.load.plus(upper.load) }
+}
