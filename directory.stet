@@ -25,6 +25,21 @@ pub data Correction<K: Key + Ordered + Copy + Owned> {
   shards: List<Listing<K>>,
 }
 
+// The map's reply to a request. `done` has the answer, and a correction if the route is outdated,
+// even by this very request. `refused` means that it went to the wrong shard, and changed nothing.
+pub type Reply<K: Key + Ordered + Copy + Owned, T: Owned> =
+  | done(T, Correction<K>?)
+  | refused(Correction<K>)
+
+// Every try was refused, so the request wasn't carried out.
+pub data StillRefused { tries: Int }
+
+pub StillRefused is Shown {
+  fn text(self) -> Text {
+    "the request was refused {@tries} times, which is its max_tries"
+  }
+}
+
 // A shard runs from its start to the next one's, so there can be no gap or overlap.
 type Start<K: Key + Ordered + Copy + Owned> { edge: Edge<K>, shard: ShardId }
 
@@ -65,6 +80,38 @@ pub fn Directory.apply(edit self, correction: Correction<K>) -> ignorable Bool {
   for listing in correction.shards { assign(edit @starts, listing) }
   @version = correction.version
   true
+}
+
+// Makes a request about a key, and returns its answer. It applies each correction, and tries again
+// after a refusal. A second refusal means that the key's shard changed again in the meantime.
+pub fn Directory.send<K: Key + Ordered + Copy + Owned, T: Owned, E>(
+  edit self,
+  key: K,
+  request: fn(Route) -> Reply<K, T> fails E,
+  max_tries: Size = 100,
+) -> T fails E | StillRefused {
+  for _ in 0..max_tries {
+    if @receive(request(@route(key))) is some(answer) { return answer }
+  }
+
+  fail StillRefused { tries: max_tries }
+}
+
+// Applies the reply's correction. Returns its answer, or none if the request was refused.
+fn Directory.receive<K: Key + Ordered + Copy + Owned, T: Owned>(
+  edit self,
+  take reply: Reply<K, T>,
+) -> T? {
+  match take reply {
+    :done(answer, correction) => {
+      if correction is some(news) { @apply(news) }
+      some(answer)
+    }
+    :refused(correction) => {
+      @apply(correction)
+      none
+    }
+  }
 }
 
 // Gives a range to a shard, and leaves every other key where it was.

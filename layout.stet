@@ -1,7 +1,7 @@
 // The shards, and how they split and merge.
 
 import ./contents { Contents }
-import ./directory { ShardId, Version }
+import ./directory { Correction, Listing, Route, ShardId, Version, blank }
 import ./groups { Groups }
 import ./keyspace { Edge, KeyRange }
 import ./limits { Limits, Load, Measure }
@@ -34,6 +34,22 @@ pub fn Layout.new(limits: Limits) -> Layout<K> {
 // Returns the position of the shard that owns the key.
 pub fn Layout.find(self, key: K) -> Int {
   @shards.partition_point(shard => shard.range.end.is_below(key))
+}
+
+// Lists the shards that are newer than a version, or all of them if this map hasn't had that one.
+pub fn Layout.correction_since(self, version: Version) -> Correction<K> {
+  since = if blank <= version <= @version { version } else { blank }
+  shards = @shards.filter_map(shard => {
+    if shard.id > since { Listing { id: shard.id, range: shard.range } } else { none }
+  })
+
+  Correction { since, version: @version, shards }
+}
+
+// Returns the correction for a route that missed a key's owner. If the owner is no newer than the
+// route, then the caller's directory was never this map's, and none of it can be kept.
+pub fn Layout.redirection(self, route: Route, owner: ShardId) -> Correction<K> {
+  @correction_since(if owner > route.version { route.version } else { blank })
 }
 
 // Notes a change to the load of the shard at this position, and splits or merges as needed.

@@ -1,9 +1,17 @@
-// An ordered map that's divided into key ranges, which split and merge by weight and traffic.
+// An ordered map that's divided into key ranges, called shards, which split and merge by weight and
+// traffic. Each caller keeps a Directory of the shards, and replies correct it when it's outdated.
+//
+//     var map = ShardMap<Text, Int>.new(Limits { weight: Bounds { lower: 250, upper: 1000 } })
+//     var directory = Directory<Text>.new()
+//     _ = directory.send("heron", route => map.put(route, "heron", 7, weight: 40))
+//     count = directory.send("heron", route => map.get(route, "heron"))
 
 pub module
 
+import ./contents { Contents, weight_of }
 import ./directory
 import ./keyspace
+import ./layout { Layout }
 import ./limits
 
 pub type Edge<K: Key + Ordered + Copy + Owned> = keyspace.Edge<K>
@@ -15,6 +23,89 @@ pub type Load = limits.Load
 pub type Correction<K: Key + Ordered + Copy + Owned> = directory.Correction<K>
 pub type Directory<K: Key + Ordered + Copy + Owned> = directory.Directory<K>
 pub type Listing<K: Key + Ordered + Copy + Owned> = directory.Listing<K>
+pub type Reply<K: Key + Ordered + Copy + Owned, T: Owned> = directory.Reply<K, T>
 pub type Route = directory.Route
 pub type ShardId = directory.ShardId
+pub type StillRefused = directory.StillRefused
 pub type Version = directory.Version
+pub type Shard<K: Key + Ordered + Copy + Owned> = layout.Shard<K>
+pub type TooHeavy = contents.TooHeavy
+
+pub type ShardMap<K: Key + Ordered + Copy + Owned, V: Copy + Owned> {
+  contents: Contents<K, V>,
+  layout: Layout<K>,
+}
+
+// Returns an empty map, with one shard for all keys.
+pub fn ShardMap.new(limits: Limits) -> ShardMap<K, V> {
+  ShardMap { contents: Contents.new(), layout: Layout.new(limits) }
+}
+
+// Requests. Each is carried out only if its route names the shard that owns its key.
+
+// Stores a value, and answers with the one that it replaces.
+pub fn ShardMap.put(
+  edit self,
+  route: Route,
+  key: K,
+  take value: V,
+  weight: Amount = 1,
+) -> Reply<K, V?> fails TooHeavy {
+  at = @layout.find(key)
+  shard = @layout.shards[at]
+  if shard.id != route.shard { return :refused(@layout.redirection(route, shard.id)) }
+
+  replaced = @contents.put(key, value, weight)
+  load = Load { ..shard.load, weight: shard.load.weight - weight_of(replaced) + weight }
+  @layout.set_load(at, load, @contents)
+  :done(replaced?.value, @correction_since(route.version))
+}
+
+// Answers with a copy of the key's value.
+pub fn ShardMap.get(edit self, route: Route, key: K) -> Reply<K, V?> {
+  at = @layout.find(key)
+  shard = @layout.shards[at]
+  if shard.id != route.shard { return :refused(@layout.redirection(route, shard.id)) }
+
+  :done(@contents.stored.get(key)?.value, @correction_since(route.version))
+}
+
+// Removes an entry, and answers with its value.
+pub fn ShardMap.remove(edit self, route: Route, key: K) -> Reply<K, V?> {
+  at = @layout.find(key)
+  shard = @layout.shards[at]
+  if shard.id != route.shard { return :refused(@layout.redirection(route, shard.id)) }
+
+  removed = @contents.remove(key)
+  load = Load { ..shard.load, weight: shard.load.weight - weight_of(removed) }
+  @layout.set_load(at, load, @contents)
+  :done(removed?.value, @correction_since(route.version))
+}
+
+// For the map's owner. These need no route.
+
+pub fn ShardMap.size(self) -> Int { @contents.stored.size }
+
+pub fn ShardMap.weight(self) -> Amount { @contents.weight }
+
+pub fn ShardMap.version(self) -> Version { @layout.version }
+
+// Returns the shards in key order.
+pub fn ShardMap.shards(self) -> [Shard<K>] { @layout.shards }
+
+pub fn ShardMap.shard_of(self, key: K) -> read Shard<K> { @layout.shards[@layout.find(key)] }
+
+// Returns the key's value without making a request.
+pub fn ShardMap.peek(self, key: K) -> read V? { (try @contents.stored.get(key)).value }
+
+// Returns what a directory of this version lacks, or none if it's current.
+pub fn ShardMap.correction_since(self, version: Version) -> Correction<K>? {
+  if version == @layout.version { none } else { @layout.correction_since(version) }
+}
+
+// Returns a current directory, for a caller to keep.
+pub fn ShardMap.directory(self) -> Directory<K> {
+  var current = Directory<K>.new()
+  current.apply(@layout.correction_since(directory.blank))
+  current
+}

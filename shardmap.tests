@@ -1,0 +1,91 @@
+const by_weight = Limits { weight: Bounds { lower: 3, upper: 10 } }
+
+fn ShardMap.store(edit self, key: K, take value: V, weight: Amount) {
+  _ = @put(@directory().route(key), key, value, weight)
+}
+
+// Returns a map with the keys 0..count, whose values are their names.
+fn filled(count: Int, weight: Amount, limits: Limits = by_weight) -> ShardMap<Int, Text> {
+  var map = ShardMap<Int, Text>.new(limits)
+  for key in 0..count { map.store(key, "{key}", weight) }
+  map
+}
+
+fn ranges(map: ShardMap<Int, Text>) -> Text { map.shards().map(shard => "{shard.range}").join(" ") }
+
+test "a caller with a blank directory can put, get and remove" {
+  var map = ShardMap<Text, Int>.new(by_weight), caller = Directory<Text>.new()
+  expect caller.send("heron", route => map.put(route, "heron", 7, weight: 4)) is none
+  expect caller.send("heron", route => map.put(route, "heron", 8, weight: 2)) == 7
+  expect caller.send("heron", route => map.get(route, "heron")) == 8
+  expect map.size() == 1 and map.weight() == 2 and map.peek("heron") == 8
+
+  expect caller.send("heron", route => map.remove(route, "heron")) == 8
+  expect caller.send("heron", route => map.get(route, "heron")) is none
+  expect map.size() == 0 and map.weight() == 0
+}
+
+test "shards split as the map fills, and merge as it empties" {
+  var map = filled(4, 6), caller = map.directory()
+  expect ranges(map) == "(.., 1) [1, 2) [2, 3) [3, ..)"
+
+  for key in 0..4 { _ = caller.send(key, route => map.remove(route, key)) }
+  expect ranges(map) == "(.., ..)"
+  expect caller.version == map.version()
+}
+
+test "a request to a shard that has since split is refused, and told just what changed" {
+  var map = filled(2, 6)
+  route = map.directory().route(1)
+  map.store(2, "2", 6)
+
+  reply = match each(0..3) {
+    0 => map.put(route, 1, "new")
+    1 => map.remove(route, 1)
+    else => map.get(route, 1)
+  }
+
+  :refused(correction) = reply else panic("it wasn't refused")
+  expect correction.shards.map(listing => "{listing.range}") == ["[1, 2)", "[2, ..)"]
+  expect map.peek(1) == "1"
+}
+
+test "an outdated route to a shard that hasn't changed is served, and corrected too" {
+  var map = filled(2, 6), caller = map.directory()
+  map.store(2, "2", 6)
+
+  :done(value, some(correction)) = map.get(caller.route(0), 0) else panic("it wasn't corrected")
+  expect value == "0" and caller.apply(correction)
+  expect caller.shards() == map.directory().shards()
+  expect map.get(caller.route(0), 0) is :done(_, none)
+}
+
+test "a current route for one key doesn't let in another shard's" {
+  var map = filled(2, 6)
+  expect map.put(map.directory().route(0), 1, "new") is :refused(_)
+}
+
+test "a directory from another map, older or newer, is mended by one refusal" {
+  var map = filled(6, 6), caller = filled(each(2, 9, 14, 40), 4).directory()
+  for key in 0..6 {
+    expect caller.send(key, route => map.get(route, key), max_tries: 2) == "{key}"
+  }
+
+  expect caller.shards() == map.directory().shards()
+}
+
+test "a caller gives up on a shard that changes before every try" {
+  var map = filled(1, 6), caller = map.directory()
+  expect caller.send(99, max_tries: 3, request: route => {
+    map.store(map.size(), "more", 6)
+    map.put(route, 99, "late")
+  }) fails StillRefused { tries: 3 }
+
+  expect map.peek(99) is none
+}
+
+test "a put that's too heavy to add up changes nothing" {
+  var map = filled(1, Int.max_value()), caller = map.directory()
+  expect caller.send(1, route => map.put(route, 1, "one more")) fails TooHeavy {}
+  expect map.size() == 1 and caller.version == map.version()
+}
