@@ -19,3 +19,10 @@
 5. A request made with an outdated directory returns a correction that brings it up to date.
 6. Splitting and merging never lose, repeat or change an entry.
 7. No shard stays over an upper limit if it could be split.
+
+## Other rules
+- A shard that's over both upper limits is cut at its midpoint of weight first.
+- A request that's refused, or that fails, isn't counted as traffic. One that finds nothing is.
+- Shard ids and versions only grow, but they skip numbers.
+- A directory always takes a correction that lists every shard, even an older one, since the map may
+  have been rebuilt. Its next request brings it forward again.

@@ -46,9 +46,11 @@ pub fn Layout.correction_since(self, version: Version) -> Correction<K> {
   Correction { since, version: @version, shards }
 }
 
-// Returns the correction for a route that missed a key's owner. If the owner is no newer than the
-// route, then the caller's directory was never this map's, and none of it can be kept.
-pub fn Layout.redirection(self, route: Route, owner: ShardId) -> Correction<K> {
+// Returns a correction unless the route names the shard at this position. If that shard is no newer
+// than the route, then the caller's directory was never this map's, and none of it can be kept.
+pub fn Layout.redirection(self, route: Route, at: Int) -> Correction<K>? {
+  owner = @shards[at].id
+  if owner == route.shard { return none }
   @correction_since(if owner > route.version { route.version } else { blank })
 }
 
@@ -67,6 +69,17 @@ pub fn Layout.set_load<K: Key + Ordered + Copy + Owned, V: Copy + Owned>(
       or (at + 1 < @shards.size and limits.allow_merging(load, @shards[at + 1].load)) {
     rebalance(edit @shards, edit @version, at, at + 1, @rules, contents)
   }
+}
+
+pub fn Layout.end_period<K: Key + Ordered + Copy + Owned, V: Copy + Owned>(
+  edit self,
+  contents: Contents<K, V>,
+) {
+  for edit shard in @shards {
+    shard.load = Load { weight: shard.load.weight, last_traffic: shard.load.traffic }
+  }
+
+  rebalance(edit @shards, edit @version, 0, @shards.size, @rules, contents)
 }
 
 // Splits and merges the shards at from..to, and their two neighbors, until none of them needs it.

@@ -52,37 +52,58 @@ pub fn ShardMap.put(
   weight: Amount = 1,
 ) -> Reply<K, V?> fails TooHeavy {
   at = @layout.find(key)
-  shard = @layout.shards[at]
-  if shard.id != route.shard { return :refused(@layout.redirection(route, shard.id)) }
+  if @layout.redirection(route, at) is some(correction) { return :refused(correction) }
 
   replaced = @contents.put(key, value, weight)
-  load = Load { ..shard.load, weight: shard.load.weight - weight_of(replaced) + weight }
-  @layout.set_load(at, load, @contents)
+  record_request(edit @layout, edit @contents, at, key, weight - weight_of(replaced))
   :done(replaced?.value, @correction_since(route.version))
 }
 
 // Answers with a copy of the key's value.
 pub fn ShardMap.get(edit self, route: Route, key: K) -> Reply<K, V?> {
   at = @layout.find(key)
-  shard = @layout.shards[at]
-  if shard.id != route.shard { return :refused(@layout.redirection(route, shard.id)) }
+  if @layout.redirection(route, at) is some(correction) { return :refused(correction) }
 
+  record_request(edit @layout, edit @contents, at, key, 0)
   :done(@contents.stored.get(key)?.value, @correction_since(route.version))
 }
 
 // Removes an entry, and answers with its value.
 pub fn ShardMap.remove(edit self, route: Route, key: K) -> Reply<K, V?> {
   at = @layout.find(key)
-  shard = @layout.shards[at]
-  if shard.id != route.shard { return :refused(@layout.redirection(route, shard.id)) }
+  if @layout.redirection(route, at) is some(correction) { return :refused(correction) }
 
   removed = @contents.remove(key)
-  load = Load { ..shard.load, weight: shard.load.weight - weight_of(removed) }
-  @layout.set_load(at, load, @contents)
+  record_request(edit @layout, edit @contents, at, key, -weight_of(removed))
   :done(removed?.value, @correction_since(route.version))
 }
 
-// For the map's owner. These need no route.
+// Adds a request, and the weight that it gained or lost, to the load of the shard at this position.
+fn record_request<K: Key + Ordered + Copy + Owned, V: Copy + Owned>(
+  edit layout: Layout<K>,
+  edit contents: Contents<K, V>,
+  at: Int,
+  key: K,
+  weight_change: Int,
+) {
+  var load = copy layout.shards[at].load
+  load.weight += weight_change
+  if layout.rules.limits.traffic is not none {
+    contents.count_request(key)
+    load.traffic += 1
+  }
+
+  layout.set_load(at, load, contents)
+}
+
+// For the map's owner. These need no route, and aren't counted as traffic.
+
+// Starts a new period of traffic, and merges the shards that have gone quiet. If there are limits
+// on traffic, call this at a steady pace, since requests add up until you do.
+pub fn ShardMap.end_period(edit self) {
+  @contents.end_period()
+  @layout.end_period(@contents)
+}
 
 pub fn ShardMap.size(self) -> Int { @contents.stored.size }
 

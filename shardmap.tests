@@ -89,3 +89,56 @@ test "a put that's too heavy to add up changes nothing" {
   expect caller.send(1, route => map.put(route, 1, "one more")) fails TooHeavy {}
   expect map.size() == 1 and caller.version == map.version()
 }
+
+const by_traffic = Limits {
+  weight: Bounds { lower: 1000, upper: 1000 },
+  traffic: Bounds { lower: 10, upper: 10 },
+}
+
+fn ShardMap.visit(edit self, keys: [K]) {
+  for key in keys { _ = @get(@directory().route(key), key) }
+}
+
+test "a busy shard splits at its midpoint of traffic, even where there are no entries" {
+  var map = filled(8, 1, by_traffic)
+  map.end_period()
+  map.visit([0, 50, 50, 50, 50, 60, 60, 60, 60, 60])
+  expect map.shards().size == 1
+
+  map.visit([70])
+  expect ranges(map) == "(.., 60) [60, ..)"
+  expect map.shards().map(shard => shard.load)
+    == [Load { weight: 8, traffic: 5, last_traffic: 8 }, Load { traffic: 6 }]
+}
+
+test "a hot key is fenced off once, and merges back after a whole quiet period" {
+  var map = filled(0, 1, by_traffic)
+  map.visit([5; 11])
+  expect ranges(map) == "(.., 5) [5, 5] (5, ..)"
+
+  version = map.version()
+  map.visit([5, 9, 8, 7, 6, 5, 4])
+  map.end_period()
+  expect map.version() == version
+
+  map.end_period()
+  expect ranges(map) == "(.., ..)"
+}
+
+test "steady traffic doesn't split and merge over and over" {
+  var map = filled(0, 1, by_traffic), versions = List<Version>()
+  for _ in 0..8 {
+    map.visit(List.filled_by(100, i => i * 37 % 100))
+    map.end_period()
+    versions.push(map.version())
+  }
+
+  expect map.shards().size >= 10 and versions[3] == versions[7]
+}
+
+test "only requests that are served count as traffic, and only if it has limits" {
+  var map = filled(1, 1, by_traffic)
+  _ = map.get(Directory<Int>.new().route(0), 0)
+  expect map.peek(0) == "0" and map.shard_of(0).load.traffic == 1
+  expect filled(1, 1).shard_of(0).load.traffic == 0
+}
