@@ -35,6 +35,10 @@ pub fn Groups.remove(edit self, first: K, last: K) -> Bool {
   true
 }
 
+pub fn Groups.ranges(self) -> List<KeyRange<K>> {
+  @declared.iter().map((group, _) => KeyRange.inclusive(group.0, group.1))
+}
+
 // Returns the smallest range that has the key and could be a shard: its block, or the key alone.
 pub fn Groups.unit_around(self, key: K) -> KeyRange<K> {
   (first, last) = span_around(@blocks, key)

@@ -82,6 +82,47 @@ pub fn Layout.end_period<K: Key + Ordered + Copy + Owned, V: Copy + Owned>(
   rebalance(edit @shards, edit @version, 0, @shards.size, @rules, contents)
 }
 
+pub fn Layout.set_limits<K: Key + Ordered + Copy + Owned, V: Copy + Owned>(
+  edit self,
+  limits: Limits,
+  contents: Contents<K, V>,
+) {
+  @rules.limits = limits
+  rebalance(edit @shards, edit @version, 0, @shards.size, @rules, contents)
+}
+
+// The shards that the group spans are joined and cut afresh in one step, so nobody sees a joined
+// shard that qualifies for splitting.
+pub fn Layout.keep_together<K: Key + Ordered + Copy + Owned, V: Copy + Owned>(
+  edit self,
+  first: K,
+  last: K,
+  contents: Contents<K, V>,
+) {
+  require first <= last
+
+  from = @find(first)
+  to = @find(last)
+  @rules.groups.add(first, last)
+  if from == to { return }
+
+  range = KeyRange { start: @shards[from].range.start, end: @shards[to].range.end }
+  @shards.replace_range(from, to + 1, [new_shard(edit @version, range, contents)])
+  rebalance(edit @shards, edit @version, from, from + 1, @rules, contents)
+}
+
+pub fn Layout.release<K: Key + Ordered + Copy + Owned, V: Copy + Owned>(
+  edit self,
+  first: K,
+  last: K,
+  contents: Contents<K, V>,
+) -> Bool {
+  at = @find(first)
+  if not @rules.groups.remove(first, last) { return false }
+  rebalance(edit @shards, edit @version, at, at + 1, @rules, contents)
+  true
+}
+
 // Splits and merges the shards at from..to, and their two neighbors, until none of them needs it.
 // Those that are left as they were keep their ids.
 fn rebalance<K: Key + Ordered + Copy + Owned, V: Copy + Owned>(

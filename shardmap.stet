@@ -105,6 +105,28 @@ pub fn ShardMap.end_period(edit self) {
   @layout.end_period(@contents)
 }
 
+// Declares the keys from first to last inseparable, including both, whether or not they have
+// entries. If they're in several shards, those are redrawn at once. Declaring a group twice changes
+// nothing.
+pub fn ShardMap.keep_together(edit self, first: K, last: K) {
+  require first <= last
+
+  @layout.keep_together(first, last, @contents)
+}
+
+// Undoes `keep_together` of the same two keys. Returns false if there's no such group.
+pub fn ShardMap.release(edit self, first: K, last: K) -> Bool {
+  @layout.release(first, last, @contents)
+}
+
+// Changes the limits, and splits and merges to suit them.
+pub fn ShardMap.set_limits(edit self, limits: Limits) { @layout.set_limits(limits, @contents) }
+
+pub fn ShardMap.limits(self) -> Limits { @layout.rules.limits }
+
+// Returns the groups that are declared, in key order.
+pub fn ShardMap.groups(self) -> List<KeyRange<K>> { @layout.rules.groups.ranges() }
+
 pub fn ShardMap.size(self) -> Int { @contents.stored.size }
 
 pub fn ShardMap.weight(self) -> Amount { @contents.weight }

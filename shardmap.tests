@@ -142,3 +142,40 @@ test "only requests that are served count as traffic, and only if it has limits"
   expect map.peek(0) == "0" and map.shard_of(0).load.traffic == 1
   expect filled(1, 1).shard_of(0).load.traffic == 0
 }
+
+test "a group stays whole however heavy it gets, and splits once it's released" {
+  var map = filled(0, 1)
+  map.keep_together(0, 3)
+  for key in 0..4 { map.store(key, "{key}", 6) }
+  expect ranges(map) == "(.., 0) [0, 3] (3, ..)"
+  expect map.groups() == [KeyRange.inclusive(0, 3)]
+
+  expect not map.release(0, 2) and map.release(0, 3)
+  expect map.groups().is_empty() and map.shards().all(shard => shard.load.weight <= 10)
+}
+
+test "a group that's declared across a boundary moves it" {
+  var map = filled(6, 2), caller = map.directory()
+  expect ranges(map) == "(.., 3) [3, ..)"
+
+  map.keep_together(2, 3)
+  expect ranges(map) == "(.., 2) [2, ..)"
+  expect map.put(caller.route(2), 2, "new") is :refused(_)
+}
+
+test "a group that's declared inside a shard leaves directories current" {
+  var map = filled(6, 2)
+  version = map.version()
+  map.keep_together(3, 5)
+  map.keep_together(3, 5)
+  expect map.version() == version and map.groups().size == 1
+}
+
+test "new limits take effect at once" {
+  var map = filled(8, 1)
+  map.set_limits(Limits { weight: Bounds { lower: 0, upper: 2 } })
+  expect ranges(map) == "(.., 2) [2, 4) [4, 6) [6, ..)"
+
+  map.set_limits(Limits { weight: Bounds { lower: 4, upper: 4 } })
+  expect ranges(map) == "(.., 4) [4, ..)" and map.limits().weight.upper == 4
+}
