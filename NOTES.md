@@ -26,3 +26,4 @@
 - Shard ids and versions only grow, but they skip numbers.
 - A directory always takes a correction that lists every shard, even an older one, since the map may
   have been rebuilt. Its next request brings it forward again.
+- A scan counts as one request for each entry that it returns.

@@ -58,6 +58,12 @@ pub fn Directory.route(self, key: K) -> Route {
   Route { version: @version, shard: @starts[passed - 1].shard }
 }
 
+// Returns the route for a scan, which goes to the shard where its range starts.
+pub fn Directory.route_scan(self, range: KeyRange<K>) -> Route {
+  passed = @starts.partition_point(start => not range.start.precedes(start.edge))
+  Route { version: @version, shard: @starts[passed - 1].shard }
+}
+
 // Returns the shards that this copy knows of, in key order.
 pub fn Directory.shards(self) -> List<Listing<K>> {
   List.filled_by(@starts.size, at => {
@@ -92,6 +98,20 @@ pub fn Directory.send<K: Key + Ordered + Copy + Owned, T: Owned, E>(
 ) -> T fails E | StillRefused {
   for _ in 0..max_tries {
     if @receive(request(@route(key))) is some(answer) { return answer }
+  }
+
+  fail StillRefused { tries: max_tries }
+}
+
+// The same as `send`, for one page of a scan.
+pub fn Directory.send_scan<K: Key + Ordered + Copy + Owned, T: Owned, E>(
+  edit self,
+  range: KeyRange<K>,
+  request: fn(Route) -> Reply<K, T> fails E,
+  max_tries: Size = 100,
+) -> T fails E | StillRefused {
+  for _ in 0..max_tries {
+    if @receive(request(@route_scan(range))) is some(answer) { return answer }
   }
 
   fail StillRefused { tries: max_tries }

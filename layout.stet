@@ -36,6 +36,11 @@ pub fn Layout.find(self, key: K) -> Int {
   @shards.partition_point(shard => shard.range.end.is_below(key))
 }
 
+// Returns the position of the shard in which a range that has this start begins.
+pub fn Layout.find_from(self, start: Edge<K>) -> Int {
+  @shards.partition_point(shard => not start.precedes(shard.range.start)) - 1
+}
+
 // Lists the shards that are newer than a version, or all of them if this map hasn't had that one.
 pub fn Layout.correction_since(self, version: Version) -> Correction<K> {
   since = if blank <= version <= @version { version } else { blank }

@@ -36,6 +36,20 @@ pub type ShardMap<K: Key + Ordered + Copy + Owned, V: Copy + Owned> {
   layout: Layout<K>,
 }
 
+pub data Entry<K: Key + Ordered + Copy + Owned, V: Copy + Owned> {
+  key: K,
+  value: V,
+  weight: Amount,
+}
+
+pub type PageSize = Int where it >= 1
+
+// Some entries in key order, and the part of the range that's still to be scanned, if any.
+pub data Page<K: Key + Ordered + Copy + Owned, V: Copy + Owned> {
+  entries: List<Entry<K, V>>,
+  rest: KeyRange<K>?,
+}
+
 // Returns an empty map, with one shard for all keys.
 pub fn ShardMap.new(limits: Limits) -> ShardMap<K, V> {
   ShardMap { contents: Contents.new(), layout: Layout.new(limits) }
@@ -76,6 +90,48 @@ pub fn ShardMap.remove(edit self, route: Route, key: K) -> Reply<K, V?> {
   removed = @contents.remove(key)
   record_request(edit @layout, edit @contents, at, key, -weight_of(removed))
   :done(removed?.value, @correction_since(route.version))
+}
+
+// Answers with the first entries of a range, from the shard where it starts. A page stops at the
+// end of that shard, so it may be short or empty while there's more to come.
+pub fn ShardMap.scan(
+  edit self,
+  route: Route,
+  range: KeyRange<K>,
+  max_entries: PageSize,
+) -> Reply<K, Page<K, V>> {
+  at = @layout.find_from(range.start)
+  if @layout.redirection(route, at) is some(correction) { return :refused(correction) }
+
+  page = read_page(@contents, range, @layout.shards[at].range.end, max_entries)
+  if @layout.rules.limits.traffic is not none {
+    for entry in page.entries { @contents.count_request(entry.key) }
+    load = @layout.shards[at].load.plus(Load { traffic: page.entries.size })
+    @layout.set_load(at, load, @contents)
+  }
+
+  :done(page, @correction_since(route.version))
+}
+
+fn read_page<K: Key + Ordered + Copy + Owned, V: Copy + Owned>(
+  contents: Contents<K, V>,
+  range: KeyRange<K>,
+  shard_end: Edge<K>,
+  max_entries: PageSize,
+) -> Page<K, V> {
+  goes_on = shard_end.precedes(range.end)
+  end = if goes_on { shard_end } else { range.end }
+  var entries = List<Entry<K, V>>()
+  for found in contents.stored_in(KeyRange { start: range.start, end }) {
+    if entries.size == max_entries {
+      rest = KeyRange { start: Edge<K>.after(entries[max_entries - 1].key), end: range.end }
+      return Page { entries, rest }
+    }
+
+    entries.push(Entry { key: found.key, value: found.value.value, weight: found.value.weight })
+  }
+
+  Page { entries, rest: if goes_on { KeyRange { start: end, end: range.end } } else { none } }
 }
 
 // Adds a request, and the weight that it gained or lost, to the load of the shard at this position.
@@ -140,6 +196,17 @@ pub fn ShardMap.shard_of(self, key: K) -> read Shard<K> { @layout.shards[@layout
 
 // Returns the key's value without making a request.
 pub fn ShardMap.peek(self, key: K) -> read V? { (try @contents.stored.get(key)).value }
+
+// Calls visit with each key, value and weight in the range, in key order, until a call fails.
+pub fn ShardMap.each_in<K: Key + Ordered + Copy + Owned, V: Copy + Owned, E>(
+  self,
+  range: KeyRange<K>,
+  visit: fn(K, V, Amount) fails E,
+) fails E {
+  for found in @contents.stored_in(range) {
+    visit(found.key, found.value.value, found.value.weight)
+  }
+}
 
 // Returns what a directory of this version lacks, or none if it's current.
 pub fn ShardMap.correction_since(self, version: Version) -> Correction<K>? {

@@ -179,3 +179,51 @@ test "new limits take effect at once" {
   map.set_limits(Limits { weight: Bounds { lower: 4, upper: 4 } })
   expect ranges(map) == "(.., 4) [4, ..)" and map.limits().weight.upper == 4
 }
+
+// Scans a range to its end, and returns the keys of each page. `between` runs after each one.
+fn pages_of(
+  edit map: ShardMap<Int, Text>,
+  range: KeyRange<Int>,
+  max_entries: PageSize,
+  between: fn(edit ShardMap<Int, Text>),
+) -> List<List<Int>> {
+  var caller = Directory<Int>.new(), pages = List<List<Int>>(), rest = some(range)
+  while rest is some(left) {
+    page = caller.send_scan(left, route => map.scan(route, left, max_entries))
+    pages.push(page.entries.map(entry => entry.key))
+    rest = page.rest
+    between(edit map)
+  }
+
+  pages
+}
+
+test "a page ends when it's full, or with its shard or its range" {
+  var map = filled(6, 2)
+  expect pages_of(edit map, KeyRange.all(), 2, _ => {}) == [[0, 1], [2], [3, 4], [5]]
+  expect pages_of(edit map, KeyRange.half_open(1, 3), 2, _ => {}) == [[1, 2]]
+  expect pages_of(edit map, KeyRange.inclusive(3, 4), 9, _ => {}) == [[3, 4]]
+  expect pages_of(edit map, KeyRange.inclusive(4, 1), 9, _ => {}) == [[]]
+  expect pages_of(edit map, KeyRange { start: :top, end: :top }, 9, _ => {}) == [[]]
+}
+
+test "a scan sees each entry once, though the shards change between its pages" {
+  var map = filled(40, 1), turn = 0
+  pages = pages_of(edit map, KeyRange.all(), 3, (edit changing) => {
+    turn += 1
+    upper = if turn % 2 == 0 { 2 } else { 17 }
+    changing.set_limits(Limits { weight: Bounds { lower: upper, upper } })
+  })
+
+  expect pages.flat_map(page => page) == List.filled_by(40, key => key)
+}
+
+test "a scan is traffic for the entries that it returns, and the owner's visit isn't" {
+  var map = filled(4, 1, by_traffic), seen = List<(Int, Text, Int)>()
+  map.end_period()
+  map.each_in(KeyRange.inclusive(2, 9), (key, value, weight) => seen.push((key, value, weight)))
+  expect seen == [(2, "2", 1), (3, "3", 1)]
+
+  _ = pages_of(edit map, KeyRange.inclusive(1, 9), 2, _ => {})
+  expect map.shard_of(0).load.traffic == 3
+}
