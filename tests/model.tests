@@ -1,0 +1,301 @@
+// Runs the map beside a plain model, as a user would, and checks every rule after every step.
+
+import random
+import shardmap {
+  Amount, Bounds, Correction, Directory, Edge, KeyRange, Limits, Load, Reply, Route, Shard,
+  ShardMap,
+}
+
+const key_count = 12
+const caller_count = 3
+
+type SmallKey = Int where 0 <= it < key_count
+type SmallAmount = Int where 0 <= it <= 12
+type Caller = Int where 0 <= it < caller_count
+
+// What a caller does with a correction. One that's delayed arrives at a later `deliver`.
+type Habit = applies | loses | delays
+type Request = put(SmallAmount) | get | remove | scan(SmallKey)
+
+type Step =
+  | request(Caller, Habit, SmallKey, Request)
+  | deliver(Caller)
+  | end_period
+  | keep_together(SmallKey, SmallKey)
+  | release(u8)
+  | limit_weight(SmallAmount, SmallAmount)
+  | limit_traffic(SmallAmount, SmallAmount, Bool)
+
+type Model {
+  limits: Limits,
+  values: [Int?; key_count] = [none; key_count],
+  loads: [Load; key_count] = [Load {}; key_count],
+  groups: List<(Int, Int)> = [],
+}
+
+// The model numbers the edges: key k is at 4k + 2, between its edges at 4k + 1 and 4k + 3.
+fn place(edge: Edge<Int>) -> Int {
+  match edge {
+    :bottom => -1
+    :before(key) => 4 * key + 1
+    :after(key) => 4 * key + 3
+    :top => 4 * key_count + 1
+  }
+}
+
+fn holds(range: KeyRange<Int>, key: Int) -> Bool {
+  place(range.start) < 4 * key + 2 < place(range.end)
+}
+
+fn Model.load_of(self, range: KeyRange<Int>) -> Load {
+  var sum = Load {}
+  for key, load in @loads {
+    if not holds(range, key) { continue }
+    sum.weight += load.weight
+    sum.traffic += load.traffic
+    sum.last_traffic += load.last_traffic
+  }
+
+  sum
+}
+
+fn Model.separates(self, cut: Int) -> Bool {
+  @groups.any(((first, last)) => 4 * first + 2 < cut < 4 * last + 2)
+}
+
+fn Model.must_split(self, range: KeyRange<Int>) -> Bool {
+  load = @load_of(range)
+  is_busy = @limits.traffic is some(bounds) and load.traffic > bounds.upper
+  if load.weight <= @limits.weight.upper and not is_busy { return false }
+
+  for cut in place(range.start) + 2..place(range.end) by 2 {
+    if not @separates(cut) { return true }
+  }
+
+  false
+}
+
+fn Model.must_merge(self, lower: KeyRange<Int>, upper: KeyRange<Int>) -> Bool {
+  a = @load_of(lower)
+  b = @load_of(upper)
+  var tests: List<(Int, Int, Bounds)> = [(a.weight, b.weight, @limits.weight)]
+  if @limits.traffic is some(bounds) {
+    tests.push((a.traffic, b.traffic, bounds))
+    tests.push((a.last_traffic, b.last_traffic, bounds))
+  }
+
+  tests.all(((x, y, bounds)) => max(x, y) <= bounds.lower and x + y <= bounds.upper)
+}
+
+fn Model.is_content_with(self, shards: [Shard<Int>]) -> Bool {
+  for at, shard in shards {
+    if @separates(place(shard.range.start)) or @must_split(shard.range) { return false }
+    if at > 0 and @must_merge(shards[at - 1].range, shard.range) { return false }
+  }
+
+  true
+}
+
+fn Model.count(edit self, key: Int) {
+  if @limits.traffic is not none { @loads[key].traffic += 1 }
+}
+
+type World {
+  map: ShardMap<Int, Int>,
+  model: Model,
+  callers: List<Directory<Int>>,
+  delayed: List<Correction<Int>> = [],
+  steps_taken: Int = 0,
+}
+
+fn World.new() -> World {
+  limits = Limits { weight: Bounds { lower: 5, upper: 9 }, traffic: Bounds { lower: 2, upper: 5 } }
+
+  callers = List.filled(caller_count, Directory<Int>.new())
+  World { map: ShardMap.new(limits), model: Model { limits }, callers }
+}
+
+// Makes a request, checks its answer if it's served, and returns whether it was, with its
+// correction.
+fn World.request(
+  edit self,
+  route: Route,
+  key: SmallKey,
+  request: Request,
+  owner: KeyRange<Int>,
+) -> (Bool, Correction<Int>?) {
+  reply: Reply<Int, Int?> = match request {
+    :put(weight) => @map.put(route, key, @steps_taken, weight)
+    :get => @map.get(route, key)
+    :remove => @map.remove(route, key)
+    :scan(last) => return @scan(route, key, last, owner)
+  }
+
+  match reply {
+    :refused(correction) => (false, correction)
+    :done(answer, correction) => {
+      expect answer == @model.values[key]
+      @model.count(key)
+      if request is :put(weight) {
+        @model.values[key] = @steps_taken
+        @model.loads[key].weight = weight
+      } else if request is :remove {
+        @model.values[key] = none
+        @model.loads[key].weight = 0
+      }
+
+      (true, correction)
+    }
+  }
+}
+
+fn World.scan(
+  edit self,
+  route: Route,
+  first: SmallKey,
+  last: SmallKey,
+  owner: KeyRange<Int>,
+) -> (Bool, Correction<Int>?) {
+  match @map.scan(route, KeyRange.inclusive(first, last), 3) {
+    :refused(correction) => (false, correction)
+    :done(page, correction) => {
+      var wanted = List<(Int, Int, Amount)>()
+      for key in first..=last {
+        if @model.values[key] is some(value) { wanted.push((key, value, @model.loads[key].weight)) }
+      }
+
+      expected = wanted.filter(entry => holds(owner, entry.0)).first_items(3).list()
+      expect page.entries.map(entry => (entry.key, entry.value, entry.weight)) == expected
+      expect wanted[expected.size..]
+        == wanted.filter(entry => page.rest is some(rest) and holds(rest, entry.0))
+      for entry in expected { @model.count(entry.0) }
+      (true, correction)
+    }
+  }
+}
+
+fn World.call(edit self, caller: Caller, habit: Habit, key: SmallKey, request: Request) {
+  route = if request is :scan(last) {
+    @callers[caller].route_scan(KeyRange.inclusive(key, last))
+  } else {
+    @callers[caller].route(key)
+  }
+
+  owner = @map.shards().first_where(shard => holds(shard.range, key)) else panic("a gap")
+  was_current = route.version == @map.version()
+  (is_served, correction) = @request(route, key, request, owner.range)
+  expect is_served == (route.shard == owner.id)
+  expect is_served or not was_current
+  expect (correction is not none) == (route.version != @map.version())
+
+  news = correction else return
+  match habit {
+    :applies => {
+      expect @callers[caller].apply(news) and @callers[caller].version == @map.version()
+    }
+    :loses => {}
+    :delays => @delayed.push(news)
+  }
+}
+
+fn World.step(edit self, step: Step) {
+  before = copy @map.shards()
+  version = @map.version()
+  @steps_taken += 1
+  match step {
+    :request(caller, habit, key, request) => @call(caller, habit, key, request)
+    :deliver(caller) => if @delayed.pop() is some(news) { @callers[caller].apply(news) }
+    :end_period => {
+      @map.end_period()
+      for edit load in @model.loads {
+        load = Load { weight: load.weight, last_traffic: load.traffic }
+      }
+    }
+    :keep_together(a, b) => {
+      @map.keep_together(min(a, b), max(a, b))
+      @model.groups.push_unique((min(a, b), max(a, b)))
+    }
+    :release(pick) => if not @model.groups.is_empty() {
+      (first, last) = @model.groups.remove(Int(pick) % @model.groups.size)
+      expect @map.release(first, last)
+    }
+    :limit_weight(a, b) => {
+      @model.limits.weight = Bounds { lower: min(a, b), upper: max(a, b) }
+      @map.set_limits(@model.limits)
+    }
+    :limit_traffic(a, b, is_on) => {
+      bounds = Bounds { lower: min(a, b), upper: max(a, b) }
+      @model.limits.traffic = if is_on { bounds } else { none }
+      @map.set_limits(@model.limits)
+    }
+  }
+
+  // Shards change only when they have to, and an old id never gets another range.
+  expect (@map.version() == version) == @model.is_content_with(before)
+  for shard in @map.shards() {
+    expect version < shard.id <= @map.version()
+      or before.any(earlier => earlier.id == shard.id and earlier.range == shard.range)
+  }
+
+  @check()
+}
+
+fn World.check(self) {
+  shards = @map.shards()
+  expect shards[0].range.start == :bottom and shards[shards.size - 1].range.end == :top
+  for at, shard in shards {
+    expect place(shard.range.start) < place(shard.range.end)
+    expect at == 0 or shards[at - 1].range.end == shard.range.start
+    expect shard.load == @model.load_of(shard.range)
+    expect shards.count(other => other.id == shard.id) == 1
+  }
+
+  expect @model.is_content_with(shards)
+  expect @map.size() == @model.values.count(value => value is not none)
+  expect @map.weight() == @model.loads.sum(load => load.weight)
+  for key, value in @model.values {
+    expect @map.peek(key) == value and holds(@map.shard_of(key).range, key)
+  }
+
+  for caller in @callers {
+    if caller.version != @map.version() { continue }
+    expect caller.shards().map(listing => (listing.id, listing.range))
+      == shards.map(shard => (shard.id, shard.range))
+  }
+}
+
+test "the map agrees with the model" (steps: List<Step>) {
+  var world = World.new()
+  for step in steps { world.step(step) }
+}
+
+// Generated lists are short, and mostly the owner's steps. These runs are long, and mostly
+// requests.
+test "the map agrees with the model through long runs" {
+  var rng = random.new(each(0..20)), world = World.new()
+  for _ in 0..400 {
+    key = rng.below(key_count)
+    other = rng.below(key_count)
+    caller = rng.below(caller_count)
+    habit: Habit = match rng.below(6) {
+      0 => :loses
+      1 => :delays
+      else => :applies
+    }
+
+    world.step(match rng.below(40) {
+      0..=2 => :end_period
+      3 => :keep_together(key, min(key + other / 3, key_count - 1))
+      4 => :release(u8(other))
+      5 => :limit_weight(key, other)
+      6 => :limit_traffic(key, other, caller > 0)
+      7..=9 => :deliver(caller)
+      10..=12 => :request(caller, habit, key, :scan(other))
+      13..=19 => :request(caller, habit, key, :get)
+      20..=27 => :request(caller, habit, key, :remove)
+      else => :request(caller, habit, key, :put(other * other / 12))
+    })
+  }
+
+  expect world.map.version() > 20
+}
