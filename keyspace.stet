@@ -1,5 +1,8 @@
 // Places between keys, and the ranges of keys that they enclose.
 
+import bytes { Bytes }
+import json { Json }
+
 // A place in the key space. It's never on a key, so every key is either above or below it. Having
 // an edge on each side of a key lets one hot key be fenced off alone, whatever the type of the
 // keys.
@@ -49,6 +52,11 @@ pub fn KeyRange.has(self, key: K) -> Bool { @start.is_below(key) and not @end.is
 pub fn KeyRange.is_cut_by(self, edge: Edge<K>) -> Bool {
   @start.precedes(edge) and edge.precedes(@end)
 }
+
+// A correction that's sent to a caller holds ranges. They're written as their parts, and not as
+// text.
+pub KeyRange<K: Key + Ordered + Copy + Owned + Json> is Json
+pub KeyRange<K: Key + Ordered + Copy + Owned + Bytes<For>> is Bytes
 
 // Prints as an interval, such as [3, 8) or (8, ..).
 pub KeyRange<K: Key + Ordered + Copy + Owned + Shown> is Shown {
