@@ -16,7 +16,7 @@ pub fn Groups.new() -> Groups<K> {
 }
 
 pub fn Groups.add(edit self, first: K, last: K) {
-  require first <= last
+  proved require first <= last
 
   _ = @declared.put((first, last), ())
   add_block(edit @blocks, first, last)

@@ -104,7 +104,7 @@ pub fn Layout.keep_together<K: Key + Ordered + Copy + Owned, V: Copy + Owned>(
   last: K,
   contents: Contents<K, V>,
 ) {
-  require first <= last
+  proved require first <= last
 
   from = @find(first)
   to = @find(last)

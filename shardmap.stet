@@ -161,17 +161,17 @@ pub fn ShardMap.end_period(edit self) {
   @layout.end_period(@contents)
 }
 
-// Declares the keys from first to last inseparable, including both, whether or not they have
+// Declares two keys inseparable, along with every key between them, whether or not they have
 // entries. If they're in several shards, those are redrawn at once. Declaring a group twice changes
 // nothing.
-pub fn ShardMap.keep_together(edit self, first: K, last: K) {
-  require first <= last
-
+pub fn ShardMap.keep_together(edit self, one: K, other: K) {
+  (first, last) = if one <= other { (one, other) } else { (other, one) }
   @layout.keep_together(first, last, @contents)
 }
 
 // Undoes `keep_together` of the same two keys. Returns false if there's no such group.
-pub fn ShardMap.release(edit self, first: K, last: K) -> Bool {
+pub fn ShardMap.release(edit self, one: K, other: K) -> Bool {
+  (first, last) = if one <= other { (one, other) } else { (other, one) }
   @layout.release(first, last, @contents)
 }
 

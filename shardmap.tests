@@ -150,7 +150,7 @@ test "a group stays whole however heavy it gets, and splits once it's released" 
   expect ranges(map) == "(.., 0) [0, 3] (3, ..)"
   expect map.groups() == [KeyRange.inclusive(0, 3)]
 
-  expect not map.release(0, 2) and map.release(0, 3)
+  expect not map.release(0, 2) and map.release(3, 0)
   expect map.groups().is_empty() and map.shards().all(shard => shard.load.weight <= 10)
 }
 

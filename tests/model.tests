@@ -212,7 +212,7 @@ fn World.step(edit self, step: Step) {
       }
     }
     :keep_together(a, b) => {
-      @map.keep_together(min(a, b), max(a, b))
+      @map.keep_together(a, b)
       @model.groups.push_unique((min(a, b), max(a, b)))
     }
     :release(pick) => if not @model.groups.is_empty() {
