@@ -17,6 +17,10 @@ pub fn Edge.is_below(self, key: K) -> Bool {
   }
 }
 
+pub spec fn Edge.is_between(self, lower: K, upper: K) -> Bool {
+  not @is_below(lower) and @is_below(upper)
+}
+
 // The order of edges, which is strict and total.
 pub fn Edge.precedes(self, other: Edge<K>) -> Bool {
   match other {
