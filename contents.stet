@@ -17,6 +17,7 @@ pub type Contents<K: Key + Ordered + Copy + Owned, V: Copy + Owned> {
   traffic: SortedMap<K, Amount>,
   last_traffic: SortedMap<K, Amount>,
 }
+  claim @stored.is_valid() and @traffic.is_valid() and @last_traffic.is_valid()
 
 pub fn Contents.new() -> Contents<K, V> {
   Contents {
@@ -68,6 +69,8 @@ pub fn Contents.load_in(self, range: KeyRange<K>) -> Load {
 // Returns a key in the range that has at most half of its load on each side. `load` is the range's
 // own, and this measure of it mustn't be 0.
 internal fn Contents.midpoint(self, range: KeyRange<K>, load: Load, measure: Measure) -> K {
+  claim range.has(result)
+
   match measure {
     :weight => key_past(load.weight / 2, inside(@stored, range), stored => stored.weight)
     :traffic => key_past(load.traffic / 2, inside(@traffic, range), count => count)
@@ -86,6 +89,9 @@ fn key_past<K: Key + Ordered + Copy + Owned, T>(
   items: Iter<K, T>,
   amount_of: fn(T) -> Amount,
 ) -> K {
+  proved require items.is_valid()
+  claim any item in items.entries() { item.key == result }
+
   var left = mark
   for item in copy items {
     left -= amount_of(item.value)
@@ -99,6 +105,10 @@ fn inside<K: Key + Ordered + Copy + Owned, T>(
   map: SortedMap<K, T>,
   range: KeyRange<K>,
 ) -> Iter<K, T> {
+  proved require map.is_valid()
+  claim result.is_valid() and not result.is_reversed()
+  claim every entry in result.entries() { range.has(entry.key) }
+
   from_start = match range.start {
     :bottom => map.iter()
     :before(key) => map.iter().at_least(key)
@@ -115,5 +125,8 @@ fn inside<K: Key + Ordered + Copy + Owned, T>(
 }
 
 fn nothing_of<K: Key + Ordered, T>(map: SortedMap<K, T>) -> Iter<K, T> {
+  proved require map.is_valid()
+  claim result.is_valid() and not result.is_reversed() and result.entries().size == 0
+
   if map.first() is some(first) { map.iter().less_than(first.key) } else { map.iter() }
 }

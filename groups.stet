@@ -16,9 +16,17 @@ pub type Groups<K: Key + Ordered + Copy + Owned> {
   // The blocks forbid just the cuts that the groups do.
   claim every edge: Edge<K> { cuts_a_block(@blocks, edge) == @are_separated_by(edge) }
 
+pub spec fn Groups.has(self, first: K, last: K) -> Bool { @declared.has((first, last)) }
+
 // Whether a boundary at this edge would part two keys of some group.
 pub spec fn Groups.are_separated_by(self, edge: Edge<K>) -> Bool {
   any group in @declared.entries() { edge.is_between(group.key.0, group.key.1) }
+}
+
+pub spec fn Groups.forbid_cutting(self, range: KeyRange<K>) -> Bool {
+  every edge: Edge<K> {
+    if range.is_cut_by(edge) { @are_separated_by(edge) }
+  }
 }
 
 spec fn cuts_a_block<K: Key + Ordered + Copy + Owned>(
@@ -121,7 +129,7 @@ pub fn Groups.ranges(self) -> List<KeyRange<K>> {
 
 // Returns the smallest range that has the key and could be a shard: its block, or the key alone.
 pub fn Groups.unit_around(self, key: K) -> KeyRange<K> {
-  claim result.has(key)
+  claim result.has(key) and result.start is :before(_)
   claim not @are_separated_by(result.start) and not @are_separated_by(result.end)
   claim every edge: Edge<K> {
     if result.is_cut_by(edge) { @are_separated_by(edge) }
@@ -133,6 +141,11 @@ pub fn Groups.unit_around(self, key: K) -> KeyRange<K> {
 
 // Whether the range is just one key or one block, so that there's nowhere to cut it.
 pub fn Groups.is_unit(self, range: KeyRange<K>) -> Bool {
+  claim if result { @forbid_cutting(range) }
+  claim every key: K {
+    if @unit_around(key) == range { result }
+  }
+
   range.start is :before(key) and @unit_around(key) == range
 }
 

@@ -13,9 +13,38 @@ pub type Layout<K: Key + Ordered + Copy + Owned> {
   pub readonly version: Version,        // The newest shard's id.
   pub readonly rules: Rules<K>,
 }
+  // The shards cover the whole key space, with no gaps or overlaps.
+  claim cover_all_keys(@shards)
+
+  // No boundary separates a group.
+  claim every shard in @shards { @rules.allow_edges_of(shard) }
+
+  // Neither a merge nor anything else leaves a shard that qualifies for splitting.
+  claim every shard in @shards { @rules.allow_load_of(shard) }
+
+// Each shard ends after it starts, and just where the next one starts.
+pub spec fn are_linked<K: Key + Ordered + Copy + Owned>(shards: [Shard<K>]) -> Bool {
+  (every shard in shards { shard.range.start.precedes(shard.range.end) })
+    and every at in 1..shards.size { shards[at - 1].range.end == shards[at].range.start }
+}
+
+pub spec fn cover_all_keys<K: Key + Ordered + Copy + Owned>(shards: [Shard<K>]) -> Bool {
+  are_linked(shards)
+    and shards.size > 0
+    and shards[0].range.start is :bottom
+    and shards[shards.size - 1].range.end is :top
+}
 
 // What the user has asked of every shard.
 pub data Rules<K: Key + Ordered + Copy + Owned> { limits: Limits, groups: Groups<K> }
+
+pub spec fn Rules.allow_edges_of(self, shard: Shard<K>) -> Bool {
+  not @groups.are_separated_by(shard.range.start) and not @groups.are_separated_by(shard.range.end)
+}
+
+pub spec fn Rules.allow_load_of(self, shard: Shard<K>) -> Bool {
+  @limits.are_met_by(shard.load) or @groups.forbid_cutting(shard.range)
+}
 
 // A shard qualifies for splitting if it's over an upper limit, and has somewhere to be cut.
 fn Rules.reason_to_split(self, shard: Shard<K>) -> Measure? {
@@ -33,11 +62,15 @@ pub fn Layout.new(limits: Limits) -> Layout<K> {
 
 // Returns the position of the shard that owns the key.
 pub fn Layout.find(self, key: K) -> Int {
+  claim 0 <= result < @shards.size and @shards[result].range.has(key)
+
   @shards.partition_point(shard => shard.range.end.is_below(key))
 }
 
 // Returns the position of the shard in which a range that has this start begins.
 pub fn Layout.find_from(self, start: Edge<K>) -> Int {
+  claim 0 <= result < @shards.size
+
   @shards.partition_point(shard => not start.precedes(shard.range.start)) - 1
 }
 
@@ -66,6 +99,8 @@ pub fn Layout.set_load<K: Key + Ordered + Copy + Owned, V: Copy + Owned>(
   load: Load,
   contents: Contents<K, V>,
 ) {
+  proved require 0 <= at < @shards.size
+
   @shards[at].load = load
 
   limits = @rules.limits
@@ -108,11 +143,13 @@ pub fn Layout.keep_together<K: Key + Ordered + Copy + Owned, V: Copy + Owned>(
 
   from = @find(first)
   to = @find(last)
+  proof are_in_order(@shards)
   @rules.groups.add(first, last)
   if from == to { return }
 
   range = KeyRange { start: @shards[from].range.start, end: @shards[to].range.end }
-  @shards.replace_range(from, to + 1, [new_shard(edit @version, range, contents)])
+  spanning = new_shard(edit @version, range, contents)
+  @shards.replace_range(from, to + 1, [spanning])
   rebalance(edit @shards, edit @version, from, from + 1, @rules, contents)
 }
 
@@ -123,7 +160,13 @@ pub fn Layout.release<K: Key + Ordered + Copy + Owned, V: Copy + Owned>(
   contents: Contents<K, V>,
 ) -> Bool {
   at = @find(first)
+  proof are_in_order(@shards)
   if not @rules.groups.remove(first, last) { return false }
+  prove not @shards[at].range.end.is_between(first, last)
+  prove every edge: Edge<K> {
+    if edge.is_between(first, last) { @shards[at].range.is_cut_by(edge) }
+  }
+
   rebalance(edit @shards, edit @version, at, at + 1, @rules, contents)
   true
 }
@@ -138,16 +181,46 @@ fn rebalance<K: Key + Ordered + Copy + Owned, V: Copy + Owned>(
   rules: Rules<K>,
   contents: Contents<K, V>,
 ) {
+  proved require 0 <= from < to <= shards.size and cover_all_keys(shards)
+  proved require every shard in shards { rules.allow_edges_of(shard) }
+  proved require every at, shard in shards { from <= at < to or rules.allow_load_of(shard) }
+  claim cover_all_keys(shards)
+  claim every shard in shards { rules.allow_edges_of(shard) and rules.allow_load_of(shard) }
+
   low = max(from - 1, 0)
   high = min(to + 1, shards.size)
   var run = Run<K> { shards: [], version }
-  for shard in shards[low..high] { run.add_splitting(shard, rules, contents) }
+  for at in low..high {
+    invariant run.obeys(rules) and (run.shards.size == 0) == (at == low)
+    invariant if at > low {
+      run.shards[0].range.start == shards[low].range.start
+        and run.leads_to(shards[at - 1].range.end)
+    }
+
+    run.add_splitting(shards[at], rules, contents)
+  }
+
   version = run.version
   shards.replace_range(low, high, take run.shards)
 }
 
 // Neighboring shards that need no splitting or merging, built up from the lowest keys.
 type Run<K: Key + Ordered + Copy + Owned> { shards: List<Shard<K>>, version: Version }
+
+spec fn Run.obeys(self, rules: Rules<K>) -> Bool {
+  are_linked(@shards)
+    and every shard in @shards { rules.allow_edges_of(shard) and rules.allow_load_of(shard) }
+}
+
+spec fn Run.leads_to(self, edge: Edge<K>) -> Bool {
+  @shards.size == 0 or @shards[@shards.size - 1].range.end == edge
+}
+
+// Whether this is the earlier run, carried on to the end of the range.
+spec fn Run.extends(self, earlier: Run<K>, range: KeyRange<K>) -> Bool {
+  start = if earlier.shards.size == 0 { range.start } else { earlier.shards[0].range.start }
+  @shards.size > 0 and @shards[0].range.start == start and @leads_to(range.end)
+}
 
 // Two cuts at most either fence off the midpoint or halve the load, so the recursion is shallow.
 fn Run.add_splitting<K: Key + Ordered + Copy + Owned, V: Copy + Owned>(
@@ -156,7 +229,11 @@ fn Run.add_splitting<K: Key + Ordered + Copy + Owned, V: Copy + Owned>(
   rules: Rules<K>,
   contents: Contents<K, V>,
 ) {
-  measure = rules.reason_to_split(shard) else return @add_merging(shard, rules.limits)
+  proved require @obeys(rules) and @leads_to(shard.range.start)
+  proved require shard.range.start.precedes(shard.range.end) and rules.allow_edges_of(shard)
+  claim @obeys(rules) and @extends(old self, (old shard).range)
+
+  measure = rules.reason_to_split(shard) else return @add_merging(shard, rules)
   cut = best_cut(shard, measure, rules.groups, contents)
   lower = new_shard(edit @version, KeyRange { start: shard.range.start, end: cut }, contents)
   upper = new_shard(edit @version, KeyRange { start: cut, end: shard.range.end }, contents)
@@ -166,9 +243,14 @@ fn Run.add_splitting<K: Key + Ordered + Copy + Owned, V: Copy + Owned>(
 
 // A merged shard has at least the load of its lower part, which couldn't merge with the shard
 // before it. So there's no need to look further back.
-fn Run.add_merging(edit self, take shard: Shard<K>, limits: Limits) {
+fn Run.add_merging(edit self, take shard: Shard<K>, rules: Rules<K>) {
+  proved require @obeys(rules) and @leads_to(shard.range.start)
+  proved require shard.range.start.precedes(shard.range.end)
+  proved require rules.allow_edges_of(shard) and rules.allow_load_of(shard)
+  claim @obeys(rules) and @extends(old self, (old shard).range)
+
   last = @shards.size - 1
-  if last >= 0 and limits.allow_merging(@shards[last].load, shard.load) {
+  if last >= 0 and rules.limits.allow_merging(@shards[last].load, shard.load) {
     @version += 1
     @shards[last] = joined(@version, @shards[last], shard)
   } else {
@@ -184,6 +266,10 @@ fn best_cut<K: Key + Ordered + Copy + Owned, V: Copy + Owned>(
   groups: Groups<K>,
   contents: Contents<K, V>,
 ) -> Edge<K> {
+  proved require not groups.are_separated_by(shard.range.start)
+  proved require not groups.are_separated_by(shard.range.end) and not groups.is_unit(shard.range)
+  claim shard.range.is_cut_by(result) and not groups.are_separated_by(result)
+
   range = shard.range
   middle = groups.unit_around(contents.midpoint(range, shard.load, measure))
   if middle.start == range.start { return middle.end }
@@ -199,6 +285,8 @@ fn new_shard<K: Key + Ordered + Copy + Owned, V: Copy + Owned>(
   take range: KeyRange<K>,
   contents: Contents<K, V>,
 ) -> Shard<K> {
+  claim result.range == old range
+
   version += 1
   Shard { id: version, load: contents.load_in(range), range }
 }
@@ -210,4 +298,13 @@ fn joined<K: Key + Ordered + Copy + Owned>(
 ) -> Shard<K> {
   range = KeyRange { start: lower.range.start, end: upper.range.end }
   Shard { id, range, load: lower.load.plus(upper.load) }
+}
+
+pub proof fn are_in_order<K: Key + Ordered + Copy + Owned>(shards: [Shard<K>]) {
+  require are_linked(shards)
+  claim every j in 0..shards.size {
+    every i in 0..j { not shards[j].range.start.precedes(shards[i].range.end) }
+  }
+
+  if shards.size > 1 { are_in_order(shards[..shards.size - 1]) }
 }

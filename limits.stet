@@ -33,8 +33,15 @@ internal fn Load.amount(self, measure: Measure) -> Amount {
   }
 }
 
+pub spec fn Limits.are_met_by(self, load: Load) -> Bool {
+  load.weight <= @weight.upper
+    and (if @traffic is some(bounds) { load.traffic <= bounds.upper } else { true })
+}
+
 // Says which upper limit the load is over, if any. If it's over both, weight comes first.
 internal fn Limits.exceeded_by(self, load: Load) -> Measure? {
+  claim (result is none) == @are_met_by(load)
+
   if load.weight > @weight.upper { return :weight }
   if @traffic is some(bounds) and load.traffic > bounds.upper { return :traffic }
   none

@@ -142,6 +142,8 @@ fn record_request<K: Key + Ordered + Copy + Owned, V: Copy + Owned>(
   key: K,
   weight_change: Int,
 ) {
+  proved require 0 <= at < layout.shards.size
+
   var load = copy layout.shards[at].load
   load.weight += weight_change
   if layout.rules.limits.traffic is not none {
