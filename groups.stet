@@ -16,7 +16,7 @@ pub type Groups<K: Key + Ordered + Copy + Owned> {
   // The blocks forbid just the cuts that the groups do.
   claim every edge: Edge<K> { cuts_a_block(@blocks, edge) == @are_separated_by(edge) }
 
-pub spec fn Groups.has(self, first: K, last: K) -> Bool { @declared.has((first, last)) }
+pub spec fn Groups.has(self, group: (K, K)) -> Bool { @declared.has(group) }
 
 // Whether a boundary at this edge would part two keys of some group.
 pub spec fn Groups.are_separated_by(self, edge: Edge<K>) -> Bool {
@@ -50,6 +50,10 @@ pub fn Groups.new() -> Groups<K> {
 
 pub fn Groups.add(edit self, first: K, last: K) {
   proved require first <= last
+  claim every group: (K, K) {
+    @has(group) == ((old self).has(group) or group == (first, last))
+  }
+
   claim every edge: Edge<K> {
     @are_separated_by(edge) == ((old self).are_separated_by(edge) or edge.is_between(first, last))
   }

@@ -22,6 +22,10 @@ pub type Layout<K: Key + Ordered + Copy + Owned> {
   // Neither a merge nor anything else leaves a shard that qualifies for splitting.
   claim every shard in @shards { @rules.allow_load_of(shard) }
 
+  // An id stands for one range, now and from now on.
+  claim are_named_well(@shards, @version)
+  claim every pub method { follow_on(@shards, @version, old @shards, old @version) }
+
 // Each shard ends after it starts, and just where the next one starts.
 pub spec fn are_linked<K: Key + Ordered + Copy + Owned>(shards: [Shard<K>]) -> Bool {
   (every shard in shards { shard.range.start.precedes(shard.range.end) })
@@ -33,6 +37,30 @@ pub spec fn cover_all_keys<K: Key + Ordered + Copy + Owned>(shards: [Shard<K>]) 
     and shards.size > 0
     and shards[0].range.start is :bottom
     and shards[shards.size - 1].range.end is :top
+}
+
+pub spec fn are_named_well<K: Key + Ordered + Copy + Owned>(
+  shards: [Shard<K>],
+  version: Version,
+) -> Bool {
+  every shard in shards {
+    blank < shard.id <= version and every other in shards {
+      if other.id == shard.id { other.range == shard.range }
+    }
+  }
+}
+
+// Whether each shard has a new id, or else has the id and the range of an earlier one.
+pub spec fn follow_on<K: Key + Ordered + Copy + Owned>(
+  shards: [Shard<K>],
+  version: Version,
+  earlier_shards: [Shard<K>],
+  earlier_version: Version,
+) -> Bool {
+  version >= earlier_version and every shard in shards {
+    shard.id > earlier_version
+      or any earlier in earlier_shards { earlier.id == shard.id and earlier.range == shard.range }
+  }
 }
 
 // What the user has asked of every shard.
@@ -87,6 +115,9 @@ pub fn Layout.correction_since(self, version: Version) -> Correction<K> {
 // Returns a correction unless the route names the shard at this position. If that shard is no newer
 // than the route, then the caller's directory was never this map's, and none of it can be kept.
 pub fn Layout.redirection(self, route: Route, at: Int) -> Correction<K>? {
+  proved require 0 <= at < @shards.size
+  claim (result is none) == (@shards[at].id == route.shard)
+
   owner = @shards[at].id
   if owner == route.shard { return none }
   @correction_since(if owner > route.version { route.version } else { blank })
@@ -140,6 +171,9 @@ pub fn Layout.keep_together<K: Key + Ordered + Copy + Owned, V: Copy + Owned>(
   contents: Contents<K, V>,
 ) {
   proved require first <= last
+  claim every group: (K, K) {
+    @rules.groups.has(group) == ((old self).rules.groups.has(group) or group == (first, last))
+  }
 
   from = @find(first)
   to = @find(last)
@@ -159,12 +193,22 @@ pub fn Layout.release<K: Key + Ordered + Copy + Owned, V: Copy + Owned>(
   last: K,
   contents: Contents<K, V>,
 ) -> Bool {
+  claim every group: (K, K) {
+    @rules.groups.has(group) == ((old self).rules.groups.has(group) and group != (first, last))
+  }
+
   at = @find(first)
   proof are_in_order(@shards)
   if not @rules.groups.remove(first, last) { return false }
   prove not @shards[at].range.end.is_between(first, last)
   prove every edge: Edge<K> {
     if edge.is_between(first, last) { @shards[at].range.is_cut_by(edge) }
+  }
+
+  prove every other, shard in @shards {
+    every edge: Edge<K> {
+      if other != at and shard.range.is_cut_by(edge) { not edge.is_between(first, last) }
+    }
   }
 
   rebalance(edit @shards, edit @version, at, at + 1, @rules, contents)
@@ -184,6 +228,8 @@ fn rebalance<K: Key + Ordered + Copy + Owned, V: Copy + Owned>(
   proved require 0 <= from < to <= shards.size and cover_all_keys(shards)
   proved require every shard in shards { rules.allow_edges_of(shard) }
   proved require every at, shard in shards { from <= at < to or rules.allow_load_of(shard) }
+  proved require are_named_well(shards, version)
+  claim are_named_well(shards, version) and follow_on(shards, version, old shards, old version)
   claim cover_all_keys(shards)
   claim every shard in shards { rules.allow_edges_of(shard) and rules.allow_load_of(shard) }
 
@@ -192,6 +238,8 @@ fn rebalance<K: Key + Ordered + Copy + Owned, V: Copy + Owned>(
   var run = Run<K> { shards: [], version }
   for at in low..high {
     invariant run.obeys(rules) and (run.shards.size == 0) == (at == low)
+    invariant are_named_well(run.shards, run.version)
+      and follow_on(run.shards, run.version, shards, version)
     invariant if at > low {
       run.shards[0].range.start == shards[low].range.start
         and run.leads_to(shards[at - 1].range.end)
@@ -231,7 +279,10 @@ fn Run.add_splitting<K: Key + Ordered + Copy + Owned, V: Copy + Owned>(
 ) {
   proved require @obeys(rules) and @leads_to(shard.range.start)
   proved require shard.range.start.precedes(shard.range.end) and rules.allow_edges_of(shard)
+  proved require are_named_well(@shards + [shard], @version)
   claim @obeys(rules) and @extends(old self, (old shard).range)
+  claim are_named_well(@shards, @version)
+    and follow_on(@shards, @version, old @shards + [old shard], old @version)
 
   measure = rules.reason_to_split(shard) else return @add_merging(shard, rules)
   cut = best_cut(shard, measure, rules.groups, contents)
@@ -247,7 +298,10 @@ fn Run.add_merging(edit self, take shard: Shard<K>, rules: Rules<K>) {
   proved require @obeys(rules) and @leads_to(shard.range.start)
   proved require shard.range.start.precedes(shard.range.end)
   proved require rules.allow_edges_of(shard) and rules.allow_load_of(shard)
+  proved require are_named_well(@shards + [shard], @version)
   claim @obeys(rules) and @extends(old self, (old shard).range)
+  claim are_named_well(@shards, @version)
+    and follow_on(@shards, @version, old @shards + [old shard], old @version)
 
   last = @shards.size - 1
   if last >= 0 and rules.limits.allow_merging(@shards[last].load, shard.load) {
@@ -285,7 +339,7 @@ fn new_shard<K: Key + Ordered + Copy + Owned, V: Copy + Owned>(
   take range: KeyRange<K>,
   contents: Contents<K, V>,
 ) -> Shard<K> {
-  claim result.range == old range
+  claim result.range == old range and result.id == version and version == old version + 1
 
   version += 1
   Shard { id: version, load: contents.load_in(range), range }

@@ -11,7 +11,7 @@ pub module
 import ./contents { Contents, weight_of }
 import ./directory
 import ./keyspace
-import ./layout { Layout }
+import ./layout { Layout, follow_on }
 import ./limits
 
 pub type Edge<K: Key + Ordered + Copy + Owned> = keyspace.Edge<K>
@@ -35,6 +35,27 @@ pub type ShardMap<K: Key + Ordered + Copy + Owned, V: Copy + Owned> {
   contents: Contents<K, V>,
   layout: Layout<K>,
 }
+  // An id never comes to stand for another range.
+  claim every pub method {
+    follow_on(@shards(), @version(), (old self).shards(), (old self).version())
+  }
+
+  // Splitting and merging never touch an entry, and never forget a group.
+  claim every pub method except [put, remove] {
+    identical(@contents.stored, (old self).contents.stored)
+  }
+
+  claim every pub method except [keep_together, release] {
+    identical(@layout.rules.groups, (old self).layout.rules.groups)
+  }
+
+// The value and the weight that a key has, if any.
+pub spec fn ShardMap.stored_at(self, key: K) -> (V, Int)? {
+  if @contents.stored.get(key) is some(stored) { (stored.value, stored.weight) } else { none }
+}
+
+// Whether a group is declared, by its first and last keys.
+pub spec fn ShardMap.has_group(self, group: (K, K)) -> Bool { @layout.rules.groups.has(group) }
 
 pub data Entry<K: Key + Ordered + Copy + Owned, V: Copy + Owned> {
   key: K,
@@ -48,6 +69,18 @@ pub type PageSize = Int where it >= 1
 pub data Page<K: Key + Ordered + Copy + Owned, V: Copy + Owned> {
   entries: List<Entry<K, V>>,
   rest: KeyRange<K>?,
+}
+
+// Whether a reply has a correction up to the map's version, unless the route was current and right.
+pub spec fn ShardMap.corrects<K: Key + Ordered + Copy + Owned, V: Copy + Owned, T: Owned>(
+  self,
+  reply: Reply<K, T>,
+  route: Route,
+) -> Bool {
+  match reply {
+    :done(_, none) => route.version == @version()
+    :done(_, some(correction)) | :refused(correction) => correction.version == @version()
+  }
 }
 
 // Returns an empty map, with one shard for all keys.
@@ -65,6 +98,26 @@ pub fn ShardMap.put(
   take value: V,
   weight: Amount = 1,
 ) -> Reply<K, V?> fails TooHeavy {
+  claim if succeeds {
+    (result is :done(_, _)) == ((old self).shard_of(key).id == route.shard)
+  }
+
+  claim if fails {
+    weight - weight_of((old @contents).stored.get(key)) > Int.max_value() - (old self).weight()
+  }
+
+  claim if succeeds and result is :done(_, _) {
+    identical(@stored_at(key), some((old value, weight)))
+  } else {
+    identical(self, old self)
+  }
+
+  claim every other: K {
+    other == key or identical(@stored_at(other), (old self).stored_at(other))
+  }
+
+  claim if succeeds { @corrects(result, route) }
+
   at = @layout.find(key)
   if @layout.redirection(route, at) is some(correction) { return :refused(correction) }
 
@@ -75,6 +128,15 @@ pub fn ShardMap.put(
 
 // Answers with a copy of the key's value.
 pub fn ShardMap.get(edit self, route: Route, key: K) -> Reply<K, V?> {
+  claim (result is :done(_, _)) == ((old self).shard_of(key).id == route.shard)
+  claim if result is :done(value, _) {
+    identical(value, (old self).stored_at(key)?.0)
+  } else {
+    identical(self, old self)
+  }
+
+  claim @corrects(result, route)
+
   at = @layout.find(key)
   if @layout.redirection(route, at) is some(correction) { return :refused(correction) }
 
@@ -84,6 +146,14 @@ pub fn ShardMap.get(edit self, route: Route, key: K) -> Reply<K, V?> {
 
 // Removes an entry, and answers with its value.
 pub fn ShardMap.remove(edit self, route: Route, key: K) -> Reply<K, V?> {
+  claim (result is :done(_, _)) == ((old self).shard_of(key).id == route.shard)
+  claim if result is :done(_, _) { @stored_at(key) is none } else { identical(self, old self) }
+  claim every other: K {
+    other == key or identical(@stored_at(other), (old self).stored_at(other))
+  }
+
+  claim @corrects(result, route)
+
   at = @layout.find(key)
   if @layout.redirection(route, at) is some(correction) { return :refused(correction) }
 
@@ -100,6 +170,8 @@ pub fn ShardMap.scan(
   range: KeyRange<K>,
   max_entries: PageSize,
 ) -> Reply<K, Page<K, V>> {
+  claim @corrects(result, route)
+
   at = @layout.find_from(range.start)
   if @layout.redirection(route, at) is some(correction) { return :refused(correction) }
 
@@ -167,14 +239,26 @@ pub fn ShardMap.end_period(edit self) {
 // entries. If they're in several shards, those are redrawn at once. Declaring a group twice changes
 // nothing.
 pub fn ShardMap.keep_together(edit self, one: K, other: K) {
-  (first, last) = if one <= other { (one, other) } else { (other, one) }
+  claim every group: (K, K) {
+    @has_group(group) == ((old self).has_group(group) or group == in_order(one, other))
+  }
+
+  (first, last) = in_order(one, other)
   @layout.keep_together(first, last, @contents)
 }
 
 // Undoes `keep_together` of the same two keys. Returns false if there's no such group.
 pub fn ShardMap.release(edit self, one: K, other: K) -> Bool {
-  (first, last) = if one <= other { (one, other) } else { (other, one) }
+  claim every group: (K, K) {
+    @has_group(group) == ((old self).has_group(group) and group != in_order(one, other))
+  }
+
+  (first, last) = in_order(one, other)
   @layout.release(first, last, @contents)
+}
+
+fn in_order<K: Key + Ordered + Copy + Owned>(one: K, other: K) -> (K, K) {
+  if one <= other { (one, other) } else { (other, one) }
 }
 
 // Changes the limits, and splits and merges to suit them.
