@@ -63,6 +63,13 @@ pub spec fn follow_on<K: Key + Ordered + Copy + Owned>(
   }
 }
 
+pub spec fn have_true_loads<K: Key + Ordered + Copy + Owned, V: Copy + Owned>(
+  shards: [Shard<K>],
+  contents: Contents<K, V>,
+) -> Bool {
+  every shard in shards { contents.has_load(shard.range, shard.load) }
+}
+
 // What the user has asked of every shard.
 pub data Rules<K: Key + Ordered + Copy + Owned> { limits: Limits, groups: Groups<K> }
 
@@ -91,13 +98,17 @@ pub fn Layout.new(limits: Limits) -> Layout<K> {
 // Returns the position of the shard that owns the key.
 pub fn Layout.find(self, key: K) -> Int {
   claim 0 <= result < @shards.size and @shards[result].range.has(key)
+  claim every at, shard in @shards {
+    if shard.range.has(key) { at == result }
+  }
 
+  proof are_in_order(@shards)
   @shards.partition_point(shard => shard.range.end.is_below(key))
 }
 
 // Returns the position of the shard in which a range that has this start begins.
 pub fn Layout.find_from(self, start: Edge<K>) -> Int {
-  claim 0 <= result < @shards.size
+  claim 0 <= result < @shards.size and not start.precedes(@shards[result].range.start)
 
   @shards.partition_point(shard => not start.precedes(shard.range.start)) - 1
 }
@@ -131,6 +142,11 @@ pub fn Layout.set_load<K: Key + Ordered + Copy + Owned, V: Copy + Owned>(
   contents: Contents<K, V>,
 ) {
   proved require 0 <= at < @shards.size
+  proved require every i, shard in @shards {
+    contents.has_load(shard.range, if i == at { load } else { shard.load })
+  }
+
+  claim have_true_loads(@shards, contents)
 
   @shards[at].load = load
 
@@ -146,6 +162,15 @@ pub fn Layout.end_period<K: Key + Ordered + Copy + Owned, V: Copy + Owned>(
   edit self,
   contents: Contents<K, V>,
 ) {
+  proved require every shard in @shards {
+    contents.has_load(shard.range, Load {
+      weight: shard.load.weight,
+      last_traffic: shard.load.traffic,
+    })
+  }
+
+  claim have_true_loads(@shards, contents)
+
   for edit shard in @shards {
     shard.load = Load { weight: shard.load.weight, last_traffic: shard.load.traffic }
   }
@@ -158,6 +183,9 @@ pub fn Layout.set_limits<K: Key + Ordered + Copy + Owned, V: Copy + Owned>(
   limits: Limits,
   contents: Contents<K, V>,
 ) {
+  proved require have_true_loads(@shards, contents)
+  claim have_true_loads(@shards, contents)
+
   @rules.limits = limits
   rebalance(edit @shards, edit @version, 0, @shards.size, @rules, contents)
 }
@@ -171,6 +199,8 @@ pub fn Layout.keep_together<K: Key + Ordered + Copy + Owned, V: Copy + Owned>(
   contents: Contents<K, V>,
 ) {
   proved require first <= last
+  proved require have_true_loads(@shards, contents)
+  claim have_true_loads(@shards, contents)
   claim every group: (K, K) {
     @rules.groups.has(group) == ((old self).rules.groups.has(group) or group == (first, last))
   }
@@ -193,6 +223,8 @@ pub fn Layout.release<K: Key + Ordered + Copy + Owned, V: Copy + Owned>(
   last: K,
   contents: Contents<K, V>,
 ) -> Bool {
+  proved require have_true_loads(@shards, contents)
+  claim have_true_loads(@shards, contents)
   claim every group: (K, K) {
     @rules.groups.has(group) == ((old self).rules.groups.has(group) and group != (first, last))
   }
@@ -228,7 +260,8 @@ fn rebalance<K: Key + Ordered + Copy + Owned, V: Copy + Owned>(
   proved require 0 <= from < to <= shards.size and cover_all_keys(shards)
   proved require every shard in shards { rules.allow_edges_of(shard) }
   proved require every at, shard in shards { from <= at < to or rules.allow_load_of(shard) }
-  proved require are_named_well(shards, version)
+  proved require are_named_well(shards, version) and have_true_loads(shards, contents)
+  claim have_true_loads(shards, contents)
   claim are_named_well(shards, version) and follow_on(shards, version, old shards, old version)
   claim cover_all_keys(shards)
   claim every shard in shards { rules.allow_edges_of(shard) and rules.allow_load_of(shard) }
@@ -240,6 +273,7 @@ fn rebalance<K: Key + Ordered + Copy + Owned, V: Copy + Owned>(
     invariant run.obeys(rules) and (run.shards.size == 0) == (at == low)
     invariant are_named_well(run.shards, run.version)
       and follow_on(run.shards, run.version, shards, version)
+    invariant have_true_loads(run.shards, contents)
     invariant if at > low {
       run.shards[0].range.start == shards[low].range.start
         and run.leads_to(shards[at - 1].range.end)
@@ -280,11 +314,13 @@ fn Run.add_splitting<K: Key + Ordered + Copy + Owned, V: Copy + Owned>(
   proved require @obeys(rules) and @leads_to(shard.range.start)
   proved require shard.range.start.precedes(shard.range.end) and rules.allow_edges_of(shard)
   proved require are_named_well(@shards + [shard], @version)
+  proved require have_true_loads(@shards, contents) and contents.has_load(shard.range, shard.load)
+  claim have_true_loads(@shards, contents)
   claim @obeys(rules) and @extends(old self, (old shard).range)
   claim are_named_well(@shards, @version)
     and follow_on(@shards, @version, old @shards + [old shard], old @version)
 
-  measure = rules.reason_to_split(shard) else return @add_merging(shard, rules)
+  measure = rules.reason_to_split(shard) else return @add_merging(shard, rules, contents)
   cut = best_cut(shard, measure, rules.groups, contents)
   lower = new_shard(edit @version, KeyRange { start: shard.range.start, end: cut }, contents)
   upper = new_shard(edit @version, KeyRange { start: cut, end: shard.range.end }, contents)
@@ -294,17 +330,25 @@ fn Run.add_splitting<K: Key + Ordered + Copy + Owned, V: Copy + Owned>(
 
 // A merged shard has at least the load of its lower part, which couldn't merge with the shard
 // before it. So there's no need to look further back.
-fn Run.add_merging(edit self, take shard: Shard<K>, rules: Rules<K>) {
+fn Run.add_merging<K: Key + Ordered + Copy + Owned, V: Copy + Owned>(
+  edit self,
+  take shard: Shard<K>,
+  rules: Rules<K>,
+  contents: Contents<K, V>,
+) {
   proved require @obeys(rules) and @leads_to(shard.range.start)
   proved require shard.range.start.precedes(shard.range.end)
   proved require rules.allow_edges_of(shard) and rules.allow_load_of(shard)
   proved require are_named_well(@shards + [shard], @version)
+  proved require have_true_loads(@shards, contents) and contents.has_load(shard.range, shard.load)
+  claim have_true_loads(@shards, contents)
   claim @obeys(rules) and @extends(old self, (old shard).range)
   claim are_named_well(@shards, @version)
     and follow_on(@shards, @version, old @shards + [old shard], old @version)
 
   last = @shards.size - 1
   if last >= 0 and rules.limits.allow_merging(@shards[last].load, shard.load) {
+    proof contents.loads_add_up(@shards[last].range, shard.range)
     @version += 1
     @shards[last] = joined(@version, @shards[last], shard)
   } else {
@@ -339,6 +383,7 @@ fn new_shard<K: Key + Ordered + Copy + Owned, V: Copy + Owned>(
   take range: KeyRange<K>,
   contents: Contents<K, V>,
 ) -> Shard<K> {
+  claim contents.has_load(result.range, result.load)
   claim result.range == old range and result.id == version and version == old version + 1
 
   version += 1

@@ -2,10 +2,17 @@ import ./limits { Bounds }
 
 const small = Limits { weight: Bounds { lower: 3, upper: 10 } }
 
-// Puts these weights at the keys 0, 1, 2 and so on, all in one shard, and then rebalances it.
-fn layout_of(weights: [Int], spans: [(Int, Int)] = []) -> Layout<Int> {
-  var contents = Contents<Int, ()>.new(), layout = Layout<Int>.new(small)
+// Puts these weights at the keys 0, 1, 2 and so on.
+fn contents_of(weights: [Int]) -> Contents<Int, ()> {
+  var contents = Contents<Int, ()>.new()
   for key, weight in weights { _ = contents.put(key, (), weight) }
+  contents
+}
+
+// Starts with all of the weights in one shard, and then rebalances it.
+fn layout_of(weights: [Int], spans: [(Int, Int)] = []) -> Layout<Int> {
+  contents = contents_of(weights)
+  var layout = Layout<Int>.new(small)
   for (first, last) in spans { layout.rules.groups.add(first, last) }
   layout.set_load(0, Load { weight: contents.weight }, contents)
   layout
@@ -44,10 +51,11 @@ test "a cut goes around a group" {
 }
 
 test "a shard that has become quiet merges with a quiet neighbor, and the rest keep their ids" {
-  var layout = layout_of([8, 8, 8, 8])
+  var layout = layout_of([8, 8, 8, 8]), contents = contents_of([8, 8, 8, 8])
   before = layout.shards.map(shard => shard.id)
-  for at in [1, 2] {
-    layout.set_load(at, Load { weight: 3 }, Contents<Int, ()>.new())
+  for key in [1, 2] {
+    _ = contents.put(key, (), 3)
+    layout.set_load(key, Load { weight: 3 }, contents)
   }
 
   expect layout.picture() == "(.., 1)=8 [1, 3)=6 [3, ..)=8"

@@ -11,7 +11,7 @@ pub module
 import ./contents { Contents, weight_of }
 import ./directory
 import ./keyspace
-import ./layout { Layout, follow_on }
+import ./layout { Layout, follow_on, are_in_order, have_true_loads }
 import ./limits
 
 pub type Edge<K: Key + Ordered + Copy + Owned> = keyspace.Edge<K>
@@ -35,6 +35,9 @@ pub type ShardMap<K: Key + Ordered + Copy + Owned, V: Copy + Owned> {
   contents: Contents<K, V>,
   layout: Layout<K>,
 }
+  // Each shard's load, which decides its splits and merges, is what its keys really hold and get.
+  claim have_true_loads(@layout.shards, @contents)
+
   // An id never comes to stand for another range.
   claim every pub method {
     follow_on(@shards(), @version(), (old self).shards(), (old self).version())
@@ -177,7 +180,15 @@ pub fn ShardMap.scan(
 
   page = read_page(@contents, range, @layout.shards[at].range.end, max_entries)
   if @layout.rules.limits.traffic is not none {
-    for entry in page.entries { @contents.count_request(entry.key) }
+    proof are_in_order(@layout.shards)
+    for done, entry in page.entries {
+      invariant every i, shard in @layout.shards {
+        @contents.traffic_in(shard.range) == shard.load.traffic + (if i == at { done } else { 0 })
+      }
+
+      @contents.count_request(entry.key)
+    }
+
     load = @layout.shards[at].load.plus(Load { traffic: page.entries.size })
     @layout.set_load(at, load, @contents)
   }
@@ -191,6 +202,8 @@ fn read_page<K: Key + Ordered + Copy + Owned, V: Copy + Owned>(
   shard_end: Edge<K>,
   max_entries: PageSize,
 ) -> Page<K, V> {
+  claim every entry in result.entries { range.has(entry.key) and not shard_end.is_below(entry.key) }
+
   goes_on = shard_end.precedes(range.end)
   end = if goes_on { shard_end } else { range.end }
   var entries = List<Entry<K, V>>()
@@ -215,6 +228,15 @@ fn record_request<K: Key + Ordered + Copy + Owned, V: Copy + Owned>(
   weight_change: Int,
 ) {
   proved require 0 <= at < layout.shards.size
+  proved require every i, shard in layout.shards {
+    shard.range.has(key) == (i == at)
+      and contents.weight_in(shard.range)
+        == shard.load.weight + (if i == at { weight_change } else { 0 })
+      and contents.traffic_in(shard.range) == shard.load.traffic
+      and contents.last_traffic_in(shard.range) == shard.load.last_traffic
+  }
+
+  claim have_true_loads(layout.shards, contents)
 
   var load = copy layout.shards[at].load
   load.weight += weight_change
