@@ -47,6 +47,36 @@ pub type Directory<K: Key + Ordered + Copy + Owned> {
   pub readonly version: Version,
   starts: List<Start<K>>,
 }
+  claim rise_from_bottom(@starts)
+
+spec fn rise_from_bottom<K: Key + Ordered + Copy + Owned>(starts: [Start<K>]) -> Bool {
+  starts.size > 0 and starts[0].edge is :bottom and every j in 0..starts.size {
+    starts[j].edge is not :top and every i in 0..j { starts[i].edge.precedes(starts[j].edge) }
+  }
+}
+
+// Whether the start at this position is the last one below the key.
+spec fn is_last_below<K: Key + Ordered + Copy + Owned>(
+  starts: [Start<K>],
+  at: Int,
+  key: K,
+) -> Bool {
+  0 <= at < starts.size
+    and starts[at].edge.is_below(key)
+    and (at + 1 == starts.size or not starts[at + 1].edge.is_below(key))
+}
+
+fn shard_at<K: Key + Ordered + Copy + Owned>(starts: [Start<K>], key: K) -> ShardId {
+  proved require rise_from_bottom(starts)
+  claim any at in 0..starts.size { is_last_below(starts, at, key) }
+  claim every at, start in starts {
+    if is_last_below(starts, at, key) { result == start.shard }
+  }
+
+  at = starts.partition_point(start => start.edge.is_below(key)) - 1
+  prove is_last_below(starts, at, key)
+  starts[at].shard
+}
 
 // Returns a directory that knows nothing. The reply to its first request fills it in.
 pub fn Directory.new() -> Directory<K> {
@@ -54,8 +84,7 @@ pub fn Directory.new() -> Directory<K> {
 }
 
 pub fn Directory.route(self, key: K) -> Route {
-  passed = @starts.partition_point(start => start.edge.is_below(key))
-  Route { version: @version, shard: @starts[passed - 1].shard }
+  Route { version: @version, shard: shard_at(@starts, key) }
 }
 
 // Returns the route for a scan, which goes to the shard where its range starts.
@@ -77,13 +106,39 @@ pub fn Directory.shards(self) -> List<Listing<K>> {
 //
 // A whole directory is always taken, whatever its version, since the map may have been rebuilt.
 pub fn Directory.apply(edit self, correction: Correction<K>) -> ignorable Bool {
+  claim result
+    == (correction.since == blank or correction.since <= old @version <= correction.version)
+  claim if result { @version == correction.version } else { identical(self, old self) }
+  claim every key: K {
+    if result and correction.shards.any(listing => listing.range.has(key)) {
+      any listing in correction.shards {
+        listing.range.has(key) and @route(key).shard == listing.id
+      }
+    } else {
+      correction.since == blank or @route(key).shard == (old self).route(key).shard
+    }
+  }
+
   if correction.since == blank {
     self = Directory.new()
   } else if not (correction.since <= @version <= correction.version) {
     return false
   }
 
-  for listing in correction.shards { assign(edit @starts, listing) }
+  spec before = @starts
+  for done, listing in correction.shards {
+    invariant rise_from_bottom(@starts)
+    invariant every key: K {
+      (any i in 0..done {
+        correction.shards[i].range.has(key) and shard_at(@starts, key) == correction.shards[i].id
+      })
+        or (shard_at(@starts, key) == shard_at(before, key)
+          and every i in 0..done { not correction.shards[i].range.has(key) })
+    }
+
+    assign(edit @starts, listing)
+  }
+
   @version = correction.version
   true
 }
@@ -136,11 +191,20 @@ fn Directory.receive<K: Key + Ordered + Copy + Owned, T: Owned>(
 
 // Gives a range to a shard, and leaves every other key where it was.
 fn assign<K: Key + Ordered + Copy + Owned>(edit starts: List<Start<K>>, listing: Listing<K>) {
+  proved require rise_from_bottom(starts)
+  claim rise_from_bottom(starts)
+  claim every key: K {
+    shard_at(starts, key)
+      == if listing.range.has(key) { listing.id } else { shard_at(old starts, key) }
+  }
+
   range = listing.range
   if not range.start.precedes(range.end) { return }
 
   from = starts.partition_point(start => start.edge.precedes(range.start))
   to = starts.partition_point(start => not range.end.precedes(start.edge))
+  prove every at, start in starts { start.edge.precedes(range.start) == (at < from) }
+  prove every at, start in starts { range.end.precedes(start.edge) == (at >= to) }
   var fresh: List<Start<K>> = [Start { edge: range.start, shard: listing.id }]
   if range.end is not :top {
     fresh.push(Start { edge: range.end, shard: starts[to - 1].shard })

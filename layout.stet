@@ -113,8 +113,24 @@ pub fn Layout.find_from(self, start: Edge<K>) -> Int {
   @shards.partition_point(shard => not start.precedes(shard.range.start)) - 1
 }
 
+// Whether a correction lists just the shards that are newer than its `since`.
+pub spec fn Layout.is_described_by(self, correction: Correction<K>) -> Bool {
+  correction.version == @version
+    and (every listing in correction.shards {
+      any shard in @shards { shard.id == listing.id and shard.range == listing.range }
+    })
+    and every shard in @shards {
+      shard.id <= correction.since or any listing in correction.shards {
+        shard.id == listing.id and shard.range == listing.range
+      }
+    }
+}
+
 // Lists the shards that are newer than a version, or all of them if this map hasn't had that one.
 pub fn Layout.correction_since(self, version: Version) -> Correction<K> {
+  claim @is_described_by(result)
+  claim result.since == if blank <= version <= @version { version } else { blank }
+
   since = if blank <= version <= @version { version } else { blank }
   shards = @shards.filter_map(shard => {
     if shard.id > since { Listing { id: shard.id, range: shard.range } } else { none }
@@ -128,6 +144,11 @@ pub fn Layout.correction_since(self, version: Version) -> Correction<K> {
 pub fn Layout.redirection(self, route: Route, at: Int) -> Correction<K>? {
   proved require 0 <= at < @shards.size
   claim (result is none) == (@shards[at].id == route.shard)
+  claim if result is some(correction) {
+    @is_described_by(correction)
+      and correction.since < @shards[at].id
+      and (correction.since == blank or correction.since == route.version)
+  }
 
   owner = @shards[at].id
   if owner == route.shard { return none }
@@ -304,7 +325,7 @@ spec fn Run.extends(self, earlier: Run<K>, range: KeyRange<K>) -> Bool {
   @shards.size > 0 and @shards[0].range.start == start and @leads_to(range.end)
 }
 
-// Two cuts at most either fence off the midpoint or halve the load, so the recursion is shallow.
+// Adds a shard, in as many parts as it needs.
 fn Run.add_splitting<K: Key + Ordered + Copy + Owned, V: Copy + Owned>(
   edit self,
   take shard: Shard<K>,
@@ -324,6 +345,8 @@ fn Run.add_splitting<K: Key + Ordered + Copy + Owned, V: Copy + Owned>(
   cut = best_cut(shard, measure, rules.groups, contents)
   lower = new_shard(edit @version, KeyRange { start: shard.range.start, end: cut }, contents)
   upper = new_shard(edit @version, KeyRange { start: cut, end: shard.range.end }, contents)
+
+  // allow(may-not-terminate): two cuts either fence off the midpoint or halve a 64-bit load.
   @add_splitting(lower, rules, contents)
   @add_splitting(upper, rules, contents)
 }

@@ -2,8 +2,8 @@
 //
 // Generic code is proved for the types that it's used with, which the last functions here choose.
 
-import ./layout { are_in_order }
-import ./shardmap { Amount, KeyRange, Limits, PageSize, Route, ShardMap }
+import ./layout { are_in_order, follow_on }
+import ./shardmap { Amount, Directory, KeyRange, Limits, PageSize, Route, ShardMap }
 
 // Every key is in one shard, and in no other.
 proof fn has_one_owner<K: Key + Ordered + Copy + Owned>(map: ShardMap<K, Int>, key: K) {
@@ -40,6 +40,21 @@ pub type Change<K: Key + Ordered + Copy + Owned> =
   | release(K, K)
   | set_limits(Limits)
 
+fn make<K: Key + Ordered + Copy + Owned>(edit map: ShardMap<K, Int>, change: Change<K>) {
+  claim follow_on(map.shards(), map.version(), (old map).shards(), (old map).version())
+
+  match change {
+    :put(by, at, value, weight) => _ = map.put(by, at, value, weight) catch _ { return }
+    :get(by, at) => _ = map.get(by, at)
+    :remove(by, at) => _ = map.remove(by, at)
+    :scan(by, range, max_entries) => _ = map.scan(by, range, max_entries)
+    :end_period => map.end_period()
+    :keep_together(one, other) => map.keep_together(one, other)
+    :release(one, other) => _ = map.release(one, other)
+    :set_limits(limits) => map.set_limits(limits)
+  }
+}
+
 // A caller learns of a shard, and then anything at all happens to the map. If a write in that
 // shard's name is carried out, then the shard is still there, with the range that the caller knew,
 // and it owns the key.
@@ -61,16 +76,7 @@ fn write_late<K: Key + Ordered + Copy + Owned>(
       if shard.id == known.id { shard.range == known.range }
     }
 
-    match change {
-      :put(by, at, value, weight) => _ = map.put(by, at, value, weight) catch _ { continue }
-      :get(by, at) => _ = map.get(by, at)
-      :remove(by, at) => _ = map.remove(by, at)
-      :scan(by, range, max_entries) => _ = map.scan(by, range, max_entries)
-      :end_period => map.end_period()
-      :keep_together(one, other) => map.keep_together(one, other)
-      :release(one, other) => _ = map.release(one, other)
-      :set_limits(limits) => map.set_limits(limits)
-    }
+    make(edit map, change)
   }
 
   reply = if is_removal {
@@ -82,6 +88,37 @@ fn write_late<K: Key + Ordered + Copy + Owned>(
   reply is :done(_, _)
 }
 
+// A caller's directory is current, and then anything at all happens to the map. The reply to one
+// request, about any key, makes it right about every key again.
+fn catch_up<K: Key + Ordered + Copy + Owned>(
+  edit map: ShardMap<K, Int>,
+  edit caller: Directory<K>,
+  changes: [Change<K>],
+  asked: K,
+  other: K,
+) {
+  claim if (old caller).version == (old map).version()
+      and (old caller).route(other).shard == (old map).shard_of(other).id {
+    caller.version == map.version() and caller.route(other).shard == map.shard_of(other).id
+  }
+
+  for change in changes {
+    invariant follow_on(map.shards(), map.version(), (old map).shards(), (old map).version())
+
+    make(edit map, change)
+  }
+
+  reply = map.put(caller.route(asked), asked, 0, weight: 0) catch _ {
+    panic("a weight of 0 always fits")
+  }
+
+  prove follow_on(map.shards(), map.version(), (old map).shards(), (old map).version())
+  match reply {
+    :done(_, none) => {}
+    :done(_, some(correction)) | :refused(correction) => caller.apply(correction)
+  }
+}
+
 fn use_rules<K: Key + Ordered + Copy + Owned>(
   limits: Limits,
   changes: [Change<K>],
@@ -90,6 +127,8 @@ fn use_rules<K: Key + Ordered + Copy + Owned>(
   var map = ShardMap<K, Int>.new(limits)
   proof has_one_owner(map, keys[0])
   proof is_never_parted(map, keys[0], keys[1], keys[2], keys[3])
+  var caller = map.directory()
+  catch_up(edit map, edit caller, changes, keys[0], keys[1])
   write_late(edit map, 0, changes, keys[0], true)
 }
 

@@ -82,7 +82,8 @@ pub spec fn ShardMap.corrects<K: Key + Ordered + Copy + Owned, V: Copy + Owned, 
 ) -> Bool {
   match reply {
     :done(_, none) => route.version == @version()
-    :done(_, some(correction)) | :refused(correction) => correction.version == @version()
+    :done(_, some(correction)) | :refused(correction) => @layout.is_described_by(correction)
+      and (correction.since == route.version or correction.since == directory.blank)
   }
 }
 
@@ -323,6 +324,9 @@ pub fn ShardMap.correction_since(self, version: Version) -> Correction<K>? {
 
 // Returns a current directory, for a caller to keep.
 pub fn ShardMap.directory(self) -> Directory<K> {
+  claim result.version == @version()
+  claim every key: K { result.route(key).shard == @shard_of(key).id }
+
   var current = Directory<K>.new()
   current.apply(@layout.correction_since(directory.blank))
   current
