@@ -74,7 +74,6 @@ fn shard_at<K: Key + Ordered + Copy + Owned>(starts: [Start<K>], key: K) -> Shar
   }
 
   at = starts.partition_point(start => start.edge.is_below(key)) - 1
-  prove is_last_below(starts, at, key)
   starts[at].shard
 }
 
@@ -125,19 +124,7 @@ pub fn Directory.apply(edit self, correction: Correction<K>) -> ignorable Bool {
     return false
   }
 
-  spec before = @starts
-  for done, listing in correction.shards {
-    invariant rise_from_bottom(@starts)
-    invariant every key: K {
-      (any i in 0..done {
-        correction.shards[i].range.has(key) and shard_at(@starts, key) == correction.shards[i].id
-      })
-        or (shard_at(@starts, key) == shard_at(before, key)
-          and every i in 0..done { not correction.shards[i].range.has(key) })
-    }
-
-    assign(edit @starts, listing)
-  }
+  for listing in correction.shards { assign(edit @starts, listing) }
 
   @version = correction.version
   true

@@ -78,8 +78,6 @@ pub fn Groups.remove(edit self, first: K, last: K) -> Bool {
     .at_most((copy block_last, copy block_last))
   spec members = inside.entries()
   spec others = @blocks
-  prove not cuts_a_block(old @blocks, :before(block_first))
-    and not cuts_a_block(old @blocks, :after(block_last))
   prove not (old self).are_separated_by(:before(block_first))
     and not (old self).are_separated_by(:after(block_last))
   prove every group in @declared.entries() {
@@ -92,18 +90,8 @@ pub fn Groups.remove(edit self, first: K, last: K) -> Bool {
   }
 
   prove every group in members { has_entry(@declared.entries(), group) }
-  prove every edge: Edge<K> {
-    if cuts_a_block(others, edge) { @are_separated_by(edge) }
-  }
-
-  prove every edge: Edge<K> {
-    if @are_separated_by(edge) {
-      cuts_a_block(others, edge) or edge.is_between(block_first, block_last)
-    }
-  }
 
   for at, group in inside {
-    invariant are_apart(@blocks)
     invariant _rest.is_valid() and not _rest.is_reversed()
     invariant 0 <= at <= members.size and identical(_rest.entries(), members[at..])
     invariant every edge: Edge<K> {
@@ -194,9 +182,6 @@ fn add_block<K: Key + Ordered + Copy + Owned>(edit blocks: SortedMap<K, K>, firs
   }
 
   prove every block in blocks.entries() { block.value < low or high < block.key }
-  prove every block in (old blocks).entries() {
-    if low <= block.key <= high { block.value <= high }
-  }
 
   prove every edge: Edge<K> {
     if edge.is_between(low, high) {

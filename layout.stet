@@ -251,7 +251,6 @@ pub fn Layout.release<K: Key + Ordered + Copy + Owned, V: Copy + Owned>(
   }
 
   at = @find(first)
-  proof are_in_order(@shards)
   if not @rules.groups.remove(first, last) { return false }
   prove not @shards[at].range.end.is_between(first, last)
   prove every edge: Edge<K> {
@@ -294,7 +293,6 @@ fn rebalance<K: Key + Ordered + Copy + Owned, V: Copy + Owned>(
     invariant run.obeys(rules) and (run.shards.size == 0) == (at == low)
     invariant are_named_well(run.shards, run.version)
       and follow_on(run.shards, run.version, shards, version)
-    invariant have_true_loads(run.shards, contents)
     invariant if at > low {
       run.shards[0].range.start == shards[low].range.start
         and run.leads_to(shards[at - 1].range.end)

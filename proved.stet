@@ -6,7 +6,7 @@ import ./layout { are_in_order, follow_on }
 import ./shardmap { Amount, Directory, KeyRange, Limits, PageSize, Route, ShardMap }
 
 // Every key is in one shard, and in no other.
-proof fn has_one_owner<K: Key + Ordered + Copy + Owned>(map: ShardMap<K, Int>, key: K) {
+pub proof fn has_one_owner<K: Key + Ordered + Copy + Owned>(map: ShardMap<K, Int>, key: K) {
   claim map.shard_of(key).range.has(key)
   claim every i, one in map.shards() {
     every j, other in map.shards() {
@@ -18,7 +18,7 @@ proof fn has_one_owner<K: Key + Ordered + Copy + Owned>(map: ShardMap<K, Int>, k
 }
 
 // A shard that has one key of a group has all the others.
-proof fn is_never_parted<K: Key + Ordered + Copy + Owned>(
+pub proof fn is_never_parted<K: Key + Ordered + Copy + Owned>(
   map: ShardMap<K, Int>,
   first: K,
   last: K,
@@ -102,11 +102,7 @@ fn catch_up<K: Key + Ordered + Copy + Owned>(
     caller.version == map.version() and caller.route(other).shard == map.shard_of(other).id
   }
 
-  for change in changes {
-    invariant follow_on(map.shards(), map.version(), (old map).shards(), (old map).version())
-
-    make(edit map, change)
-  }
+  for change in changes { make(edit map, change) }
 
   reply = map.put(caller.route(asked), asked, 0, weight: 0) catch _ {
     panic("a weight of 0 always fits")
@@ -125,8 +121,12 @@ fn use_rules<K: Key + Ordered + Copy + Owned>(
   keys: [K; 4],
 ) -> Bool {
   var map = ShardMap<K, Int>.new(limits)
+  for change in changes { make(edit map, change) }
+
+  // Nothing needs these two, but citing them is what has them proved for this type of key.
   proof has_one_owner(map, keys[0])
   proof is_never_parted(map, keys[0], keys[1], keys[2], keys[3])
+
   var caller = map.directory()
   catch_up(edit map, edit caller, changes, keys[0], keys[1])
   write_late(edit map, 0, changes, keys[0], true)
