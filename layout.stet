@@ -6,6 +6,7 @@ import ./groups { Groups }
 import ./keyspace { Edge, KeyRange }
 import ./limits { Limits, Load, Measure }
 
+// One contiguous range of keys, and the load on it.
 pub data Shard<K: Key + Ordered + Copy + Owned> { id: ShardId, range: KeyRange<K>, load: Load }
 
 pub type Layout<K: Key + Ordered + Copy + Owned> {

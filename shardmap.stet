@@ -11,7 +11,7 @@ pub module
 import ./contents { Contents, weight_of }
 import ./directory
 import ./keyspace
-import ./layout { Layout, follow_on, are_in_order, have_true_loads }
+import ./layout { Layout, are_in_order, follow_on, have_true_loads }
 import ./limits
 
 pub type Edge<K: Key + Ordered + Copy + Owned> = keyspace.Edge<K>
@@ -31,6 +31,8 @@ pub type Version = directory.Version
 pub type Shard<K: Key + Ordered + Copy + Owned> = layout.Shard<K>
 pub type TooHeavy = contents.TooHeavy
 
+// It's a plain value with no clock or lock of its own. For tasks to share one, put it behind a
+// port.
 pub type ShardMap<K: Key + Ordered + Copy + Owned, V: Copy + Owned> {
   contents: Contents<K, V>,
   layout: Layout<K>,
@@ -51,6 +53,9 @@ pub type ShardMap<K: Key + Ordered + Copy + Owned, V: Copy + Owned> {
   claim every pub method except [keep_together, release] {
     identical(@layout.rules.groups, (old self).layout.rules.groups)
   }
+
+  // The shards are judged by the limits that the user last gave.
+  claim every pub method except [set_limits] { @limits() == (old self).limits() }
 
 // The value and the weight that a key has, if any.
 pub spec fn ShardMap.stored_at(self, key: K) -> (V, Int)? {
@@ -89,6 +94,8 @@ pub spec fn ShardMap.corrects<K: Key + Ordered + Copy + Owned, V: Copy + Owned, 
 
 // Returns an empty map, with one shard for all keys.
 pub fn ShardMap.new(limits: Limits) -> ShardMap<K, V> {
+  claim result.limits() == limits
+
   ShardMap { contents: Contents.new(), layout: Layout.new(limits) }
 }
 
@@ -285,7 +292,11 @@ fn in_order<K: Key + Ordered + Copy + Owned>(one: K, other: K) -> (K, K) {
 }
 
 // Changes the limits, and splits and merges to suit them.
-pub fn ShardMap.set_limits(edit self, limits: Limits) { @layout.set_limits(limits, @contents) }
+pub fn ShardMap.set_limits(edit self, limits: Limits) {
+  claim @limits() == limits
+
+  @layout.set_limits(limits, @contents)
+}
 
 pub fn ShardMap.limits(self) -> Limits { @layout.rules.limits }
 
