@@ -227,3 +227,13 @@ test "a scan is traffic for the entries that it returns, and the owner's visit i
   _ = pages_of(edit map, KeyRange.inclusive(1, 9), 2, _ => {})
   expect map.shard_of(0).load.traffic == 3
 }
+
+test "keys can be tuples, with a group for each customer's rows" {
+  var map = ShardMap<(Text, Int), ()>.new(by_weight)
+  for customer in ["ann", "bob"] {
+    map.keep_together((customer, Int.min_value()), (customer, Int.max_value()))
+    for row in 0..8 { map.store((customer, row), (), 1) }
+  }
+
+  expect map.shards().map(shard => shard.load.weight) == [8, 8]
+}
