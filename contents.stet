@@ -18,12 +18,17 @@ pub type Contents<K: Key + Ordered + Copy + Owned, V: Copy + Owned> {
   last_traffic: SortedMap<K, Amount>,
 }
   claim @stored.is_valid() and @traffic.is_valid() and @last_traffic.is_valid()
+  claim @weight == @total_weight()
 
 // Whether this is really the load on the range.
 pub spec fn Contents.has_load(self, range: KeyRange<K>, load: Load) -> Bool {
   load.weight == @weight_in(range)
     and load.traffic == @traffic_in(range)
     and load.last_traffic == @last_traffic_in(range)
+}
+
+pub spec fn Contents.total_weight(self) -> Int {
+  @stored.entries().sum(entry => entry.value.weight)
 }
 
 pub spec fn Contents.weight_in(self, range: KeyRange<K>) -> Int {

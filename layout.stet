@@ -247,6 +247,7 @@ pub fn Layout.release<K: Key + Ordered + Copy + Owned, V: Copy + Owned>(
 ) -> Bool {
   proved require have_true_loads(@shards, contents)
   claim have_true_loads(@shards, contents)
+  claim result == (old self).rules.groups.has((first, last))
   claim every group: (K, K) {
     @rules.groups.has(group) == ((old self).rules.groups.has(group) and group != (first, last))
   }

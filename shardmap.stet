@@ -62,6 +62,9 @@ pub spec fn ShardMap.stored_at(self, key: K) -> (V, Int)? {
   if @contents.stored.get(key) is some(stored) { (stored.value, stored.weight) } else { none }
 }
 
+// The sum of every entry's weight.
+pub spec fn ShardMap.total_weight(self) -> Int { @contents.total_weight() }
+
 // Whether a group is declared, by its first and last keys.
 pub spec fn ShardMap.has_group(self, group: (K, K)) -> Bool { @layout.rules.groups.has(group) }
 
@@ -95,6 +98,8 @@ pub spec fn ShardMap.corrects<K: Key + Ordered + Copy + Owned, V: Copy + Owned, 
 // Returns an empty map, with one shard for all keys.
 pub fn ShardMap.new(limits: Limits) -> ShardMap<K, V> {
   claim result.limits() == limits
+  claim every key: K { result.stored_at(key) is none }
+  claim every group: (K, K) { not result.has_group(group) }
 
   ShardMap { contents: Contents.new(), layout: Layout.new(limits) }
 }
@@ -109,16 +114,15 @@ pub fn ShardMap.put(
   take value: V,
   weight: Amount = 1,
 ) -> Reply<K, V?> fails TooHeavy {
-  claim if succeeds {
-    (result is :done(_, _)) == ((old self).shard_of(key).id == route.shard)
-  }
+  spec is_owner = (old self).shard_of(key).id == route.shard
+  spec new_total = (old self).total_weight() - ((old self).stored_at(key)?.1 else 0) + weight
 
-  claim if fails {
-    weight - weight_of((old @contents).stored.get(key)) > Int.max_value() - (old self).weight()
-  }
-
-  claim if succeeds and result is :done(_, _) {
-    identical(@stored_at(key), some((old value, weight)))
+  claim fails == (is_owner and new_total > Int.max_value())
+  claim if succeeds { (result is :done(_, _)) == is_owner }
+  claim if succeeds and result is :done(answer, _) {
+    identical(answer, (old self).stored_at(key)?.0)
+      and identical(@stored_at(key), some((old value, weight)))
+      and @total_weight() == new_total
   } else {
     identical(self, old self)
   }
@@ -158,7 +162,12 @@ pub fn ShardMap.get(edit self, route: Route, key: K) -> Reply<K, V?> {
 // Removes an entry, and answers with its value.
 pub fn ShardMap.remove(edit self, route: Route, key: K) -> Reply<K, V?> {
   claim (result is :done(_, _)) == ((old self).shard_of(key).id == route.shard)
-  claim if result is :done(_, _) { @stored_at(key) is none } else { identical(self, old self) }
+  claim if result is :done(answer, _) {
+    identical(answer, (old self).stored_at(key)?.0) and @stored_at(key) is none
+  } else {
+    identical(self, old self)
+  }
+
   claim every other: K {
     other == key or identical(@stored_at(other), (old self).stored_at(other))
   }
@@ -279,6 +288,7 @@ pub fn ShardMap.keep_together(edit self, one: K, other: K) {
 
 // Undoes `keep_together` of the same two keys. Returns false if there's no such group.
 pub fn ShardMap.release(edit self, one: K, other: K) -> Bool {
+  claim result == (old self).has_group(in_order(one, other))
   claim every group: (K, K) {
     @has_group(group) == ((old self).has_group(group) and group != in_order(one, other))
   }
@@ -305,7 +315,11 @@ pub fn ShardMap.groups(self) -> List<KeyRange<K>> { @layout.rules.groups.ranges(
 
 pub fn ShardMap.size(self) -> Int { @contents.stored.size }
 
-pub fn ShardMap.weight(self) -> Amount { @contents.weight }
+pub fn ShardMap.weight(self) -> Amount {
+  claim result == @total_weight()
+
+  @contents.weight
+}
 
 pub fn ShardMap.version(self) -> Version { @layout.version }
 
@@ -315,7 +329,11 @@ pub fn ShardMap.shards(self) -> [Shard<K>] { @layout.shards }
 pub fn ShardMap.shard_of(self, key: K) -> read Shard<K> { @layout.shards[@layout.find(key)] }
 
 // Returns the key's value without making a request.
-pub fn ShardMap.peek(self, key: K) -> read V? { (try @contents.stored.get(key)).value }
+pub fn ShardMap.peek(self, key: K) -> read V? {
+  claim identical(result, @stored_at(key)?.0)
+
+  (try @contents.stored.get(key)).value
+}
 
 // Calls visit with each key, value and weight in the range, in key order, until a call fails.
 pub fn ShardMap.each_in<K: Key + Ordered + Copy + Owned, V: Copy + Owned, E>(

@@ -90,6 +90,20 @@ test "a put that's too heavy to add up changes nothing" {
   expect map.size() == 1 and caller.version == map.version()
 }
 
+test "a put is judged by the total that it would leave, after what it replaces" {
+  var map = filled(2, Int.max_value() / 2)
+  map.store(0, "just fits", Int.max_value() / 2 + 1)
+  expect map.weight() == Int.max_value()
+  expect map.store(1, "one too many", Int.max_value() / 2 + 1) fails TooHeavy {}
+
+  // One that reaches the wrong shard is refused, whatever it weighs.
+  expect map.put(map.directory().route(0), 1, "astray", Int.max_value()) is :refused(_)
+
+  _ = map.remove(map.directory().route(0), 0)
+  map.store(1, "all of it", Int.max_value())
+  expect map.weight() == Int.max_value() and map.size() == 1
+}
+
 const by_traffic = Limits {
   weight: Bounds { lower: 1000, upper: 1000 },
   traffic: Bounds { lower: 10, upper: 10 },
