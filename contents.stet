@@ -3,7 +3,7 @@
 // These are kept in key order for the whole map, and a shard owns a range of them. So a split or a
 // merge moves nothing, and can't lose anything.
 
-import sorted { Iter, SortedMap, has_entry }
+import sorted { Iter, SortedMap, has_entry, is_ascending }
 import ./keyspace { KeyRange }
 import ./limits { Amount, Load, Measure }
 
@@ -19,6 +19,11 @@ pub type Contents<K: Key + Ordered + Copy + Owned, V: Copy + Owned> {
 }
   claim @stored.is_valid() and @traffic.is_valid() and @last_traffic.is_valid()
   claim @weight == @total_weight()
+
+// The value and the weight that a key has, if any.
+pub spec fn Contents.at(self, key: K) -> (V, Int)? {
+  if @stored.get(key) is some(stored) { (stored.value, stored.weight) } else { none }
+}
 
 // Whether this is really the load on the range.
 pub spec fn Contents.has_load(self, range: KeyRange<K>, load: Load) -> Bool {
@@ -116,7 +121,27 @@ pub fn Contents.count_request(edit self, key: K) {
 
 pub fn Contents.end_period(edit self) { @last_traffic = replace(edit @traffic, SortedMap.new()) }
 
-pub fn Contents.stored_in(self, range: KeyRange<K>) -> Iter<K, Stored<V>> { inside(@stored, range) }
+pub fn Contents.stored_in(self, range: KeyRange<K>) -> Iter<K, Stored<V>> {
+  claim result.is_valid() and not result.is_reversed()
+  claim is_ascending(result.entries())
+  claim every entry in result.entries() {
+    range.has(entry.key)
+      and identical(@at(entry.key), some((entry.value.value, entry.value.weight)))
+  }
+
+  claim every key: K {
+    if range.has(key) and @at(key) is not none {
+      any entry in result.entries() { entry.key == key }
+    }
+  }
+
+  found = inside(@stored, range)
+  proof found.is_ascending_when_valid()
+  proof @stored.is_ascending_when_valid()
+  prove every entry in found.entries() { has_entry(@stored.entries(), entry) }
+  prove every entry in found.entries() { identical(@stored.get(entry.key), some(entry.value)) }
+  found
+}
 
 pub fn Contents.load_in(self, range: KeyRange<K>) -> Load {
   claim @has_load(range, result)
@@ -172,7 +197,7 @@ fn inside<K: Key + Ordered + Copy + Owned, T>(
 ) -> Iter<K, T> {
   proved require map.is_valid()
   claim result.is_valid() and not result.is_reversed()
-  claim every entry in result.entries() { range.has(entry.key) }
+  claim every entry in result.entries() { has_entry(map.entries(), entry) and range.has(entry.key) }
   claim identical(result.entries(), map.entries().filter(entry => range.has(entry.key)))
 
   from_start = match range.start {

@@ -52,6 +52,11 @@ pub fn KeyRange.half_open(take first: K, take limit: K) -> KeyRange<K> {
 
 pub fn KeyRange.has(self, key: K) -> Bool { @start.is_below(key) and not @end.is_below(key) }
 
+// Whether a scan from this edge begins in the range. One from the very top begins in the last.
+pub spec fn KeyRange.has_start(self, start: Edge<K>) -> Bool {
+  not start.precedes(@start) and (start.precedes(@end) or @end is :top)
+}
+
 // Whether a cut at this edge would leave a part of the range on each side.
 pub fn KeyRange.is_cut_by(self, edge: Edge<K>) -> Bool {
   @start.precedes(edge) and edge.precedes(@end)

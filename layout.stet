@@ -109,8 +109,12 @@ pub fn Layout.find(self, key: K) -> Int {
 
 // Returns the position of the shard in which a range that has this start begins.
 pub fn Layout.find_from(self, start: Edge<K>) -> Int {
-  claim 0 <= result < @shards.size and not start.precedes(@shards[result].range.start)
+  claim 0 <= result < @shards.size and @shards[result].range.has_start(start)
+  claim every at, shard in @shards {
+    if shard.range.has_start(start) { at == result }
+  }
 
+  proof are_in_order(@shards)
   @shards.partition_point(shard => not start.precedes(shard.range.start)) - 1
 }
 

@@ -8,11 +8,16 @@
 
 pub module
 
-import ./contents { Contents, weight_of }
+import ./contents { weight_of }
 import ./directory
 import ./keyspace
 import ./layout { Layout, are_in_order, follow_on, have_true_loads }
 import ./limits
+import ./pages { read_page }
+
+pub type Stored<V> = contents.Stored<V>
+
+pub type Contents<K, V> = contents.Contents<K, V>
 
 pub type Edge<K: Key + Ordered + Copy + Owned> = keyspace.Edge<K>
 pub type KeyRange<K: Key + Ordered + Copy + Owned> = keyspace.KeyRange<K>
@@ -29,6 +34,9 @@ pub type ShardId = directory.ShardId
 pub type StillRefused = directory.StillRefused
 pub type Version = directory.Version
 pub type Shard<K: Key + Ordered + Copy + Owned> = layout.Shard<K>
+pub type Entry<K: Key + Ordered + Copy + Owned, V: Copy + Owned> = pages.Entry<K, V>
+pub type Page<K: Key + Ordered + Copy + Owned, V: Copy + Owned> = pages.Page<K, V>
+pub type PageSize = pages.PageSize
 pub type TooHeavy = contents.TooHeavy
 
 // It's a plain value with no clock or lock of its own. For tasks to share one, put it behind a
@@ -58,9 +66,7 @@ pub type ShardMap<K: Key + Ordered + Copy + Owned, V: Copy + Owned> {
   claim every pub method except [set_limits] { @limits() == (old self).limits() }
 
 // The value and the weight that a key has, if any.
-pub spec fn ShardMap.stored_at(self, key: K) -> (V, Int)? {
-  if @contents.stored.get(key) is some(stored) { (stored.value, stored.weight) } else { none }
-}
+pub spec fn ShardMap.stored_at(self, key: K) -> (V, Int)? { @contents.at(key) }
 
 // The sum of every entry's weight.
 pub spec fn ShardMap.total_weight(self) -> Int { @contents.total_weight() }
@@ -68,18 +74,11 @@ pub spec fn ShardMap.total_weight(self) -> Int { @contents.total_weight() }
 // Whether a group is declared, by its first and last keys.
 pub spec fn ShardMap.has_group(self, group: (K, K)) -> Bool { @layout.rules.groups.has(group) }
 
-pub data Entry<K: Key + Ordered + Copy + Owned, V: Copy + Owned> {
-  key: K,
-  value: V,
-  weight: Amount,
-}
+// Returns the shard in which a scan from this edge begins.
+pub spec fn ShardMap.shard_from(self, start: Edge<K>) -> Shard<K> {
+  claim result.range.has_start(start)
 
-pub type PageSize = Int where it >= 1
-
-// Some entries in key order, and the part of the range that's still to be scanned, if any.
-pub data Page<K: Key + Ordered + Copy + Owned, V: Copy + Owned> {
-  entries: List<Entry<K, V>>,
-  rest: KeyRange<K>?,
+  @layout.shards[@layout.find_from(start)]
 }
 
 // Whether a reply has a correction up to the map's version, unless the route was current and right.
@@ -190,6 +189,15 @@ pub fn ShardMap.scan(
   range: KeyRange<K>,
   max_entries: PageSize,
 ) -> Reply<K, Page<K, V>> {
+  spec owner = (old self).shard_from(range.start)
+
+  claim (result is :done(_, _)) == (owner.id == route.shard)
+  claim if result is :done(page, _) {
+    page.begins(range, old @contents) and page.stops_at(max_entries, owner.range.end)
+  } else {
+    identical(self, old self)
+  }
+
   claim @corrects(result, route)
 
   at = @layout.find_from(range.start)
@@ -211,29 +219,6 @@ pub fn ShardMap.scan(
   }
 
   :done(page, @correction_since(route.version))
-}
-
-fn read_page<K: Key + Ordered + Copy + Owned, V: Copy + Owned>(
-  contents: Contents<K, V>,
-  range: KeyRange<K>,
-  shard_end: Edge<K>,
-  max_entries: PageSize,
-) -> Page<K, V> {
-  claim every entry in result.entries { range.has(entry.key) and not shard_end.is_below(entry.key) }
-
-  goes_on = shard_end.precedes(range.end)
-  end = if goes_on { shard_end } else { range.end }
-  var entries = List<Entry<K, V>>()
-  for found in contents.stored_in(KeyRange { start: range.start, end }) {
-    if entries.size == max_entries {
-      rest = KeyRange { start: Edge<K>.after(entries[max_entries - 1].key), end: range.end }
-      return Page { entries, rest }
-    }
-
-    entries.push(Entry { key: found.key, value: found.value.value, weight: found.value.weight })
-  }
-
-  Page { entries, rest: if goes_on { KeyRange { start: end, end: range.end } } else { none } }
 }
 
 // Adds a request, and the weight that it gained or lost, to the load of the shard at this position.

@@ -232,6 +232,13 @@ test "a scan sees each entry once, though the shards change between its pages" {
   expect pages.flat_map(page => page) == List.filled_by(40, key => key)
 }
 
+test "a scan that's sent to another shard is refused, and changes nothing" {
+  var map = filled(3, 600, by_traffic)
+  before = copy map.shards()
+  route = map.directory().route(each(0, 2))
+  expect map.scan(route, KeyRange.inclusive(1, 2), 9) is :refused(_) and map.shards() == before
+}
+
 test "a scan is traffic for the entries that it returns, and the owner's visit isn't" {
   var map = filled(4, 1, by_traffic), seen = List<(Int, Text, Int)>()
   map.end_period()

@@ -1,6 +1,6 @@
 // A photo store, keyed by album and number, whose shards follow its size and its visitors.
 
-import shardmap { Bounds, Directory, Limits, ShardMap }
+import shardmap { Bounds, Directory, KeyRange, Limits, ShardMap }
 
 type Photos = ShardMap<Text, Text>
 
@@ -59,4 +59,13 @@ fn main() {
   photos.end_period()
   photos.end_period()
   show("Two albums are deleted, and the visitors have left", photos)
+
+  var rest = some(KeyRange<Text>.all()), names = List<Text>()
+  while rest is some(range) {
+    page = visitor.send_scan(range, route => photos.scan(route, range, 4))
+    for entry in page.entries { names.push(entry.key) }
+    rest = page.rest
+  }
+
+  Console.print("Still stored: {names.join(" ")}")
 }

@@ -15,7 +15,13 @@ type Caller = Int where 0 <= it < caller_count
 
 // What a caller does with a correction. One that's delayed arrives at a later `deliver`.
 type Habit = applies | loses | delays
-type Request = put(SmallAmount) | get | remove | scan(SmallKey)
+
+// A scan starts at this side of its request's key, and ends at a side of another.
+type Side = bottom | before | after | top
+type SmallPage = Int where 1 <= it <= key_count + 1
+data Scan { start: Side, end: Side, end_key: SmallKey, max_entries: SmallPage }
+
+type Request = put(SmallAmount) | get | remove | scan(Scan)
 
 type Step =
   | request(Caller, Habit, SmallKey, Request)
@@ -41,6 +47,19 @@ fn place(edge: Edge<Int>) -> Int {
     :after(key) => 4 * key + 3
     :top => 4 * key_count + 1
   }
+}
+
+fn Side.of_key(self, key: Int) -> Edge<Int> {
+  match self {
+    :bottom => :bottom
+    :before => :before(key)
+    :after => :after(key)
+    :top => :top
+  }
+}
+
+fn Scan.range(self, key: Int) -> KeyRange<Int> {
+  KeyRange { start: @start.of_key(key), end: @end.of_key(@end_key) }
 }
 
 fn holds(range: KeyRange<Int>, key: Int) -> Bool {
@@ -128,7 +147,7 @@ fn World.request(
     :put(weight) => @map.put(route, key, @steps_taken, weight)
     :get => @map.get(route, key)
     :remove => @map.remove(route, key)
-    :scan(last) => return @scan(route, key, last, owner)
+    :scan(scan) => return @scan(route, scan.range(key), scan.max_entries, owner)
   }
 
   match reply {
@@ -152,22 +171,28 @@ fn World.request(
 fn World.scan(
   edit self,
   route: Route,
-  first: SmallKey,
-  last: SmallKey,
+  range: KeyRange<Int>,
+  max_entries: SmallPage,
   owner: KeyRange<Int>,
 ) -> (Bool, Correction<Int>?) {
-  match @map.scan(route, KeyRange.inclusive(first, last), 3) {
+  match @map.scan(route, range, max_entries) {
     :refused(correction) => (false, correction)
     :done(page, correction) => {
       var wanted = List<(Int, Int, Amount)>()
-      for key in first..=last {
-        if @model.values[key] is some(value) { wanted.push((key, value, @model.loads[key].weight)) }
+      for key, stored in @model.values {
+        if stored is some(value) and holds(range, key) {
+          wanted.push((key, value, @model.loads[key].weight))
+        }
       }
 
-      expected = wanted.filter(entry => holds(owner, entry.0)).first_items(3).list()
+      expected = wanted.filter(entry => holds(owner, entry.0)).first_items(max_entries).list()
       expect page.entries.map(entry => (entry.key, entry.value, entry.weight)) == expected
       expect wanted[expected.size..]
         == wanted.filter(entry => page.rest is some(rest) and holds(rest, entry.0))
+      if page.rest is some(rest) {
+        expect place(range.start) < place(rest.start) < place(range.end) and rest.end == range.end
+      }
+
       for entry in expected { @model.count(entry.0) }
       (true, correction)
     }
@@ -175,13 +200,13 @@ fn World.scan(
 }
 
 fn World.call(edit self, caller: Caller, habit: Habit, key: SmallKey, request: Request) {
-  route = if request is :scan(last) {
-    @callers[caller].route_scan(KeyRange.inclusive(key, last))
+  (route, start) = if request is :scan(scan) {
+    (@callers[caller].route_scan(scan.range(key)), place(scan.range(key).start))
   } else {
-    @callers[caller].route(key)
+    (@callers[caller].route(key), 4 * key + 2)
   }
 
-  owner = @map.shards().first_where(shard => holds(shard.range, key)) else panic("a gap")
+  owner = @map.shards().last_where(shard => place(shard.range.start) <= start) else panic("a gap")
   was_current = route.version == @map.version()
   (is_served, correction) = @request(route, key, request, owner.range)
   expect is_served == (route.shard == owner.id)
@@ -290,7 +315,12 @@ test "the map agrees with the model through long runs" {
       5 => :limit_weight(key, other)
       6 => :limit_traffic(key, other, caller > 0)
       7..=9 => :deliver(caller)
-      10..=12 => :request(caller, habit, key, :scan(other))
+      10..=12 => :request(caller, habit, key, :scan(Scan {
+        start: Side.all[rng.below(4)],
+        end: Side.all[rng.below(4)],
+        end_key: other,
+        max_entries: 1 + rng.below(4),
+      }))
       13..=19 => :request(caller, habit, key, :get)
       20..=27 => :request(caller, habit, key, :remove)
       else => :request(caller, habit, key, :put(other * other / 12))
@@ -298,4 +328,25 @@ test "the map agrees with the model through long runs" {
   }
 
   expect world.map.version() > 20
+}
+
+test "every range is scanned as the model says, with pages of each size" {
+  // There's a gap at key 4, a key that's fenced off, and a shard (7, 8) that can hold no key.
+  var world = World.new()
+  world.step(:limit_traffic(0, 0, false))
+  for key, weight in [1, 1, 0, 1, 9, 3, 3, 12, 12, 1, 1, 1] {
+    if key != 4 { world.step(:request(0, :applies, key, :put(weight))) }
+  }
+
+  expect world.map.shards()
+    .any(shard => shard.range == KeyRange { start: :after(7), end: :before(8) })
+
+  start = each(Side.all)
+  end = each(Side.all)
+  max_entries = each(1, 2, 3, key_count + 1)
+  for key in 0..key_count {
+    for end_key in 0..key_count {
+      world.call(0, :applies, key, :scan(Scan { start, end, end_key, max_entries }))
+    }
+  }
 }
