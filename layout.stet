@@ -23,6 +23,9 @@ pub type Layout<K: Key + Ordered + Copy + Owned> {
   // Neither a merge nor anything else leaves a shard that qualifies for splitting.
   claim every shard in @shards { @rules.allow_load_of(shard) }
 
+  // Quiet neighbors are never left apart.
+  claim @rules.leave_no_merge_in(@shards)
+
   // An id stands for one range, now and from now on.
   claim are_named_well(@shards, @version)
   claim every pub method { follow_on(@shards, @version, old @shards, old @version) }
@@ -80,6 +83,33 @@ pub spec fn Rules.allow_edges_of(self, shard: Shard<K>) -> Bool {
 
 pub spec fn Rules.allow_load_of(self, shard: Shard<K>) -> Bool {
   @limits.are_met_by(shard.load) or @groups.forbid_cutting(shard.range)
+}
+
+pub spec fn Rules.leave_no_merge_in(self, shards: [Shard<K>]) -> Bool {
+  every at in 1..shards.size {
+    not @limits.call_for_merging(shards[at - 1].load, shards[at].load)
+  }
+}
+
+// Whether a shard is within the upper limits but isn't quiet, so that it has no reason to change.
+pub spec fn Rules.find_steady(self, load: Load) -> Bool {
+  @limits.are_met_by(load) and not @limits.find_quiet(load)
+}
+
+// Whether each earlier shard that's steady, by the load on its range now, is still there.
+pub spec fn Rules.keep_steady_shards<K: Key + Ordered + Copy + Owned, V: Copy + Owned>(
+  self,
+  shards: [Shard<K>],
+  earlier_shards: [Shard<K>],
+  contents: Contents<K, V>,
+) -> Bool {
+  every earlier in earlier_shards {
+    every load: Load {
+      if contents.has_load(earlier.range, load) and @find_steady(load) {
+        any shard in shards { shard.id == earlier.id and shard.range == earlier.range }
+      }
+    }
+  }
 }
 
 // A shard qualifies for splitting if it's over an upper limit, and has somewhere to be cut.
@@ -173,6 +203,7 @@ pub fn Layout.set_load<K: Key + Ordered + Copy + Owned, V: Copy + Owned>(
   }
 
   claim have_true_loads(@shards, contents)
+  claim @rules.keep_steady_shards(@shards, old @shards, contents)
 
   @shards[at].load = load
 
@@ -196,6 +227,7 @@ pub fn Layout.end_period<K: Key + Ordered + Copy + Owned, V: Copy + Owned>(
   }
 
   claim have_true_loads(@shards, contents)
+  claim @rules.keep_steady_shards(@shards, old @shards, contents)
 
   for edit shard in @shards {
     shard.load = Load { weight: shard.load.weight, last_traffic: shard.load.traffic }
@@ -211,6 +243,7 @@ pub fn Layout.set_limits<K: Key + Ordered + Copy + Owned, V: Copy + Owned>(
 ) {
   proved require have_true_loads(@shards, contents)
   claim have_true_loads(@shards, contents)
+  claim @rules.keep_steady_shards(@shards, old @shards, contents)
 
   @rules.limits = limits
   rebalance(edit @shards, edit @version, 0, @shards.size, @rules, contents)
@@ -251,6 +284,7 @@ pub fn Layout.release<K: Key + Ordered + Copy + Owned, V: Copy + Owned>(
 ) -> Bool {
   proved require have_true_loads(@shards, contents)
   claim have_true_loads(@shards, contents)
+  claim @rules.keep_steady_shards(@shards, old @shards, contents)
   claim result == (old self).rules.groups.has((first, last))
   claim every group: (K, K) {
     @rules.groups.has(group) == ((old self).rules.groups.has(group) and group != (first, last))
@@ -286,7 +320,16 @@ fn rebalance<K: Key + Ordered + Copy + Owned, V: Copy + Owned>(
   proved require 0 <= from < to <= shards.size and cover_all_keys(shards)
   proved require every shard in shards { rules.allow_edges_of(shard) }
   proved require every at, shard in shards { from <= at < to or rules.allow_load_of(shard) }
+  proved require every at in 1..shards.size {
+    from <= at <= to or not rules.limits.call_for_merging(shards[at - 1].load, shards[at].load)
+  }
+
   proved require are_named_well(shards, version) and have_true_loads(shards, contents)
+  claim rules.leave_no_merge_in(shards)
+  claim every shard in old shards {
+    if rules.find_steady(shard.load) { shards.has(shard) }
+  }
+
   claim have_true_loads(shards, contents)
   claim are_named_well(shards, version) and follow_on(shards, version, old shards, old version)
   claim cover_all_keys(shards)
@@ -304,6 +347,16 @@ fn rebalance<K: Key + Ordered + Copy + Owned, V: Copy + Owned>(
         and run.leads_to(shards[at - 1].range.end)
     }
 
+    invariant every i in low..at {
+      if rules.find_steady(shards[i].load) { run.shards.has(shards[i]) }
+    }
+
+    // The two neighbors don't split, so they can't become quiet enough to merge with the next ones.
+    invariant if at > low and low < from { run.shards[0].load.is_at_least(shards[low].load) }
+    invariant if at > to {
+      run.shards[run.shards.size - 1].load.is_at_least(shards[to].load)
+    }
+
     run.add_splitting(shards[at], rules, contents)
   }
 
@@ -316,6 +369,7 @@ type Run<K: Key + Ordered + Copy + Owned> { shards: List<Shard<K>>, version: Ver
 
 spec fn Run.obeys(self, rules: Rules<K>) -> Bool {
   are_linked(@shards)
+    and rules.leave_no_merge_in(@shards)
     and every shard in @shards { rules.allow_edges_of(shard) and rules.allow_load_of(shard) }
 }
 
@@ -326,7 +380,23 @@ spec fn Run.leads_to(self, edge: Edge<K>) -> Bool {
 // Whether this is the earlier run, carried on to the end of the range.
 spec fn Run.extends(self, earlier: Run<K>, range: KeyRange<K>) -> Bool {
   start = if earlier.shards.size == 0 { range.start } else { earlier.shards[0].range.start }
-  @shards.size > 0 and @shards[0].range.start == start and @leads_to(range.end)
+  @shards.size > 0
+    and @shards[0].range.start == start
+    and @leads_to(range.end)
+    and (earlier.shards.size == 0 or @shards[0].load.is_at_least(earlier.shards[0].load))
+}
+
+// Whether the shard was added in one piece, by itself or as a part of the last one.
+spec fn Run.took_whole(self, shard: Shard<K>, earlier: Run<K>) -> Bool {
+  @shards.size > 0
+    and @shards[@shards.size - 1].load.is_at_least(shard.load)
+    and (earlier.shards.size > 0 or @shards[0].load == shard.load)
+}
+
+spec fn Run.keeps_steady(self, earlier_shards: [Shard<K>], rules: Rules<K>) -> Bool {
+  every shard in earlier_shards {
+    if rules.find_steady(shard.load) { @shards.has(shard) }
+  }
 }
 
 // Adds a shard, in as many parts as it needs.
@@ -344,6 +414,8 @@ fn Run.add_splitting<K: Key + Ordered + Copy + Owned, V: Copy + Owned>(
   claim @obeys(rules) and @extends(old self, (old shard).range)
   claim are_named_well(@shards, @version)
     and follow_on(@shards, @version, old @shards + [old shard], old @version)
+  claim if rules.allow_load_of(old shard) { @took_whole(old shard, old self) }
+  claim @keeps_steady(old @shards + [old shard], rules)
 
   measure = rules.reason_to_split(shard) else return @add_merging(shard, rules, contents)
   cut = best_cut(shard, measure, rules.groups, contents)
@@ -372,6 +444,8 @@ fn Run.add_merging<K: Key + Ordered + Copy + Owned, V: Copy + Owned>(
   claim @obeys(rules) and @extends(old self, (old shard).range)
   claim are_named_well(@shards, @version)
     and follow_on(@shards, @version, old @shards + [old shard], old @version)
+  claim @took_whole(old shard, old self)
+  claim @keeps_steady(old @shards + [old shard], rules)
 
   last = @shards.size - 1
   if last >= 0 and rules.limits.allow_merging(@shards[last].load, shard.load) {

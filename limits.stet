@@ -16,6 +16,10 @@ pub fn Load.plus(self, other: Load) -> Load {
   }
 }
 
+pub spec fn Load.is_at_least(self, other: Load) -> Bool {
+  @weight >= other.weight and @traffic >= other.traffic and @last_traffic >= other.last_traffic
+}
+
 // A shard that's over the upper limit splits. One that's at or under the lower limit may merge.
 pub data Bounds { lower: Amount, upper: Amount } where lower <= upper
 
@@ -38,6 +42,28 @@ pub spec fn Limits.are_met_by(self, load: Load) -> Bool {
     and (if @traffic is some(bounds) { load.traffic <= bounds.upper } else { true })
 }
 
+pub spec fn Limits.find_quiet(self, load: Load) -> Bool {
+  load.weight <= @weight.lower
+    and if @traffic is some(bounds) {
+      load.traffic <= bounds.lower and load.last_traffic <= bounds.lower
+    } else {
+      true
+    }
+}
+
+// Two neighbors are due to merge if both are quiet, and together they're within the upper limits.
+pub spec fn Limits.call_for_merging(self, left: Load, right: Load) -> Bool {
+  @find_quiet(left)
+    and @find_quiet(right)
+    and left.weight + right.weight <= @weight.upper
+    and if @traffic is some(bounds) {
+      left.traffic + right.traffic <= bounds.upper
+        and left.last_traffic + right.last_traffic <= bounds.upper
+    } else {
+      true
+    }
+}
+
 // Says which upper limit the load is over, if any. If it's over both, weight comes first.
 internal fn Limits.exceeded_by(self, load: Load) -> Measure? {
   claim (result is none) == @are_met_by(load)
@@ -50,6 +76,8 @@ internal fn Limits.exceeded_by(self, load: Load) -> Measure? {
 // Whether two neighbors are both quiet, and would be within the upper limits together. The last
 // period counts too, or else every shard would look quiet at the start of a new one.
 internal fn Limits.allow_merging(self, left: Load, right: Load) -> Bool {
+  claim result == @call_for_merging(left, right)
+
   if not @weight.allow_merging(left.weight, right.weight) { return false }
   bounds = @traffic else return true
   bounds.allow_merging(left.traffic, right.traffic)

@@ -30,6 +30,13 @@ pub proof fn is_never_parted<K: Key + Ordered + Copy + Owned>(
   }
 }
 
+// However a map came about, no two neighbors are still waiting to merge.
+pub proof fn has_merged<K: Key + Ordered + Copy + Owned>(map: ShardMap<K, Int>) {
+  claim every at in 1..map.shards().size {
+    not map.limits().call_for_merging(map.shards()[at - 1].load, map.shards()[at].load)
+  }
+}
+
 pub type Change<K: Key + Ordered + Copy + Owned> =
   | put(Route, K, Int, Amount)
   | get(Route, K)
@@ -123,9 +130,10 @@ fn use_rules<K: Key + Ordered + Copy + Owned>(
   var map = ShardMap<K, Int>.new(limits)
   for change in changes { make(edit map, change) }
 
-  // Nothing needs these two, but citing them is what has them proved for this type of key.
+  // Nothing needs these, but citing them is what has them proved for this type of key.
   proof has_one_owner(map, keys[0])
   proof is_never_parted(map, keys[0], keys[1], keys[2], keys[3])
+  proof has_merged(map)
 
   var caller = map.directory()
   catch_up(edit map, edit caller, changes, keys[0], keys[1])

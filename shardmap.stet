@@ -53,6 +53,11 @@ pub type ShardMap<K: Key + Ordered + Copy + Owned, V: Copy + Owned> {
     follow_on(@shards(), @version(), (old self).shards(), (old self).version())
   }
 
+  // Only a shard that's over an upper limit or quiet is replaced, unless a new group spans it.
+  claim every pub method except [keep_together] {
+    @layout.rules.keep_steady_shards(@shards(), (old self).shards(), @contents)
+  }
+
   // Splitting and merging never touch an entry, and never forget a group.
   claim every pub method except [put, remove] {
     identical(@contents.stored, (old self).contents.stored)
