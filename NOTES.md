@@ -19,9 +19,15 @@
 5. A request made with an outdated directory returns a correction that brings it up to date.
 6. Splitting and merging never lose, repeat or change an entry.
 7. No shard stays over an upper limit if it could be split.
+8. A shard splits as near to its midpoint of load as its keys and groups allow.
+9. Quiet neighbors that fit together are merged, and no others are.
+10. A scan returns each entry of its range once, in key order.
 
 ## Other rules
 - A shard that's over both upper limits is cut at its midpoint of weight first.
+- A cut leaves as little as it can on its fuller side. Of cuts that tie, one that leaves the upper
+  side at least as full comes first, and then the one that's nearest to the midpoint.
+- If a shard could merge with either neighbor, it takes the one with the lower keys.
 - A request that's refused, or that fails, isn't counted as traffic. One that finds nothing is.
 - Shard ids and versions only grow, but they skip numbers.
 - A directory always takes a correction that lists every shard, even an older one, since the map may

@@ -3,8 +3,8 @@
 // These are kept in key order for the whole map, and a shard owns a range of them. So a split or a
 // merge moves nothing, and can't lose anything.
 
-import sorted { Iter, SortedMap, has_entry, is_ascending }
-import ./keyspace { KeyRange }
+import sorted { Entry, Iter, SortedMap, has_entry, is_ascending }
+import ./keyspace { Edge, KeyRange }
 import ./limits { Amount, Load, Measure }
 
 pub data Stored<V: Copy + Owned> { value: V, weight: Amount }
@@ -46,6 +46,26 @@ pub spec fn Contents.last_traffic_in(self, range: KeyRange<K>) -> Int {
   requests_in(@last_traffic, range)
 }
 
+internal spec fn Contents.amount_in(self, range: KeyRange<K>, measure: Measure) -> Int {
+  match measure {
+    :weight => @weight_in(range)
+    :traffic => @traffic_in(range)
+  }
+}
+
+// The load on whichever side of a cut has more.
+internal spec fn Contents.fuller_side(
+  self,
+  range: KeyRange<K>,
+  cut: Edge<K>,
+  measure: Measure,
+) -> Int {
+  max(
+    @amount_in(KeyRange { start: range.start, end: cut }, measure),
+    @amount_in(KeyRange { start: cut, end: range.end }, measure),
+  )
+}
+
 spec fn requests_in<K: Key + Ordered + Copy + Owned>(
   counts: SortedMap<K, Amount>,
   range: KeyRange<K>,
@@ -61,6 +81,85 @@ pub proof fn Contents.loads_add_up(self, lower: KeyRange<K>, upper: KeyRange<K>)
   claim @weight_in(both) == @weight_in(lower) + @weight_in(upper)
   claim @traffic_in(both) == @traffic_in(lower) + @traffic_in(upper)
   claim @last_traffic_in(both) == @last_traffic_in(lower) + @last_traffic_in(upper)
+}
+
+// A cut shares out a range's load, even if it's at one end.
+internal proof fn Contents.cut_shares_out(
+  self,
+  range: KeyRange<K>,
+  cut: Edge<K>,
+  measure: Measure,
+) {
+  require not cut.precedes(range.start), not range.end.precedes(cut)
+
+  spec below = @amount_in(KeyRange { start: range.start, end: cut }, measure)
+  spec above = @amount_in(KeyRange { start: cut, end: range.end }, measure)
+  claim below >= 0 and above >= 0 and below + above == @amount_in(range, measure)
+}
+
+// A range has at least the load of any range inside it.
+internal proof fn Contents.part_has_less(
+  self,
+  part: KeyRange<K>,
+  whole: KeyRange<K>,
+  measure: Measure,
+) {
+  require not part.start.precedes(whole.start), not whole.end.precedes(part.end)
+  claim 0 <= @amount_in(part, measure) <= @amount_in(whole, measure)
+}
+
+// Of the cuts on one side of the keys around the midpoint, the nearest is the most even.
+internal proof fn Contents.cuts_worsen_outward(
+  self,
+  range: KeyRange<K>,
+  key: K,
+  middle: KeyRange<K>,
+  measure: Measure,
+) {
+  spec whole = @amount_in(range, measure)
+  spec below = @amount_in(KeyRange { start: range.start, end: middle.start }, measure)
+  spec above = @amount_in(KeyRange { start: middle.end, end: range.end }, measure)
+
+  require middle.has(key),
+    not middle.start.precedes(range.start),
+    not range.end.precedes(middle.end)
+  require @amount_in(KeyRange { start: range.start, end: :before(key) }, measure) <= whole / 2
+  require @amount_in(KeyRange { start: range.start, end: :after(key) }, measure) > whole / 2
+
+  claim @fuller_side(range, middle.start, measure) == whole - below
+  claim @fuller_side(range, middle.end, measure) == whole - above
+  claim every cut: Edge<K> {
+    if not middle.start.precedes(cut) { @fuller_side(range, cut, measure) >= whole - below }
+  } by {
+    @part_has_less(
+      KeyRange { start: middle.start, end: range.end },
+      KeyRange { start: cut, end: range.end },
+      measure,
+    )
+  }
+
+  claim every cut: Edge<K> {
+    if not cut.precedes(middle.end) { @fuller_side(range, cut, measure) >= whole - above }
+  } by {
+    @part_has_less(
+      KeyRange { start: range.start, end: middle.end },
+      KeyRange { start: range.start, end: cut },
+      measure,
+    )
+  }
+
+  @cut_shares_out(range, middle.start, measure)
+  @cut_shares_out(range, middle.end, measure)
+  @part_has_less(
+    KeyRange { start: range.start, end: middle.start },
+    KeyRange { start: range.start, end: :before(key) },
+    measure,
+  )
+  @part_has_less(
+    KeyRange { start: range.start, end: :after(key) },
+    KeyRange { start: range.start, end: middle.end },
+    measure,
+  )
 }
 
 pub fn Contents.new() -> Contents<K, V> {
@@ -153,10 +252,14 @@ pub fn Contents.load_in(self, range: KeyRange<K>) -> Load {
   }
 }
 
-// Returns a key in the range that has at most half of its load on each side. `load` is the range's
-// own, and this measure of it mustn't be 0.
+// Returns a key in the range that has at most half of its load on each side.
 internal fn Contents.midpoint(self, range: KeyRange<K>, load: Load, measure: Measure) -> K {
+  proved require @has_load(range, load) and load.amount(measure) > 0
+
+  spec half = load.amount(measure) / 2
   claim range.has(result)
+  claim @amount_in(KeyRange { start: range.start, end: :before(result) }, measure) <= half
+  claim @amount_in(KeyRange { start: range.start, end: :after(result) }, measure) > half
 
   match measure {
     :weight => key_past(load.weight / 2, inside(@stored, range), stored => stored.weight)
@@ -179,16 +282,44 @@ fn key_past<K: Key + Ordered + Copy + Owned, T>(
   items: Iter<K, T>,
   amount_of: fn(T) -> Amount,
 ) -> K {
-  proved require items.is_valid()
-  claim any item in items.entries() { item.key == result }
+  proved require items.is_valid() and not items.is_reversed()
 
+  spec all = items.entries()
+  claim any item in all { item.key == result }
+  claim all.sum(item => if item.key < result { amount_of(item.value) } else { 0 }) <= mark
+  claim all.sum(item => if item.key <= result { amount_of(item.value) } else { 0 }) > mark
+
+  proof items.is_ascending_when_valid()
   var left = mark
-  for item in copy items {
+  for at, item in copy items {
+    invariant _rest.is_valid() and not _rest.is_reversed()
+    invariant 0 <= at <= all.size and identical(_rest.entries(), all[at..])
+    invariant 0 <= left and left == mark - all[..at].sum(passed => amount_of(passed.value))
+
+    prove at < all.size and identical(item, all[at])
     left -= amount_of(item.value)
-    if left < 0 { return item.key }
+    if left < 0 {
+      proof sum_up_to(all, at, amount_of)
+      return item.key
+    }
   }
 
   panic("a shard's load is more than its contents")
+}
+
+// In key order, the entries with smaller keys than one are those that come before it.
+proof fn sum_up_to<K: Key + Ordered, T>(all: [Entry<K, T>], at: Int, amount_of: fn(T) -> Amount) {
+  require is_ascending(all), 0 <= at < all.size
+
+  spec key = all[at].key
+  spec before = all[..at].sum(item => amount_of(item.value))
+  claim all.sum(item => if item.key < key { amount_of(item.value) } else { 0 }) == before
+  claim all.sum(item => if item.key <= key { amount_of(item.value) } else { 0 })
+    == before + amount_of(all[at].value)
+
+  prove every i, item in all {
+    (item.key < key) == (i < at) and (item.key <= key) == (i <= at)
+  }
 }
 
 fn inside<K: Key + Ordered + Copy + Owned, T>(

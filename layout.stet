@@ -467,10 +467,20 @@ fn best_cut<K: Key + Ordered + Copy + Owned, V: Copy + Owned>(
 ) -> Edge<K> {
   proved require not groups.are_separated_by(shard.range.start)
   proved require not groups.are_separated_by(shard.range.end) and not groups.is_unit(shard.range)
+  proved require contents.has_load(shard.range, shard.load) and shard.load.amount(measure) > 0
   claim shard.range.is_cut_by(result) and not groups.are_separated_by(result)
+  claim every other: Edge<K> {
+    if shard.range.is_cut_by(other) and not groups.are_separated_by(other) {
+      contents.fuller_side(shard.range, result, measure)
+        <= contents.fuller_side(shard.range, other, measure)
+    }
+  }
 
   range = shard.range
-  middle = groups.unit_around(contents.midpoint(range, shard.load, measure))
+  key = contents.midpoint(range, shard.load, measure)
+  middle = groups.unit_around(key)
+  prove not middle.start.precedes(range.start) and not range.end.precedes(middle.end)
+  proof contents.cuts_worsen_outward(range, key, middle, measure)
   if middle.start == range.start { return middle.end }
   if middle.end == range.end { return middle.start }
 

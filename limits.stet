@@ -67,6 +67,7 @@ pub spec fn Limits.call_for_merging(self, left: Load, right: Load) -> Bool {
 // Says which upper limit the load is over, if any. If it's over both, weight comes first.
 internal fn Limits.exceeded_by(self, load: Load) -> Measure? {
   claim (result is none) == @are_met_by(load)
+  claim (result == :weight) == (load.weight > @weight.upper)
 
   if load.weight > @weight.upper { return :weight }
   if @traffic is some(bounds) and load.traffic > bounds.upper { return :traffic }

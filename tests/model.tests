@@ -115,6 +115,67 @@ fn Model.is_content_with(self, shards: [Shard<Int>]) -> Bool {
   true
 }
 
+// Tries every cut, and takes the one that leaves the least on its fuller side. Ties go as NOTES.md
+// says.
+fn Model.best_cut(self, range: KeyRange<Int>) -> Edge<Int> {
+  by_weight = @load_of(range).weight > @limits.weight.upper
+  var cuts = List<(Edge<Int>, Int, Int)>()
+  for key in 0..key_count {
+    for cut in [Edge<Int>.before(key), :after(key)] {
+      if not (place(range.start) < place(cut) < place(range.end)) or @separates(place(cut)) {
+        continue
+      }
+
+      below = @load_of(KeyRange { start: range.start, end: cut })
+      above = @load_of(KeyRange { start: cut, end: range.end })
+      cuts.push(
+        if by_weight {
+          (cut, below.weight, above.weight)
+        } else {
+          (cut, below.traffic, above.traffic)
+        }
+      )
+    }
+  }
+
+  best = cuts.min_by(((cut, below, above)) => {
+    if below <= above { (above, 0, -place(cut)) } else { (below, 1, place(cut)) }
+  })
+
+  best?.0 else panic("there's nowhere to cut")
+}
+
+fn Model.split(self, range: KeyRange<Int>) -> List<KeyRange<Int>> {
+  if not @must_split(range) { return [range] }
+  cut = @best_cut(range)
+  @split(KeyRange { start: range.start, end: cut })
+    + @split(KeyRange { start: cut, end: range.end })
+}
+
+// Returns the ranges that these shards have to become. It drops the boundaries that part a group,
+// makes every split, and then makes the lowest merge that's due until none is.
+fn Model.reshape(self, shards: [Shard<Int>]) -> List<KeyRange<Int>> {
+  var ranges = List<KeyRange<Int>>(), start = Edge<Int>.bottom
+  for shard in shards {
+    if @separates(place(shard.range.end)) { continue }
+    ranges.append(@split(KeyRange { start, end: shard.range.end }))
+    start = shard.range.end
+  }
+
+  var at = 1
+  while at < ranges.size {
+    if @must_merge(ranges[at - 1], ranges[at]) {
+      upper = ranges.remove(at)
+      ranges[at - 1].end = upper.end
+      at = 1
+    } else {
+      at += 1
+    }
+  }
+
+  ranges
+}
+
 fn Model.count(edit self, key: Int) {
   if @limits.traffic is not none { @loads[key].traffic += 1 }
 }
@@ -254,6 +315,8 @@ fn World.step(edit self, step: Step) {
       @map.set_limits(@model.limits)
     }
   }
+
+  expect @map.shards().map(shard => shard.range) == @model.reshape(before)
 
   // Shards change only when they have to, and an old id never gets another range.
   expect (@map.version() == version) == @model.is_content_with(before)
