@@ -10,13 +10,18 @@
   moved out of the way at once. We don't refuse the declaration.
 - **What if one key, or one inseparable group, is over an upper limit by itself?** The write is
   accepted, and the key or group gets a shard of its own, which stays over the limit.
+- **Does a directory outlive its map?** We take it that it needn't. A route doesn't say which map it
+  was made for, so a rebuilt map can take an old directory for a current one and not correct it.
+  Writes still reach only the shard that owns the key. To close that, each map would need an
+  identity from its owner, sent in every route and correction.
 
 ## Rules that must always hold
 1. Every possible key belongs to exactly one shard: there are no gaps and no overlaps.
 2. Keys that I declared inseparable are always in the same shard.
 3. A merge never makes a shard that qualifies for splitting.
 4. However old my directory is, my write goes to the shard that owns the key, or changes nothing.
-5. A request made with an outdated directory returns a correction that brings it up to date.
+5. A request made with an outdated directory of this map returns a correction that brings it up to
+   date.
 6. Splitting and merging never lose, repeat or change an entry.
 7. No shard stays over an upper limit if it could be split.
 8. A shard splits as near to its midpoint of load as its keys and groups allow.

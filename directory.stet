@@ -77,19 +77,47 @@ fn shard_at<K: Key + Ordered + Copy + Owned>(starts: [Start<K>], key: K) -> Shar
   starts[at].shard
 }
 
+// Whether the start at this position is the last one that the edge doesn't precede.
+spec fn is_last_up_to<K: Key + Ordered + Copy + Owned>(
+  starts: [Start<K>],
+  at: Int,
+  edge: Edge<K>,
+) -> Bool {
+  0 <= at < starts.size
+    and not edge.precedes(starts[at].edge)
+    and (at + 1 == starts.size or edge.precedes(starts[at + 1].edge))
+}
+
+fn shard_from<K: Key + Ordered + Copy + Owned>(starts: [Start<K>], edge: Edge<K>) -> ShardId {
+  proved require rise_from_bottom(starts)
+  claim any at in 0..starts.size { is_last_up_to(starts, at, edge) }
+  claim every at, start in starts {
+    if is_last_up_to(starts, at, edge) { result == start.shard }
+  }
+
+  at = starts.partition_point(start => not edge.precedes(start.edge)) - 1
+  starts[at].shard
+}
+
+// Returns the shard that this copy names for a scan from this edge.
+pub spec fn Directory.shard_from(self, edge: Edge<K>) -> ShardId { shard_from(@starts, edge) }
+
 // Returns a directory that knows nothing. The reply to its first request fills it in.
 pub fn Directory.new() -> Directory<K> {
   Directory { version: blank, starts: [Start { edge: :bottom, shard: blank }] }
 }
 
 pub fn Directory.route(self, key: K) -> Route {
+  claim result.version == @version and result.shard == @shard_from(:before(key))
+
   Route { version: @version, shard: shard_at(@starts, key) }
 }
 
 // Returns the route for a scan, which goes to the shard where its range starts.
 pub fn Directory.route_scan(self, range: KeyRange<K>) -> Route {
-  passed = @starts.partition_point(start => not range.start.precedes(start.edge))
-  Route { version: @version, shard: @starts[passed - 1].shard }
+  claim result.version == @version and result.shard == @shard_from(range.start)
+
+  Route { version: @version, shard: shard_from(@starts, range.start) }
 }
 
 // Returns the shards that this copy knows of, in key order.
@@ -108,13 +136,13 @@ pub fn Directory.apply(edit self, correction: Correction<K>) -> ignorable Bool {
   claim result
     == (correction.since == blank or correction.since <= old @version <= correction.version)
   claim if result { @version == correction.version } else { identical(self, old self) }
-  claim every key: K {
-    if result and correction.shards.any(listing => listing.range.has(key)) {
+  claim every edge: Edge<K> {
+    if result and any listing in correction.shards { listing.range.has_start(edge) } {
       any listing in correction.shards {
-        listing.range.has(key) and @route(key).shard == listing.id
+        listing.range.has_start(edge) and @shard_from(edge) == listing.id
       }
     } else {
-      correction.since == blank or @route(key).shard == (old self).route(key).shard
+      correction.since == blank or @shard_from(edge) == (old self).shard_from(edge)
     }
   }
 
@@ -180,9 +208,9 @@ fn Directory.receive<K: Key + Ordered + Copy + Owned, T: Owned>(
 fn assign<K: Key + Ordered + Copy + Owned>(edit starts: List<Start<K>>, listing: Listing<K>) {
   proved require rise_from_bottom(starts)
   claim rise_from_bottom(starts)
-  claim every key: K {
-    shard_at(starts, key)
-      == if listing.range.has(key) { listing.id } else { shard_at(old starts, key) }
+  claim every edge: Edge<K> {
+    shard_from(starts, edge)
+      == if listing.range.has_start(edge) { listing.id } else { shard_from(old starts, edge) }
   }
 
   range = listing.range

@@ -54,7 +54,7 @@ pub fn KeyRange.has(self, key: K) -> Bool { @start.is_below(key) and not @end.is
 
 // Whether a scan from this edge begins in the range. One from the very top begins in the last.
 pub spec fn KeyRange.has_start(self, start: Edge<K>) -> Bool {
-  not start.precedes(@start) and (start.precedes(@end) or @end is :top)
+  not start.precedes(@start) and (start.precedes(@end) or (@end is :top and @start is not :top))
 }
 
 // Whether a cut at this edge would leave a part of the range on each side.

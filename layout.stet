@@ -518,3 +518,17 @@ pub proof fn are_in_order<K: Key + Ordered + Copy + Owned>(shards: [Shard<K>]) {
 
   if shards.size > 1 { are_in_order(shards[..shards.size - 1]) }
 }
+
+// No two shards have a place in common.
+pub proof fn never_overlap<K: Key + Ordered + Copy + Owned>(shards: [Shard<K>]) {
+  require are_linked(shards)
+  claim every i, one in shards {
+    every j, other in shards {
+      every edge: Edge<K> {
+        if one.range.has_start(edge) and other.range.has_start(edge) { i == j }
+      }
+    }
+  }
+
+  are_in_order(shards)
+}

@@ -3,7 +3,10 @@
 // Generic code is proved for the types that it's used with, which the last functions here choose.
 
 import ./layout { are_in_order, follow_on }
-import ./shardmap { Amount, Directory, KeyRange, Limits, PageSize, Route, ShardMap }
+import ./shardmap {
+  Amount, Correction, Directory, Edge, KeyRange, Limits, PageSize, Reply, Route, ShardMap, TooHeavy,
+  Version,
+}
 
 // Every key is in one shard, and in no other.
 pub proof fn has_one_owner<K: Key + Ordered + Copy + Owned>(map: ShardMap<K, Int>, key: K) {
@@ -37,29 +40,100 @@ pub proof fn has_merged<K: Key + Ordered + Copy + Owned>(map: ShardMap<K, Int>) 
   }
 }
 
+pub type Request<K: Key + Ordered + Copy + Owned> =
+  | put(K, Int, Amount)
+  | get(K)
+  | remove(K)
+  | scan(KeyRange<K>, PageSize)
+
 pub type Change<K: Key + Ordered + Copy + Owned> =
-  | put(Route, K, Int, Amount)
-  | get(Route, K)
-  | remove(Route, K)
-  | scan(Route, KeyRange<K>, PageSize)
+  | request(Route, Request<K>)
   | end_period
   | keep_together(K, K)
   | release(K, K)
   | set_limits(Limits)
+  | ask_for_correction(Version)
 
-fn make<K: Key + Ordered + Copy + Owned>(edit map: ShardMap<K, Int>, change: Change<K>) {
+// Makes a request of any kind, and returns its reply without the answer.
+fn ask<K: Key + Ordered + Copy + Owned>(
+  edit map: ShardMap<K, Int>,
+  route: Route,
+  request: Request<K>,
+) -> Reply<K, ()> fails TooHeavy {
   claim follow_on(map.shards(), map.version(), (old map).shards(), (old map).version())
+  claim if succeeds { map.corrects(result, route) } else { request is :put(_, _, _) }
+
+  match request {
+    :put(key, value, weight) => without_answer(map.put(route, key, value, weight))
+    :get(key) => without_answer(map.get(route, key))
+    :remove(key) => without_answer(map.remove(route, key))
+    :scan(range, max_entries) => without_answer(map.scan(route, range, max_entries))
+  }
+}
+
+fn without_answer<K: Key + Ordered + Copy + Owned, T: Owned>(reply: Reply<K, T>) -> Reply<K, ()> {
+  match reply {
+    :done(_, correction) => :done((), correction)
+    :refused(correction) => :refused(correction)
+  }
+}
+
+fn correction_in<K: Key + Ordered + Copy + Owned>(reply: Reply<K, ()>) -> Correction<K>? {
+  match reply {
+    :done(_, correction) => correction
+    :refused(correction) => correction
+  }
+}
+
+// Makes a call of any kind, and returns any correction that the map gives out.
+fn make<K: Key + Ordered + Copy + Owned>(
+  edit map: ShardMap<K, Int>,
+  change: Change<K>,
+) -> Correction<K>? {
+  claim follow_on(map.shards(), map.version(), (old map).shards(), (old map).version())
+  claim if result is some(correction) { is_still_true(correction, map) }
 
   match change {
-    :put(by, at, value, weight) => _ = map.put(by, at, value, weight) catch _ { return }
-    :get(by, at) => _ = map.get(by, at)
-    :remove(by, at) => _ = map.remove(by, at)
-    :scan(by, range, max_entries) => _ = map.scan(by, range, max_entries)
+    :request(route, request) => {
+      reply = ask(edit map, route, request) catch _ { return none }
+      proof are_in_order(map.shards())
+      return correction_in(reply)
+    }
+    :ask_for_correction(version) => {
+      proof are_in_order(map.shards())
+      return map.correction_since(version)
+    }
     :end_period => map.end_period()
     :keep_together(one, other) => map.keep_together(one, other)
     :release(one, other) => _ = map.release(one, other)
     :set_limits(limits) => map.set_limits(limits)
   }
+
+  none
+}
+
+// Whether a correction is right about those shards of its version that are still there.
+spec fn is_still_true<K: Key + Ordered + Copy + Owned>(
+  correction: Correction<K>,
+  map: ShardMap<K, Int>,
+) -> Bool {
+  correction.version <= map.version()
+    and (every shard in map.shards() {
+      if correction.since < shard.id <= correction.version {
+        any listing in correction.shards { listing.range == shard.range }
+      }
+    })
+    and every shard in map.shards() {
+      every listing in correction.shards {
+        every edge: Edge<K> {
+          if shard.id <= correction.version
+              and shard.range.has_start(edge)
+              and listing.range.has_start(edge) {
+            listing.id == shard.id
+          }
+        }
+      }
+    }
 }
 
 // A caller learns of a shard, and then anything at all happens to the map. If a write in that
@@ -83,7 +157,7 @@ fn write_late<K: Key + Ordered + Copy + Owned>(
       if shard.id == known.id { shard.range == known.range }
     }
 
-    make(edit map, change)
+    _ = make(edit map, change)
   }
 
   reply = if is_removal {
@@ -95,55 +169,106 @@ fn write_late<K: Key + Ordered + Copy + Owned>(
   reply is :done(_, _)
 }
 
-// A caller's directory is current, and then anything at all happens to the map. The reply to one
-// request, about any key, makes it right about every key again.
+// A correction that the map has given out can reach a caller at any later time, or never, or twice.
+pub type Event<K: Key + Ordered + Copy + Owned> = change(Change<K>) | arrival(Size)
+
+// Anything at all happens to the map, and any of its corrections reach a caller in any order. Then
+// the reply to one request, of any kind, makes the caller right about every key and every scan.
 fn catch_up<K: Key + Ordered + Copy + Owned>(
   edit map: ShardMap<K, Int>,
   edit caller: Directory<K>,
-  changes: [Change<K>],
-  asked: K,
-  other: K,
+  events: [Event<K>],
+  request: Request<K>,
+) fails TooHeavy {
+  proved require map.is_followed_by(caller)
+  claim if succeeds { is_current(caller, map) } else { request is :put(_, _, _) }
+  claim map.is_followed_by(caller)
+
+  var given_out = List<Correction<K>>()
+  for event in events {
+    invariant map.is_followed_by(caller)
+    invariant every correction in given_out { is_still_true(correction, map) }
+
+    match event {
+      :change(change) => if make(edit map, change) is some(correction) {
+        given_out.push(correction)
+      }
+      :arrival(at) => if given_out.get(at) is some(correction) {
+        deliver(correction, edit caller, map)
+      }
+    }
+  }
+
+  route = match request {
+    :put(key, _, _) | :get(key) | :remove(key) => caller.route(key)
+    :scan(range, _) => caller.route_scan(range)
+  }
+
+  reply = ask(edit map, route, request)
+  proof are_in_order(map.shards())
+  if correction_in(reply) is some(correction) { deliver(correction, edit caller, map) }
+}
+
+spec fn is_current<K: Key + Ordered + Copy + Owned>(
+  caller: Directory<K>,
+  map: ShardMap<K, Int>,
+) -> Bool {
+  caller.version == map.version()
+    and (every key: K { caller.route(key).shard == map.shard_of(key).id })
+    and every range: KeyRange<K> {
+      caller.route_scan(range).shard == map.shard_from(range.start).id
+    }
+}
+
+fn deliver<K: Key + Ordered + Copy + Owned>(
+  correction: Correction<K>,
+  edit caller: Directory<K>,
+  map: ShardMap<K, Int>,
 ) {
-  claim if (old caller).version == (old map).version()
-      and (old caller).route(other).shard == (old map).shard_of(other).id {
-    caller.version == map.version() and caller.route(other).shard == map.shard_of(other).id
+  proved require map.is_followed_by(caller) and is_still_true(correction, map)
+  claim map.is_followed_by(caller)
+  claim if correction.version == map.version()
+      and (correction.since == 0 or correction.since == (old caller).version) {
+    caller.version == map.version()
   }
 
-  for change in changes { make(edit map, change) }
-
-  reply = map.put(caller.route(asked), asked, 0, weight: 0) catch _ {
-    panic("a weight of 0 always fits")
-  }
-
-  prove follow_on(map.shards(), map.version(), (old map).shards(), (old map).version())
-  match reply {
-    :done(_, none) => {}
-    :done(_, some(correction)) | :refused(correction) => caller.apply(correction)
-  }
+  caller.apply(correction)
 }
 
 fn use_rules<K: Key + Ordered + Copy + Owned>(
   limits: Limits,
   changes: [Change<K>],
+  events: [Event<K>],
   keys: [K; 4],
 ) -> Bool {
   var map = ShardMap<K, Int>.new(limits)
-  for change in changes { make(edit map, change) }
+  for change in changes { _ = make(edit map, change) }
 
   // Nothing needs these, but citing them is what has them proved for this type of key.
   proof has_one_owner(map, keys[0])
   proof is_never_parted(map, keys[0], keys[1], keys[2], keys[3])
   proof has_merged(map)
 
-  var caller = map.directory()
-  catch_up(edit map, edit caller, changes, keys[0], keys[1])
+  var kept = map.directory(), blank = Directory<K>.new()
+  catch_up(edit map, edit kept, events, :get(keys[0])) catch _ { return false }
+  catch_up(edit map, edit blank, events, :get(keys[0])) catch _ { return false }
   write_late(edit map, 0, changes, keys[0], true)
 }
 
-pub fn with_int_keys(limits: Limits, changes: [Change<Int>], keys: [Int; 4]) -> Bool {
-  use_rules(limits, changes, keys)
+pub fn with_int_keys(
+  limits: Limits,
+  changes: [Change<Int>],
+  events: [Event<Int>],
+  keys: [Int; 4],
+) -> Bool {
+  use_rules(limits, changes, events, keys)
 }
 
-pub fn with_text_keys(limits: Limits, changes: [Change<Text>], keys: [Text; 4]) -> Bool {
-  use_rules(limits, changes, keys)
+pub fn with_text_keys(
+  limits: Limits,
+  changes: [Change<Text>],
+  events: [Event<Text>],
+  keys: [Text; 4],
+) -> Bool {
+  use_rules(limits, changes, events, keys)
 }

@@ -11,7 +11,7 @@ pub module
 import ./contents { weight_of }
 import ./directory
 import ./keyspace
-import ./layout { Layout, are_in_order, follow_on, have_true_loads }
+import ./layout { Layout, are_in_order, follow_on, have_true_loads, never_overlap }
 import ./limits
 import ./pages { read_page }
 
@@ -96,6 +96,18 @@ pub spec fn ShardMap.corrects<K: Key + Ordered + Copy + Owned, V: Copy + Owned, 
     :done(_, none) => route.version == @version()
     :done(_, some(correction)) | :refused(correction) => @layout.is_described_by(correction)
       and (correction.since == route.version or correction.since == directory.blank)
+  }
+}
+
+// Whether a directory is right about each shard that's no newer than it is. That's true of a blank
+// one, and stays true while it takes only this map's corrections, however late they come.
+pub spec fn ShardMap.is_followed_by(self, caller: Directory<K>) -> Bool {
+  caller.version <= @version() and every shard in @shards() {
+    every edge: Edge<K> {
+      if shard.id <= caller.version and shard.range.has_start(edge) {
+        caller.shard_from(edge) == shard.id
+      }
+    }
   }
 }
 
@@ -338,15 +350,20 @@ pub fn ShardMap.each_in<K: Key + Ordered + Copy + Owned, V: Copy + Owned, E>(
 
 // Returns what a directory of this version lacks, or none if it's current.
 pub fn ShardMap.correction_since(self, version: Version) -> Correction<K>? {
+  claim @corrects(Reply<K, ()>.done((), result), Route { version, shard: directory.blank })
+
   if version == @layout.version { none } else { @layout.correction_since(version) }
 }
 
 // Returns a current directory, for a caller to keep.
 pub fn ShardMap.directory(self) -> Directory<K> {
-  claim result.version == @version()
+  claim result.version == @version() and @is_followed_by(result)
   claim every key: K { result.route(key).shard == @shard_of(key).id }
 
   var current = Directory<K>.new()
   current.apply(@layout.correction_since(directory.blank))
+  proof never_overlap(@layout.shards)
+  prove @is_followed_by(current)
+  prove every key: K { @shard_of(key).range.has_start(:before(key)) }
   current
 }

@@ -74,6 +74,26 @@ test "a directory from another map, older or newer, is mended by one refusal" {
   expect caller.shards() == map.directory().shards()
 }
 
+// This is where rule 5 stops. Nothing in a route says which map it was made for.
+test "a directory from another map goes uncorrected while its version and its route happen to fit" {
+  limits = Limits { weight: Bounds { lower: 0, upper: 10 } }
+  var earlier = filled(0, 1, limits), map = filled(0, 1, limits)
+  for key in [10, 20] {
+    earlier.store(key, "earlier", 6)
+    map.store(10 * key, "rebuilt", 6)
+  }
+
+  var caller = earlier.directory()
+  expect map.put(caller.route(5), 5, "five") == :done(none, none)
+  expect map.shard_of(5).load.weight == 7 and "{map.shard_of(5).range}" == "(.., 200)"
+  expect "{caller.shards()[0].range}" == "(.., 20)"
+
+  // A write that it would send astray is still refused, and that mends it.
+  :refused(correction) = map.put(caller.route(50), 50, "fifty") else panic("it wasn't refused")
+  expect map.peek(50) is none and caller.apply(correction)
+  expect caller.shards() == map.directory().shards()
+}
+
 test "a caller gives up on a shard that changes before every try" {
   var map = filled(1, 6), caller = map.directory()
   expect caller.send(99, max_tries: 3, request: route => {
