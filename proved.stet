@@ -2,10 +2,10 @@
 //
 // Generic code is proved for the types that it's used with, which the last functions here choose.
 
-import ./layout { are_in_order, follow_on }
+import ./layout { are_in_order, follow_on, never_overlap }
 import ./shardmap {
-  Amount, Correction, Directory, Edge, KeyRange, Limits, PageSize, Reply, Route, ShardMap, TooHeavy,
-  Version,
+  Amount, Correction, Directory, Edge, KeyRange, Limits, PageSize, Reply, Route, ShardMap,
+  StillRefused, TooHeavy, Version,
 }
 
 // Every key is in one shard, and in no other.
@@ -46,6 +46,13 @@ pub type Request<K: Key + Ordered + Copy + Owned> =
   | remove(K)
   | scan(KeyRange<K>, PageSize)
 
+spec fn Request.start(self) -> Edge<K> {
+  match self {
+    :put(key, _, _) | :get(key) | :remove(key) => :before(key)
+    :scan(range, _) => range.start
+  }
+}
+
 pub type Change<K: Key + Ordered + Copy + Owned> =
   | request(Route, Request<K>)
   | end_period
@@ -62,6 +69,13 @@ fn ask<K: Key + Ordered + Copy + Owned>(
 ) -> Reply<K, ()> fails TooHeavy {
   claim follow_on(map.shards(), map.version(), (old map).shards(), (old map).version())
   claim if succeeds { map.corrects(result, route) } else { request is :put(_, _, _) }
+  claim if succeeds {
+    (result is :done(_, _)) == ((old map).shard_from(request.start()).id == route.shard)
+  }
+
+  claim if succeeds and result is :refused(_) {
+    identical(map, old map) and map.points_to(result, request.start())
+  }
 
   match request {
     :put(key, value, weight) => without_answer(map.put(route, key, value, weight))
@@ -235,6 +249,37 @@ fn deliver<K: Key + Ordered + Copy + Owned>(
   caller.apply(correction)
 }
 
+// Whatever a directory holds, even another map's shards, `send` needs at most one retry if nobody
+// else changes the map meanwhile.
+fn send_twice<K: Key + Ordered + Copy + Owned>(
+  edit map: ShardMap<K, Int>,
+  edit caller: Directory<K>,
+  request: Request<K>,
+) fails TooHeavy | StillRefused {
+  claim never fails StillRefused
+
+  proof never_overlap(map.shards())
+  spec start = request.start()
+  spec owner = map.shard_from(start).id
+  spec var tries = 0
+  match request {
+    :put(key, _, _) | :get(key) | :remove(key) => caller.send(key, max_tries: 2, request: route => {
+      invariant identical(map, old map)
+      invariant tries == 0 or (tries == 1 and caller.shard_from(start) == owner)
+
+      spec tries += 1
+      ask(edit map, route, request)
+    })
+    :scan(range, _) => caller.send_scan(range, max_tries: 2, request: route => {
+      invariant identical(map, old map)
+      invariant tries == 0 or (tries == 1 and caller.shard_from(start) == owner)
+
+      spec tries += 1
+      ask(edit map, route, request)
+    })
+  }
+}
+
 fn use_rules<K: Key + Ordered + Copy + Owned>(
   limits: Limits,
   changes: [Change<K>],
@@ -252,6 +297,7 @@ fn use_rules<K: Key + Ordered + Copy + Owned>(
   var kept = map.directory(), blank = Directory<K>.new()
   catch_up(edit map, edit kept, events, :get(keys[0])) catch _ { return false }
   catch_up(edit map, edit blank, events, :get(keys[0])) catch _ { return false }
+  send_twice(edit map, edit kept, :get(keys[0])) catch _ { return false }
   write_late(edit map, 0, changes, keys[0], true)
 }
 

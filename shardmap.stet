@@ -99,6 +99,15 @@ pub spec fn ShardMap.corrects<K: Key + Ordered + Copy + Owned, V: Copy + Owned, 
   }
 }
 
+// Whether a refusal's correction reaches back far enough to list the shard that was wanted.
+pub spec fn ShardMap.points_to<K: Key + Ordered + Copy + Owned, V: Copy + Owned, T: Owned>(
+  self,
+  reply: Reply<K, T>,
+  start: Edge<K>,
+) -> Bool {
+  if reply is :refused(correction) { correction.since < @shard_from(start).id } else { true }
+}
+
 // Whether a directory is right about each shard that's no newer than it is. That's true of a blank
 // one, and stays true while it takes only this map's corrections, however late they come.
 pub spec fn ShardMap.is_followed_by(self, caller: Directory<K>) -> Bool {
@@ -147,7 +156,9 @@ pub fn ShardMap.put(
     other == key or identical(@stored_at(other), (old self).stored_at(other))
   }
 
-  claim if succeeds { @corrects(result, route) }
+  claim if succeeds {
+    @corrects(result, route) and @points_to(result, :before(key))
+  }
 
   at = @layout.find(key)
   if @layout.redirection(route, at) is some(correction) { return :refused(correction) }
@@ -166,7 +177,7 @@ pub fn ShardMap.get(edit self, route: Route, key: K) -> Reply<K, V?> {
     identical(self, old self)
   }
 
-  claim @corrects(result, route)
+  claim @corrects(result, route) and @points_to(result, :before(key))
 
   at = @layout.find(key)
   if @layout.redirection(route, at) is some(correction) { return :refused(correction) }
@@ -188,7 +199,7 @@ pub fn ShardMap.remove(edit self, route: Route, key: K) -> Reply<K, V?> {
     other == key or identical(@stored_at(other), (old self).stored_at(other))
   }
 
-  claim @corrects(result, route)
+  claim @corrects(result, route) and @points_to(result, :before(key))
 
   at = @layout.find(key)
   if @layout.redirection(route, at) is some(correction) { return :refused(correction) }
@@ -215,7 +226,7 @@ pub fn ShardMap.scan(
     identical(self, old self)
   }
 
-  claim @corrects(result, route)
+  claim @corrects(result, route) and @points_to(result, range.start)
 
   at = @layout.find_from(range.start)
   if @layout.redirection(route, at) is some(correction) { return :refused(correction) }
