@@ -16,9 +16,14 @@ pub type Contents<K: Key + Ordered + Copy + Owned, V: Copy + Owned> {
   // A request is work for its shard even if it finds nothing, so these have keys with no entry too.
   traffic: SortedMap<K, Amount>,
   last_traffic: SortedMap<K, Amount>,
+
+  // This period's requests in all. Since this fits in an Int, so does any part of it.
+  request_count: Int,
 }
   claim @stored.is_valid() and @traffic.is_valid() and @last_traffic.is_valid()
   claim @weight == @total_weight()
+  claim @request_count == @traffic_in(KeyRange.all())
+  claim @last_traffic_in(KeyRange.all()) <= Int.max_value()
 
 // The value and the weight that a key has, if any.
 pub spec fn Contents.at(self, key: K) -> (V, Int)? {
@@ -162,6 +167,13 @@ internal proof fn Contents.cuts_worsen_outward(
   )
 }
 
+// Each part of the load on any range fits in an Int.
+pub proof fn Contents.load_fits(self, range: KeyRange<K>) {
+  claim @weight_in(range) <= Int.max_value()
+  claim @traffic_in(range) <= Int.max_value()
+  claim @last_traffic_in(range) <= Int.max_value()
+}
+
 pub fn Contents.new() -> Contents<K, V> {
   claim result.has_load(KeyRange.all(), Load {})
 
@@ -170,6 +182,7 @@ pub fn Contents.new() -> Contents<K, V> {
     weight: 0,
     traffic: SortedMap.new(),
     last_traffic: SortedMap.new(),
+    request_count: 0,
   }
 }
 
@@ -215,10 +228,14 @@ pub fn Contents.count_request(edit self, key: K) {
     @traffic_in(range) == (old self).traffic_in(range) + (if range.has(key) { 1 } else { 0 })
   }
 
+  @request_count += 1
   @traffic.get_or_insert(key, 0) += 1
 }
 
-pub fn Contents.end_period(edit self) { @last_traffic = replace(edit @traffic, SortedMap.new()) }
+pub fn Contents.end_period(edit self) {
+  @last_traffic = replace(edit @traffic, SortedMap.new())
+  @request_count = 0
+}
 
 pub fn Contents.stored_in(self, range: KeyRange<K>) -> Iter<K, Stored<V>> {
   claim result.is_valid() and not result.is_reversed()
@@ -269,6 +286,7 @@ internal fn Contents.midpoint(self, range: KeyRange<K>, load: Load, measure: Mea
 
 fn total<K: Key + Ordered, T>(items: Iter<K, T>, amount_of: fn(T) -> Amount) -> Amount {
   proved require items.is_valid() and not items.is_reversed()
+  proved require items.entries().sum(item => amount_of(item.value)) <= Int.max_value()
   claim result == items.entries().sum(item => amount_of(item.value))
 
   var sum = 0
@@ -283,6 +301,7 @@ fn key_past<K: Key + Ordered + Copy + Owned, T>(
   amount_of: fn(T) -> Amount,
 ) -> K {
   proved require items.is_valid() and not items.is_reversed()
+  proved require mark < items.entries().sum(item => amount_of(item.value))
 
   spec all = items.entries()
   claim any item in all { item.key == result }
@@ -304,7 +323,7 @@ fn key_past<K: Key + Ordered + Copy + Owned, T>(
     }
   }
 
-  panic("a shard's load is more than its contents")
+  never
 }
 
 // In key order, the entries with smaller keys than one are those that come before it.

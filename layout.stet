@@ -450,6 +450,7 @@ fn Run.add_merging<K: Key + Ordered + Copy + Owned, V: Copy + Owned>(
   last = @shards.size - 1
   if last >= 0 and rules.limits.allow_merging(@shards[last].load, shard.load) {
     proof contents.loads_add_up(@shards[last].range, shard.range)
+    proof contents.load_fits(KeyRange { start: @shards[last].range.start, end: shard.range.end })
     @version += 1
     @shards[last] = joined(@version, @shards[last], shard)
   } else {
@@ -506,6 +507,8 @@ fn joined<K: Key + Ordered + Copy + Owned>(
   lower: Shard<K>,
   upper: Shard<K>,
 ) -> Shard<K> {
+  proved require lower.load.can_take(upper.load)
+
   range = KeyRange { start: lower.range.start, end: upper.range.end }
   Shard { id, range, load: lower.load.plus(upper.load) }
 }

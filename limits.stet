@@ -8,7 +8,16 @@ pub data Load {
   last_traffic: Amount = 0,  // Requests in the period before.
 }
 
+// Whether the two loads can be added without overflow.
+internal fn Load.can_take(self, other: Load) -> Bool {
+  @weight <= Int.max_value() - other.weight
+    and @traffic <= Int.max_value() - other.traffic
+    and @last_traffic <= Int.max_value() - other.last_traffic
+}
+
 pub fn Load.plus(self, other: Load) -> Load {
+  require @can_take(other)
+
   Load {
     weight: @weight + other.weight,
     traffic: @traffic + other.traffic,

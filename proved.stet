@@ -2,6 +2,10 @@
 //
 // Generic code is proved for the types that it's used with, which the last functions here choose.
 
+// This covers the whole package. It mustn't move to shardmap.stet, where it would have an
+// importer's release reject the guards that only claims rule out.
+must only panic explicitly
+
 import ./layout { are_in_order, follow_on, never_overlap }
 import ./shardmap {
   Amount, Correction, Directory, Edge, KeyRange, Limits, PageSize, Reply, Route, ShardMap,
@@ -160,7 +164,7 @@ fn write_late<K: Key + Ordered + Copy + Owned>(
   key: K,
   is_removal: Bool,
 ) -> Bool {
-  require known_at < map.shards().size
+  proved require known_at < map.shards().size
   claim if result { (old map).shards()[known_at].range.has(key) }
 
   known = copy map.shards()[known_at]

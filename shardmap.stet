@@ -242,6 +242,7 @@ pub fn ShardMap.scan(
       @contents.count_request(entry.key)
     }
 
+    proof @contents.load_fits(@layout.shards[at].range)
     load = @layout.shards[at].load.plus(Load { traffic: page.entries.size })
     @layout.set_load(at, load, @contents)
   }
@@ -272,6 +273,7 @@ fn record_request<K: Key + Ordered + Copy + Owned, V: Copy + Owned>(
   load.weight += weight_change
   if layout.rules.limits.traffic is not none {
     contents.count_request(key)
+    proof contents.load_fits(layout.shards[at].range)
     load.traffic += 1
   }
 
