@@ -71,6 +71,11 @@ internal spec fn Contents.fuller_side(
   )
 }
 
+// The keys that have an entry, and then those that have had a request in this period.
+pub spec fn Contents.keys(self) -> [K] {
+  @stored.entries().map(entry => entry.key) + @traffic.entries().map(entry => entry.key)
+}
+
 spec fn requests_in<K: Key + Ordered + Copy + Owned>(
   counts: SortedMap<K, Amount>,
   range: KeyRange<K>,
@@ -274,7 +279,7 @@ internal fn Contents.midpoint(self, range: KeyRange<K>, load: Load, measure: Mea
   proved require @has_load(range, load) and load.amount(measure) > 0
 
   spec half = load.amount(measure) / 2
-  claim range.has(result)
+  claim range.has(result) and @keys().has(result)
   claim @amount_in(KeyRange { start: range.start, end: :before(result) }, measure) <= half
   claim @amount_in(KeyRange { start: range.start, end: :after(result) }, measure) > half
 

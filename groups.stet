@@ -121,6 +121,8 @@ pub fn Groups.ranges(self) -> List<KeyRange<K>> {
 
 // Returns the smallest range that has the key and could be a shard: its block, or the key alone.
 pub fn Groups.unit_around(self, key: K) -> KeyRange<K> {
+  claim never panics
+  claim terminates
   claim result.has(key) and result.start is :before(_)
   claim not @are_separated_by(result.start) and not @are_separated_by(result.end)
   claim every edge: Edge<K> {
@@ -129,6 +131,10 @@ pub fn Groups.unit_around(self, key: K) -> KeyRange<K> {
 
   (first, last) = span_around(@blocks, key)
   KeyRange.inclusive(first, last)
+}
+
+pub spec fn Groups.is_beside(self, edge: Edge<K>, key: K) -> Bool {
+  edge == @unit_around(key).start or edge == @unit_around(key).end
 }
 
 // Whether the range is just one key or one block, so that there's nowhere to cut it.
@@ -170,15 +176,25 @@ fn add_block<K: Key + Ordered + Copy + Owned>(edit blocks: SortedMap<K, K>, firs
 
   low = span_around(blocks, first).0
   high = span_around(blocks, last).1
-  while blocks.iter().at_least(low).at_most(high).next() is some(absorbed) {
-    decreases blocks.size
+  spanned = blocks.iter().at_least(low).at_most(high)
+  absorbed = spanned.map((start, _) => start)
+  prove every start in absorbed { low <= start <= high }
+  prove every block in blocks.entries() {
+    if low <= block.key <= high { absorbed.has(block.key) }
+  }
+
+  for done, start in absorbed {
     invariant blocks.is_valid()
     invariant every block in blocks.entries() { has_entry((old blocks).entries(), block) }
     invariant every block in (old blocks).entries() {
       low <= block.key <= high or has_entry(blocks.entries(), block)
     }
 
-    _ = blocks.remove(copy absorbed.key)
+    invariant every block in blocks.entries() {
+      every at in 0..done { absorbed[at] != block.key }
+    }
+
+    _ = blocks.remove(start)
   }
 
   prove every block in blocks.entries() { block.value < low or high < block.key }

@@ -416,15 +416,48 @@ fn Run.add_splitting<K: Key + Ordered + Copy + Owned, V: Copy + Owned>(
     and follow_on(@shards, @version, old @shards + [old shard], old @version)
   claim if rules.allow_load_of(old shard) { @took_whole(old shard, old self) }
   claim @keeps_steady(old @shards + [old shard], rules)
+  claim terminates
+  decreases cuts_left(shard.range, rules.groups, contents)
 
   measure = rules.reason_to_split(shard) else return @add_merging(shard, rules, contents)
   cut = best_cut(shard, measure, rules.groups, contents)
+  spec whole = shard.range
   lower = new_shard(edit @version, KeyRange { start: shard.range.start, end: cut }, contents)
   upper = new_shard(edit @version, KeyRange { start: cut, end: shard.range.end }, contents)
 
-  // allow(may-not-terminate): two cuts either fence off the midpoint or halve a 64-bit load.
+  proof cut_is_used_up(lower.range, whole, lower.range.end, rules.groups, contents)
+  proof cut_is_used_up(upper.range, whole, lower.range.end, rules.groups, contents)
+
+  // allow(deep-input): a few cuts either fence off the midpoint or halve a 64-bit load.
   @add_splitting(lower, rules, contents)
   @add_splitting(upper, rules, contents)
+}
+
+// Counts the places where a split could still cut the range. Each is beside a key or its block.
+spec fn cuts_left<K: Key + Ordered + Copy + Owned, V: Copy + Owned>(
+  range: KeyRange<K>,
+  groups: Groups<K>,
+  contents: Contents<K, V>,
+) -> Int {
+  contents.keys().count(key => range.is_cut_by(groups.unit_around(key).start))
+    + contents.keys().count(key => range.is_cut_by(groups.unit_around(key).end))
+}
+
+// A part of a range has fewer cuts left, if it lacks one of them.
+proof fn cut_is_used_up<K: Key + Ordered + Copy + Owned, V: Copy + Owned>(
+  part: KeyRange<K>,
+  whole: KeyRange<K>,
+  cut: Edge<K>,
+  groups: Groups<K>,
+  contents: Contents<K, V>,
+) {
+  require every edge: Edge<K> {
+    if part.is_cut_by(edge) { whole.is_cut_by(edge) }
+  }
+
+  require whole.is_cut_by(cut), not part.is_cut_by(cut)
+  require any key in contents.keys() { groups.is_beside(cut, key) }
+  claim cuts_left(part, groups, contents) < cuts_left(whole, groups, contents)
 }
 
 // A merged shard has at least the load of its lower part, which couldn't merge with the shard
@@ -470,6 +503,7 @@ fn best_cut<K: Key + Ordered + Copy + Owned, V: Copy + Owned>(
   proved require not groups.are_separated_by(shard.range.end) and not groups.is_unit(shard.range)
   proved require contents.has_load(shard.range, shard.load) and shard.load.amount(measure) > 0
   claim shard.range.is_cut_by(result) and not groups.are_separated_by(result)
+  claim any key in contents.keys() { groups.is_beside(result, key) }
   claim every other: Edge<K> {
     if shard.range.is_cut_by(other) and not groups.are_separated_by(other) {
       contents.fuller_side(shard.range, result, measure)

@@ -2,9 +2,10 @@
 //
 // Generic code is proved for the types that it's used with, which the last functions here choose.
 
-// This covers the whole package. It mustn't move to shardmap.stet, where it would have an
+// These cover the whole package. Keep them out of shardmap.stet, where the first would have an
 // importer's release reject the guards that only claims rule out.
 must only panic explicitly
+must terminate
 
 import ./layout { are_in_order, follow_on, never_overlap }
 import ./shardmap {

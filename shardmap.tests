@@ -278,3 +278,17 @@ test "keys can be tuples, with a group for each customer's rows" {
 
   expect map.shards().map(shard => shard.load.weight) == [8, 8]
 }
+
+// Each cut takes off only the heaviest key, so the splits nest deeply.
+test "loads that double from key to key are split all the way down" {
+  var map = filled(0, 1, Limits { weight: Bounds { lower: 0, upper: Int.max_value() } })
+  direction = each(1, -1)
+  for power in 0..63 { map.store(direction * power, "", 1 << power) }
+  expect map.shards().size == 1 and map.weight() == Int.max_value()
+
+  map.set_limits(Limits { weight: Bounds { lower: 0, upper: 0 } })
+  for power in 0..63 {
+    key = direction * power
+    expect map.shard_of(key).range == KeyRange.inclusive(key, key)
+  }
+}
