@@ -234,7 +234,7 @@ pub fn Contents.count_request(edit self, key: K) {
   }
 
   @request_count += 1
-  @traffic.get_or_insert(key, 0) += 1
+  if edit @traffic.get(key) is some(count) { count += 1 } else { _ = @traffic.put(key, 1) }
 }
 
 pub fn Contents.end_period(edit self) {

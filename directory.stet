@@ -43,9 +43,12 @@ pub StillRefused is Shown {
 // A shard runs from its start to the next one's, so there can be no gap or overlap.
 type Start<K: Key + Ordered + Copy + Owned> { edge: Edge<K>, shard: ShardId }
 
+// The first is at the bottom, so a search has only the others to look at.
+type Starts<K: Key + Ordered + Copy + Owned> = List<Start<K>> where it.size > 0
+
 pub type Directory<K: Key + Ordered + Copy + Owned> {
   pub readonly version: Version,
-  starts: List<Start<K>>,
+  starts: Starts<K>,
 }
   claim rise_from_bottom(@starts)
 
@@ -66,14 +69,14 @@ spec fn is_last_below<K: Key + Ordered + Copy + Owned>(
     and (at + 1 == starts.size or not starts[at + 1].edge.is_below(key))
 }
 
-fn shard_at<K: Key + Ordered + Copy + Owned>(starts: [Start<K>], key: K) -> ShardId {
+fn shard_at<K: Key + Ordered + Copy + Owned>(starts: Starts<K>, key: K) -> ShardId {
   proved require rise_from_bottom(starts)
   claim any at in 0..starts.size { is_last_below(starts, at, key) }
   claim every at, start in starts {
     if is_last_below(starts, at, key) { result == start.shard }
   }
 
-  at = starts.partition_point(start => start.edge.is_below(key)) - 1
+  at = starts[1..].partition_point(start => start.edge.is_below(key))
   starts[at].shard
 }
 
@@ -88,14 +91,14 @@ spec fn is_last_up_to<K: Key + Ordered + Copy + Owned>(
     and (at + 1 == starts.size or edge.precedes(starts[at + 1].edge))
 }
 
-fn shard_from<K: Key + Ordered + Copy + Owned>(starts: [Start<K>], edge: Edge<K>) -> ShardId {
+fn shard_from<K: Key + Ordered + Copy + Owned>(starts: Starts<K>, edge: Edge<K>) -> ShardId {
   proved require rise_from_bottom(starts)
   claim any at in 0..starts.size { is_last_up_to(starts, at, edge) }
   claim every at, start in starts {
     if is_last_up_to(starts, at, edge) { result == start.shard }
   }
 
-  at = starts.partition_point(start => not edge.precedes(start.edge)) - 1
+  at = starts[1..].partition_point(start => not edge.precedes(start.edge))
   starts[at].shard
 }
 
@@ -205,7 +208,7 @@ fn Directory.receive<K: Key + Ordered + Copy + Owned, T: Owned>(
 }
 
 // Gives a range to a shard, and leaves every other key where it was.
-fn assign<K: Key + Ordered + Copy + Owned>(edit starts: List<Start<K>>, listing: Listing<K>) {
+fn assign<K: Key + Ordered + Copy + Owned>(edit starts: Starts<K>, listing: Listing<K>) {
   proved require rise_from_bottom(starts)
   claim rise_from_bottom(starts)
   claim every edge: Edge<K> {
@@ -216,8 +219,8 @@ fn assign<K: Key + Ordered + Copy + Owned>(edit starts: List<Start<K>>, listing:
   range = listing.range
   if not range.start.precedes(range.end) { return }
 
-  from = starts.partition_point(start => start.edge.precedes(range.start))
-  to = starts.partition_point(start => not range.end.precedes(start.edge))
+  to = 1 + starts[1..].partition_point(start => not range.end.precedes(start.edge))
+  from = starts[..to].partition_point(start => start.edge.precedes(range.start))
   prove every at, start in starts { start.edge.precedes(range.start) == (at < from) }
   prove every at, start in starts { range.end.precedes(start.edge) == (at >= to) }
   var fresh: List<Start<K>> = [Start { edge: range.start, shard: listing.id }]

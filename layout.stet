@@ -9,9 +9,11 @@ import ./limits { Limits, Load, Measure }
 // One contiguous range of keys, and the load on it.
 pub data Shard<K: Key + Ordered + Copy + Owned> { id: ShardId, range: KeyRange<K>, load: Load }
 
+type Shards<K: Key + Ordered + Copy + Owned> = List<Shard<K>> where it.size > 0
+
 pub type Layout<K: Key + Ordered + Copy + Owned> {
-  pub readonly shards: List<Shard<K>>,  // In key order.
-  pub readonly version: Version,        // The newest shard's id.
+  pub readonly shards: Shards<K>,  // In key order.
+  pub readonly version: Version,   // The newest shard's id.
   pub readonly rules: Rules<K>,
 }
   // The shards cover the whole key space, with no gaps or overlaps.
@@ -127,25 +129,27 @@ pub fn Layout.new(limits: Limits) -> Layout<K> {
 }
 
 // Returns the position of the shard that owns the key.
-pub fn Layout.find(self, key: K) -> Int {
-  claim 0 <= result < @shards.size and @shards[result].range.has(key)
+pub fn Layout.find(self, key: K) -> Size {
+  claim result < @shards.size
+  claim @shards[result].range.has(key)
   claim every at, shard in @shards {
     if shard.range.has(key) { at == result }
   }
 
   proof are_in_order(@shards)
-  @shards.partition_point(shard => shard.range.end.is_below(key))
+  @shards[1..].partition_point(shard => shard.range.start.is_below(key))
 }
 
 // Returns the position of the shard in which a range that has this start begins.
-pub fn Layout.find_from(self, start: Edge<K>) -> Int {
-  claim 0 <= result < @shards.size and @shards[result].range.has_start(start)
+pub fn Layout.find_from(self, start: Edge<K>) -> Size {
+  claim result < @shards.size
+  claim @shards[result].range.has_start(start)
   claim every at, shard in @shards {
     if shard.range.has_start(start) { at == result }
   }
 
   proof are_in_order(@shards)
-  @shards.partition_point(shard => not start.precedes(shard.range.start)) - 1
+  @shards[1..].partition_point(shard => not start.precedes(shard.range.start))
 }
 
 // Whether a correction lists just the shards that are newer than its `since`.
@@ -176,8 +180,8 @@ pub fn Layout.correction_since(self, version: Version) -> Correction<K> {
 
 // Returns a correction unless the route names the shard at this position. If that shard is no newer
 // than the route, then the caller's directory was never this map's, and none of it can be kept.
-pub fn Layout.redirection(self, route: Route, at: Int) -> Correction<K>? {
-  proved require 0 <= at < @shards.size
+pub fn Layout.redirection(self, route: Route, at: Size) -> Correction<K>? {
+  require at < @shards.size
   claim (result is none) == (@shards[at].id == route.shard)
   claim if result is some(correction) {
     @is_described_by(correction)
@@ -193,11 +197,11 @@ pub fn Layout.redirection(self, route: Route, at: Int) -> Correction<K>? {
 // Notes a change to the load of the shard at this position, and splits or merges as needed.
 pub fn Layout.set_load<K: Key + Ordered + Copy + Owned, V: Copy + Owned>(
   edit self,
-  at: Int,
+  at: Size,
   load: Load,
   contents: Contents<K, V>,
 ) {
-  proved require 0 <= at < @shards.size
+  require at < @shards.size
   proved require every i, shard in @shards {
     contents.has_load(shard.range, if i == at { load } else { shard.load })
   }
@@ -268,7 +272,7 @@ pub fn Layout.keep_together<K: Key + Ordered + Copy + Owned, V: Copy + Owned>(
   to = @find(last)
   proof are_in_order(@shards)
   @rules.groups.add(first, last)
-  if from == to { return }
+  if from >= to { return }
 
   range = KeyRange { start: @shards[from].range.start, end: @shards[to].range.end }
   spanning = new_shard(edit @version, range, contents)
@@ -310,14 +314,15 @@ pub fn Layout.release<K: Key + Ordered + Copy + Owned, V: Copy + Owned>(
 // Splits and merges the shards at from..to, and their two neighbors, until none of them needs it.
 // Those that are left as they were keep their ids.
 fn rebalance<K: Key + Ordered + Copy + Owned, V: Copy + Owned>(
-  edit shards: List<Shard<K>>,
+  edit shards: Shards<K>,
   edit version: Version,
-  from: Int,
-  to: Int,
+  from: Size,
+  to: Size,
   rules: Rules<K>,
   contents: Contents<K, V>,
 ) {
-  proved require 0 <= from < to <= shards.size and cover_all_keys(shards)
+  require from < to <= shards.size
+  proved require cover_all_keys(shards)
   proved require every shard in shards { rules.allow_edges_of(shard) }
   proved require every at, shard in shards { from <= at < to or rules.allow_load_of(shard) }
   proved require every at in 1..shards.size {

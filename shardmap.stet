@@ -254,11 +254,11 @@ pub fn ShardMap.scan(
 fn record_request<K: Key + Ordered + Copy + Owned, V: Copy + Owned>(
   edit layout: Layout<K>,
   edit contents: Contents<K, V>,
-  at: Int,
+  at: Size,
   key: K,
   weight_change: Int,
 ) {
-  proved require 0 <= at < layout.shards.size
+  require at < layout.shards.size
   proved require every i, shard in layout.shards {
     shard.range.has(key) == (i == at)
       and contents.weight_in(shard.range)
