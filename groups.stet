@@ -48,7 +48,7 @@ pub fn Groups.new() -> Groups<K> {
   Groups { declared: SortedMap.new(), blocks: SortedMap.new() }
 }
 
-pub fn Groups.add(edit self, first: K, last: K) {
+internal fn Groups.add(edit self, first: K, last: K) {
   proved require first <= last
   claim every group: (K, K) {
     @has(group) == ((old self).has(group) or group == (first, last))

@@ -195,7 +195,7 @@ pub fn Layout.redirection(self, route: Route, at: Size) -> Correction<K>? {
 }
 
 // Notes a change to the load of the shard at this position, and splits or merges as needed.
-pub fn Layout.set_load<K: Key + Ordered + Copy + Owned, V: Copy + Owned>(
+internal fn Layout.set_load<K: Key + Ordered + Copy + Owned, V: Copy + Owned>(
   edit self,
   at: Size,
   load: Load,
@@ -219,7 +219,7 @@ pub fn Layout.set_load<K: Key + Ordered + Copy + Owned, V: Copy + Owned>(
   }
 }
 
-pub fn Layout.end_period<K: Key + Ordered + Copy + Owned, V: Copy + Owned>(
+internal fn Layout.end_period<K: Key + Ordered + Copy + Owned, V: Copy + Owned>(
   edit self,
   contents: Contents<K, V>,
 ) {
@@ -240,7 +240,7 @@ pub fn Layout.end_period<K: Key + Ordered + Copy + Owned, V: Copy + Owned>(
   rebalance(edit @shards, edit @version, 0, @shards.size, @rules, contents)
 }
 
-pub fn Layout.set_limits<K: Key + Ordered + Copy + Owned, V: Copy + Owned>(
+internal fn Layout.set_limits<K: Key + Ordered + Copy + Owned, V: Copy + Owned>(
   edit self,
   limits: Limits,
   contents: Contents<K, V>,
@@ -255,7 +255,7 @@ pub fn Layout.set_limits<K: Key + Ordered + Copy + Owned, V: Copy + Owned>(
 
 // The shards that the group spans are joined and cut afresh in one step, so nobody sees a joined
 // shard that qualifies for splitting.
-pub fn Layout.keep_together<K: Key + Ordered + Copy + Owned, V: Copy + Owned>(
+internal fn Layout.keep_together<K: Key + Ordered + Copy + Owned, V: Copy + Owned>(
   edit self,
   first: K,
   last: K,
@@ -280,7 +280,7 @@ pub fn Layout.keep_together<K: Key + Ordered + Copy + Owned, V: Copy + Owned>(
   rebalance(edit @shards, edit @version, from, from + 1, @rules, contents)
 }
 
-pub fn Layout.release<K: Key + Ordered + Copy + Owned, V: Copy + Owned>(
+internal fn Layout.release<K: Key + Ordered + Copy + Owned, V: Copy + Owned>(
   edit self,
   first: K,
   last: K,

@@ -55,7 +55,7 @@ spec fn are_entries_of<K: Key + Ordered + Copy + Owned, V: Copy + Owned>(
     }
 }
 
-pub fn read_page<K: Key + Ordered + Copy + Owned, V: Copy + Owned>(
+internal fn read_page<K: Key + Ordered + Copy + Owned, V: Copy + Owned>(
   contents: Contents<K, V>,
   range: KeyRange<K>,
   shard_end: Edge<K>,

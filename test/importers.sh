@@ -1,0 +1,59 @@
+#!/bin/sh
+# Releases a program that imports the package, with several types of keys and values. That mustn't
+# depend on proving the package's claims again, since the search may not succeed for those types.
+set -eu
+
+package=$PWD
+program=$(mktemp -d)
+trap 'rm -rf "$program"' EXIT
+cd "$program"
+stet new . tool empty
+stet add "$package" local/shardmap
+rm -f src/*.tests
+
+cat > src/main.stet <<'STET'
+import local/shardmap { Bounds, Directory, KeyRange, Limits, ShardMap }
+
+data Account { region: Text, number: u32 }
+
+Account is Ordered
+
+// Makes each kind of call, and returns how many entries are left.
+fn use<K: Key + Ordered + Copy + Owned, V: Copy + Owned>(one: K, other: K, value: V) -> Int {
+  limits = Limits { weight: Bounds { lower: 30, upper: 100 } }
+  var map = ShardMap<K, V>.new(limits)
+  map.keep_together(one, other)
+  var directory = map.directory()
+  _ = directory.send(one, route => map.put(route, one, value, weight: 140))
+  _ = directory.send(other, route => map.get(route, other))
+  _ = directory.send(other, route => map.remove(route, other))
+  _ = map.release(one, other)
+  map.set_limits(limits)
+  map.end_period()
+  range = KeyRange<K>.inclusive(one, other)
+  directory.send_scan(range, route => map.scan(route, range, 100)).entries.size
+}
+
+fn main() {
+  east = Account { region: "east", number: 1 }
+  west = Account { region: "west", number: 1 }
+  counts = [
+    use<Int, Int>(1, 2, 3),
+    use<u64, ()>(1, 2, ()),
+    use<Text, Text>("a", "b", "c"),
+    use<List<u8>, Text>([1], [2], "c"),
+    use<(Text, Int), F64>(("a", 1), ("a", 2), 1.5),
+    use<Account, Map<Text, Int>>(east, west, Map()),
+  ]
+
+  Console.print("{counts.sum()}")
+}
+STET
+
+stet release > release.log 2>&1 || { cat release.log; exit 1; }
+if grep '^Proved' release.log; then
+  echo "the importer had to prove claims: is there a proved require on a pub function?"
+  exit 1
+fi
+
+test "$(out/main)" = 6
