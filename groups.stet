@@ -64,6 +64,7 @@ internal fn Groups.add(edit self, first: K, last: K) {
 
 // Returns false if no such group was declared.
 pub fn Groups.remove(edit self, first: K, last: K) -> Bool {
+  claim result == (old self).has((first, last))
   claim every edge: Edge<K> {
     if @are_separated_by(edge) { (old self).are_separated_by(edge) }
   }

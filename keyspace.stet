@@ -38,15 +38,23 @@ pub fn Edge.precedes(self, other: Edge<K>) -> Bool {
 // The keys between two edges. There are none unless start precedes end.
 pub data KeyRange<K: Key + Ordered + Copy + Owned> { start: Edge<K>, end: Edge<K> }
 
-pub fn KeyRange.all() -> KeyRange<K> { KeyRange { start: :bottom, end: :top } }
+pub fn KeyRange.all() -> KeyRange<K> {
+  claim every key: K { result.has(key) }
+
+  KeyRange { start: :bottom, end: :top }
+}
 
 // The keys from first to last, including both.
 pub fn KeyRange.inclusive(take first: K, take last: K) -> KeyRange<K> {
+  claim every key: K { result.has(key) == (old first <= key <= old last) }
+
   KeyRange { start: :before(first), end: :after(last) }
 }
 
 // The keys from first up to limit, which is left out.
 pub fn KeyRange.half_open(take first: K, take limit: K) -> KeyRange<K> {
+  claim every key: K { result.has(key) == (old first <= key < old limit) }
+
   KeyRange { start: :before(first), end: :before(limit) }
 }
 

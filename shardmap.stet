@@ -67,6 +67,9 @@ pub type ShardMap<K: Key + Ordered + Copy + Owned, V: Copy + Owned> {
     identical(@layout.rules.groups, (old self).layout.rules.groups)
   }
 
+  // Only requests are traffic, and only the end of a period forgets them.
+  claim every pub method except [put, get, remove, scan, end_period] { @has_counted([], old self) }
+
   // The shards are judged by the limits that the user last gave.
   claim every pub method except [set_limits] { @limits() == (old self).limits() }
 
@@ -75,6 +78,22 @@ pub spec fn ShardMap.stored_at(self, key: K) -> (V, Int)? { @contents.at(key) }
 
 // The sum of every entry's weight.
 pub spec fn ShardMap.total_weight(self) -> Int { @contents.total_weight() }
+
+// The requests that a range's keys have had in this period, and in the one before.
+pub spec fn ShardMap.traffic_in(self, range: KeyRange<K>) -> Int { @contents.traffic_in(range) }
+
+pub spec fn ShardMap.last_traffic_in(self, range: KeyRange<K>) -> Int {
+  @contents.last_traffic_in(range)
+}
+
+// Whether the traffic is the earlier map's, plus a request for each key if traffic is limited.
+pub spec fn ShardMap.has_counted(self, keys: [K], earlier: ShardMap<K, V>) -> Bool {
+  every range: KeyRange<K> {
+    @last_traffic_in(range) == earlier.last_traffic_in(range)
+      and @traffic_in(range) - earlier.traffic_in(range)
+        == if @limits().traffic is none { 0 } else { keys.count(key => range.has(key)) }
+  }
+}
 
 // Whether a group is declared, by its first and last keys.
 pub spec fn ShardMap.has_group(self, group: (K, K)) -> Bool { @layout.rules.groups.has(group) }
@@ -148,6 +167,7 @@ pub fn ShardMap.put(
     identical(answer, (old self).stored_at(key)?.0)
       and identical(@stored_at(key), some((old value, weight)))
       and @total_weight() == new_total
+      and @has_counted([key], old self)
   } else {
     identical(self, old self)
   }
@@ -177,6 +197,7 @@ pub fn ShardMap.get(edit self, route: Route, key: K) -> Reply<K, V?> {
     identical(self, old self)
   }
 
+  claim if result is :done(_, _) { @has_counted([key], old self) }
   claim @corrects(result, route) and @points_to(result, :before(key))
 
   at = @layout.find(key)
@@ -199,6 +220,7 @@ pub fn ShardMap.remove(edit self, route: Route, key: K) -> Reply<K, V?> {
     other == key or identical(@stored_at(other), (old self).stored_at(other))
   }
 
+  claim if result is :done(_, _) { @has_counted([key], old self) }
   claim @corrects(result, route) and @points_to(result, :before(key))
 
   at = @layout.find(key)
@@ -226,6 +248,7 @@ pub fn ShardMap.scan(
     identical(self, old self)
   }
 
+  claim if result is :done(page, _) { @has_counted(page.entries.map(entry => entry.key), old self) }
   claim @corrects(result, route) and @points_to(result, range.start)
 
   at = @layout.find_from(range.start)
@@ -237,6 +260,11 @@ pub fn ShardMap.scan(
     for done, entry in page.entries {
       invariant every i, shard in @layout.shards {
         @contents.traffic_in(shard.range) == shard.load.traffic + (if i == at { done } else { 0 })
+      }
+
+      invariant every part: KeyRange<K> {
+        @contents.traffic_in(part) - (old self).traffic_in(part)
+          == page.entries[..done].count(counted => part.has(counted.key))
       }
 
       @contents.count_request(entry.key)
@@ -285,6 +313,10 @@ fn record_request<K: Key + Ordered + Copy + Owned, V: Copy + Owned>(
 // Starts a new period of traffic, and merges the shards that have gone quiet. If there are limits
 // on traffic, call this at a steady pace, since requests add up until you do.
 pub fn ShardMap.end_period(edit self) {
+  claim every range: KeyRange<K> {
+    @traffic_in(range) == 0 and @last_traffic_in(range) == (old self).traffic_in(range)
+  }
+
   @contents.end_period()
   @layout.end_period(@contents)
 }
@@ -313,6 +345,8 @@ pub fn ShardMap.release(edit self, one: K, other: K) -> Bool {
 }
 
 fn in_order<K: Key + Ordered + Copy + Owned>(one: K, other: K) -> (K, K) {
+  claim result.0 <= result.1 and (result == (one, other) or result == (other, one))
+
   if one <= other { (one, other) } else { (other, one) }
 }
 
