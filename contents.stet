@@ -284,8 +284,8 @@ internal fn Contents.midpoint(self, range: KeyRange<K>, load: Load, measure: Mea
   claim @amount_in(KeyRange { start: range.start, end: :after(result) }, measure) > half
 
   match measure {
-    :weight => key_past(load.weight / 2, inside(@stored, range), stored => stored.weight)
-    :traffic => key_past(load.traffic / 2, inside(@traffic, range), count => count)
+    :weight => key_past(load.weight / 2, @stored, range, stored => stored.weight)
+    :traffic => key_past(load.traffic / 2, @traffic, range, count => count)
   }
 }
 
@@ -299,20 +299,30 @@ fn total<K: Key + Ordered, T>(items: Iter<K, T>, amount_of: fn(T) -> Amount) -> 
   sum
 }
 
-// Returns the key at which the running total passes the mark.
+spec fn sum_in<K: Key + Ordered + Copy + Owned, T>(
+  all: [Entry<K, T>],
+  range: KeyRange<K>,
+  amount_of: fn(T) -> Amount,
+) -> Int {
+  all.sum(item => if range.has(item.key) { amount_of(item.value) } else { 0 })
+}
+
+// Returns the key at which the range's running total passes the mark.
 fn key_past<K: Key + Ordered + Copy + Owned, T>(
   mark: Amount,
-  items: Iter<K, T>,
+  map: SortedMap<K, T>,
+  range: KeyRange<K>,
   amount_of: fn(T) -> Amount,
 ) -> K {
-  proved require items.is_valid() and not items.is_reversed()
-  proved require mark < items.entries().sum(item => amount_of(item.value))
+  proved require map.is_valid() and mark < sum_in(map.entries(), range, amount_of)
+  claim range.has(result) and any item in map.entries() { item.key == result }
+  claim sum_in(map.entries(), KeyRange { start: range.start, end: :before(result) }, amount_of)
+    <= mark
+  claim sum_in(map.entries(), KeyRange { start: range.start, end: :after(result) }, amount_of)
+    > mark
 
+  items = inside(map, range)
   spec all = items.entries()
-  claim any item in all { item.key == result }
-  claim all.sum(item => if item.key < result { amount_of(item.value) } else { 0 }) <= mark
-  claim all.sum(item => if item.key <= result { amount_of(item.value) } else { 0 }) > mark
-
   proof items.is_ascending_when_valid()
   var left = mark
   for at, item in copy items {
@@ -324,6 +334,7 @@ fn key_past<K: Key + Ordered + Copy + Owned, T>(
     left -= amount_of(item.value)
     if left < 0 {
       proof sum_up_to(all, at, amount_of)
+      proof sum_of_first_part(map.entries(), range, item.key, amount_of)
       return item.key
     }
   }
@@ -344,6 +355,22 @@ proof fn sum_up_to<K: Key + Ordered, T>(all: [Entry<K, T>], at: Int, amount_of: 
   prove every i, item in all {
     (item.key < key) == (i < at) and (item.key <= key) == (i <= at)
   }
+}
+
+// A range's load up to one of its keys can be added up from the range's own entries.
+proof fn sum_of_first_part<K: Key + Ordered + Copy + Owned, T>(
+  all: [Entry<K, T>],
+  range: KeyRange<K>,
+  key: K,
+  amount_of: fn(T) -> Amount,
+) {
+  require range.has(key)
+
+  spec own = all.filter(item => range.has(item.key))
+  claim sum_in(all, KeyRange { start: range.start, end: :before(key) }, amount_of)
+    == own.sum(item => if item.key < key { amount_of(item.value) } else { 0 })
+  claim sum_in(all, KeyRange { start: range.start, end: :after(key) }, amount_of)
+    == own.sum(item => if item.key <= key { amount_of(item.value) } else { 0 })
 }
 
 fn inside<K: Key + Ordered + Copy + Owned, T>(
