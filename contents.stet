@@ -159,7 +159,6 @@ internal proof fn Contents.cuts_worsen_outward(
   }
 
   @cut_shares_out(range, middle.start, measure)
-  @cut_shares_out(range, middle.end, measure)
   @part_has_less(
     KeyRange { start: range.start, end: middle.start },
     KeyRange { start: range.start, end: :before(key) },
@@ -258,9 +257,6 @@ pub fn Contents.stored_in(self, range: KeyRange<K>) -> Iter<K, Stored<V>> {
 
   found = inside(@stored, range)
   proof found.is_ascending_when_valid()
-  proof @stored.is_ascending_when_valid()
-  prove every entry in found.entries() { has_entry(@stored.entries(), entry) }
-  prove every entry in found.entries() { identical(@stored.get(entry.key), some(entry.value)) }
   found
 }
 

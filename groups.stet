@@ -179,10 +179,6 @@ fn add_block<K: Key + Ordered + Copy + Owned>(edit blocks: SortedMap<K, K>, firs
   high = span_around(blocks, last).1
   spanned = blocks.iter().at_least(low).at_most(high)
   absorbed = spanned.map((start, _) => start)
-  prove every block in blocks.entries() {
-    if low <= block.key <= high { has_entry(spanned.entries(), block) }
-  }
-
   prove every at, block in spanned.entries() { at < absorbed.size and absorbed[at] == block.key }
   prove every start in absorbed { low <= start <= high }
   prove every block in blocks.entries() {

@@ -519,7 +519,6 @@ fn best_cut<K: Key + Ordered + Copy + Owned, V: Copy + Owned>(
   range = shard.range
   key = contents.midpoint(range, shard.load, measure)
   middle = groups.unit_around(key)
-  prove not middle.start.precedes(range.start) and not range.end.precedes(middle.end)
   proof contents.cuts_worsen_outward(range, key, middle, measure)
   if middle.start == range.start { return middle.end }
   if middle.end == range.end { return middle.start }

@@ -76,7 +76,6 @@ internal fn read_page<K: Key + Ordered + Copy + Owned, V: Copy + Owned>(
   var entries = List<Entry<K, V>>()
   for found in in_shard {
     invariant _rest.is_valid() and not _rest.is_reversed()
-    invariant entries.size <= min(max_entries, wanted.size)
     invariant identical(_rest.entries(), wanted[entries.size..])
     invariant every at, entry in entries { entry.key == wanted[at].key }
     invariant every entry in entries {
@@ -99,7 +98,6 @@ internal fn read_page<K: Key + Ordered + Copy + Owned, V: Copy + Owned>(
     entries.push(Entry { key: found.key, value: found.value.value, weight: found.value.weight })
   }
 
-  prove every at, stored in wanted { at < entries.size and entries[at].key == stored.key }
   prove are_entries_of(entries, KeyRange { start: range.start, end }, contents)
   Page { entries, rest: if goes_on { KeyRange { start: end, end: range.end } } else { none } }
 }

@@ -21,8 +21,6 @@ pub proof fn has_one_owner<K: Key + Ordered + Copy + Owned>(map: ShardMap<K, Int
       if one.range.has(key) and other.range.has(key) { i == j }
     }
   }
-
-  are_in_order(map.shards())
 }
 
 // A shard that has one key of a group has all the others.
@@ -263,20 +261,19 @@ fn send_twice<K: Key + Ordered + Copy + Owned>(
 ) fails TooHeavy | StillRefused {
   claim never fails StillRefused
 
-  proof never_overlap(map.shards())
   spec start = request.start()
   spec owner = map.shard_from(start).id
   spec var tries = 0
   match request {
     :put(key, _, _) | :get(key) | :remove(key) => caller.send(key, max_tries: 2, request: route => {
-      invariant identical(map, old map)
+      // After one refusal, the directory names the right shard.
       invariant tries == 0 or (tries == 1 and caller.shard_from(start) == owner)
 
       spec tries += 1
       ask(edit map, route, request)
     })
     :scan(range, _) => caller.send_scan(range, max_tries: 2, request: route => {
-      invariant identical(map, old map)
+      // The same goes for the start of a scan.
       invariant tries == 0 or (tries == 1 and caller.shard_from(start) == owner)
 
       spec tries += 1
@@ -295,9 +292,9 @@ fn use_rules<K: Key + Ordered + Copy + Owned>(
   for change in changes { _ = make(edit map, change) }
 
   // Nothing needs these, but citing them is what has them proved for this type of key.
-  proof has_one_owner(map, keys[0])
-  proof is_never_parted(map, keys[0], keys[1], keys[2], keys[3])
-  proof has_merged(map)
+  proof has_one_owner(map, keys[0])                               // Rule 1 of NOTES.md.
+  proof is_never_parted(map, keys[0], keys[1], keys[2], keys[3])  // Rule 2.
+  proof has_merged(map)                                           // Rule 9.
 
   var kept = map.directory(), blank = Directory<K>.new()
   catch_up(edit map, edit kept, events, :get(keys[0])) catch _ { return false }
