@@ -102,6 +102,14 @@ test "a caller gives up on a shard that changes before every try" {
   }) fails StillRefused { tries: 3 }
 
   expect map.peek(99) is none
+
+  range = KeyRange.inclusive(99, 99)
+  expect caller.send_scan(range, max_tries: 3, request: route => {
+    map.store(map.size(), "more", 6)
+    map.scan(route, range, 1)
+  }) fails StillRefused { tries: 3 }
+
+  expect map.size() == 7
 }
 
 test "a put that's too heavy to add up changes nothing" {

@@ -22,6 +22,9 @@ fn Trial.get_all(edit self) {
   for turn, key in @keys {
     check(@callers[turn % @callers.size].send(key, route => @map.get(route, key)) == -key)
   }
+
+  // The last caller has kept up through corrections alone.
+  check(@callers[(@keys.size - 1) % @callers.size].shards() == @map.directory().shards())
 }
 
 fn Trial.scan_all(edit self) {

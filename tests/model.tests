@@ -246,6 +246,10 @@ fn World.scan(
         }
       }
 
+      var visited = List<(Int, Int, Amount)>()
+      @map.each_in(range, (key, value, weight) => visited.push((key, value, weight)))
+      expect visited == wanted
+
       expected = wanted.filter(entry => holds(owner, entry.0)).first_items(max_entries).list()
       expect page.entries.map(entry => (entry.key, entry.value, entry.weight)) == expected
       expect wanted[expected.size..]
@@ -339,6 +343,8 @@ fn World.check(self) {
   }
 
   expect @model.is_content_with(shards)
+  expect @map.groups()
+    == @model.groups.sorted().map(((first, last)) => KeyRange.inclusive(first, last))
   expect @map.size() == @model.values.count(value => value is not none)
   expect @map.weight() == @model.loads.sum(load => load.weight)
   for key, value in @model.values {
