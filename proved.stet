@@ -282,6 +282,12 @@ fn send_twice<K: Key + Ordered + Copy + Owned>(
   }
 }
 
+// Makes the calls that no rule above does, so that they're proved for this type of key too.
+fn look_at<K: Key + Ordered + Copy + Owned>(map: ShardMap<K, Int>, key: K) {
+  _ = (map.size(), map.weight(), map.peek(key), map.groups(), map.directory().shards())
+  map.each_in(KeyRange.half_open(key, key), (_, _, _) => {})
+}
+
 fn use_rules<K: Key + Ordered + Copy + Owned>(
   limits: Limits,
   changes: [Change<K>],
@@ -296,6 +302,7 @@ fn use_rules<K: Key + Ordered + Copy + Owned>(
   proof is_never_parted(map, keys[0], keys[1], keys[2], keys[3])  // Rule 2.
   proof has_merged(map)                                           // Rule 9.
 
+  look_at(map, keys[0])
   var kept = map.directory(), blank = Directory<K>.new()
   catch_up(edit map, edit kept, events, :get(keys[0])) catch _ { return false }
   catch_up(edit map, edit blank, events, :get(keys[0])) catch _ { return false }
