@@ -25,7 +25,7 @@
 6. Splitting and merging never lose, repeat or change an entry.
 7. No shard stays over an upper limit if it could be split.
 8. A shard splits as near to its midpoint of load as its keys and groups allow.
-9. Quiet neighbors that fit together are merged, and no others are.
+9. Quiet neighbors that fit together are merged. No others are, unless I declare a group across them.
 10. A scan returns each entry of its range once, in key order.
 
 ## Other rules

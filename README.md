@@ -73,24 +73,62 @@ took about 2 µs, counting its splits and four callers' corrections.
 
 ## What's proved
 
-For keys of Int and of Text, after any series of calls:
+For keys of Int and of Text, with values of Int, after any series of calls:
 
+**Shards**
 - Every possible key is in exactly one shard.
 - The keys of a declared group are all in one shard, until the group is released.
 - No shard is over an upper limit, unless it's a single key or every cut would separate a group. So no
-  merge leaves a shard that qualifies for splitting. The loads that this goes by are the true totals of
-  the entries' weights and of the requests that were counted.
-- A put or a removal is carried out exactly when its route names the shard that owns the key (apart
-  from a put that overflows), and otherwise changes nothing. A shard's id never comes to mean another
-  range, however old the route is.
-- A put or a removal changes only its own key, a get answers with what's stored, and nothing else
-  changes an entry.
-- Every reply to an outdated route has a correction, which lists the shards that the caller lacks.
-  Applied to a directory that was once current, the correction from a put makes it right about every
-  key.
+  merge leaves a shard that qualifies for splitting.
+- No two neighbors that are due to merge are left apart. A shard that's within the upper limits and
+  isn't quiet keeps its id and range through any call but `keep_together`.
+- The cut that's chosen for a split leaves as little weight, or traffic, on its fuller side as any cut
+  that keeps the groups whole. That a split then uses that cut is only tested.
+- The loads that all this goes by are the true totals of the entries' weights and of the requests. If
+  traffic is limited, a request that's served counts once, a scan counts once for each entry that it
+  returns, and nothing else counts.
 
-These are only tested, mostly against a plain model in tests/model.tests: that a cut is the best one
-for the load, that shards merge when they should and change only when they must, which requests are
-counted, what a scan returns, the retries of `send`, recovering from lost or late corrections or another
-map's directory, and that no call panics or runs forever. That a weight isn't negative, a lower limit
-isn't above its upper one and a page's size is at least 1 is checked when you pass them.
+**Requests**
+- A request is served exactly when its route names the shard that owns its key, or in which its scan
+  starts. Otherwise it changes nothing. A shard's id never comes to mean another range in the same
+  map, however old the route is.
+- The one exception is a put that would take the sum of the entries' weights past the largest Int.
+  Just those puts fail, and they change nothing. `weight()` is that sum.
+- A put, a get or a removal answers with the value that the key had. A put or a removal changes only
+  its own key, and nothing else changes an entry.
+- A page has just the entries of the range that come before its `rest`, each once and in key order.
+  The `rest` is all that's left of the range, and is shorter than it. There's a `rest` only if the
+  page is full or its shard has ended.
+
+**Directories**
+- Every reply to an outdated route has a correction. The reply to one request of any kind makes a
+  directory right about every key and every scan, even if earlier corrections were lost, repeated,
+  late or out of order. A put that fails has no reply, and so no correction.
+- **That stops at the map that the directory came from.** It has to start as `Directory.new()` or
+  that map's `directory()`, and take only that map's corrections. A route doesn't say which map it was
+  made for, so a rebuilt map may serve an old directory's request and leave it wrong about other keys,
+  or about the shard's range. When you rebuild a map, have its callers start new directories.
+- With any directory at all, a write reaches only the shard that owns the key in this map, and `send`
+  and `send_scan` need at most one retry unless the map changes in between.
+
+**Panics and hangs**
+- Every call ends, if the closures that you pass it do.
+- No index, sum or other check in the package's own code can fail, unless the shard ids, or the requests
+  in one period, pass the largest Int. `stet add` still reports 1 call of `panic` and 14 unproved
+  guards, since it doesn't use the claims. Three of the guards are on those counters, and the rest,
+  with the panic, are proved never to fire. This doesn't cover running out of memory or stack, or
+  Stet's own libraries.
+
+These are only tested, mostly against a plain model in tests/model.tests that predicts every boundary:
+- Which of several equally good cuts is taken, which neighbor a shard merges with, and that shards
+  change only when they must.
+- What `size`, `groups`, `each_in` and a directory's `shards` return.
+- A scan of many pages while the shards change, and that `send` applies the correction that comes with
+  an answer, and gives up after `max_tries`.
+- Several tasks that share a map, and sending replies as JSON or bytes.
+- That splits don't nest deeply enough to run out of stack.
+- Other types of keys and values. test/importers.sh releases and runs a program that uses six.
+
+These are checked at run time, when you pass them: that a weight isn't negative, a lower limit isn't
+above its upper one, a page's size is at least 1, `max_tries` isn't negative, and the loads that you
+give to `Load.plus` add up without overflow.
