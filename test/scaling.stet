@@ -1,12 +1,12 @@
 // Checks that a job takes time in step with its size. One large run is compared with many small
 // ones that add up to as much work, so the machine's speed doesn't matter.
 
-import shardmap { Bounds, Directory, Limits, ShardMap }
+import shardmap { Bounds, Directory, Limits, Route, ShardMap }
 
 type Table = ShardMap<Int, Int>
 
-const scale = 32        // If a job is quadratic, its large run is this many times slower.
-const max_slowdown = 6  // This leaves room for a logarithm, and for caches.
+const scale = 128        // If a job is quadratic, its large run is up to this many times slower.
+const max_slowdown = 16  // This leaves room for a logarithm, caches and fresh memory.
 
 // Runs the job, which returns how long it took for a size. Only three slow tries in a row count,
 // since the machine may be busy.
@@ -31,17 +31,34 @@ fn time_of<E>(work: fn() fails E) -> Duration fails E {
 
 fn up_to(upper: Int) -> Limits { Limits { weight: Bounds { lower: upper / 4, upper } } }
 
+fn route_to(map: Table, key: Int) -> Route {
+  Route { version: map.version(), shard: map.shard_of(key).id }
+}
+
+fn put(edit map: Table, key: Int, weight: Int = 1) {
+  _ = map.put(route_to(map, key), key, key, weight)
+}
+
 // Returns a map of the keys 0..count, each of weight 1.
 fn filled(count: Int, limits: Limits) -> Table {
-  var map = Table.new(up_to(count)), caller = Directory<Int>.new()
-  for key in 0..count { _ = caller.send(key, route => map.put(route, key, key)) }
+  var map = Table.new(up_to(count))
+  for key in 0..count { put(edit map, key) }
   map.set_limits(limits)
   map
 }
 
-fn catch_up(count: Int) -> Duration {
+// What happens to a map while a caller is away.
+type Change = splits | merges | scattered_splits | whole_directory
+
+fn catch_up(count: Int, change: Change) -> Duration {
   var map = filled(count, up_to(4)), caller = map.directory()
-  map.set_limits(up_to(2))
+  match change {
+    :splits => map.set_limits(up_to(2))
+    :merges => map.set_limits(Limits { weight: Bounds { lower: 4, upper: 8 } })
+    :scattered_splits => for key in 0..count by 16 { put(edit map, key, weight: 2) }
+    :whole_directory => caller = Directory.new()
+  }
+
   correction = map.correction_since(caller.version) else panic("nothing changed")
   elapsed = time_of(() => _ = caller.apply(correction))
   if caller.shards() != map.directory().shards() { panic("the caller didn't catch up") }
@@ -50,6 +67,9 @@ fn catch_up(count: Int) -> Duration {
 
 fn main() -> u8 {
   var passes = List<Bool>()
-  passes.push(scales("catch up after splits", 1 << 17, catch_up))
+  for change in Change.all {
+    passes.push(scales("catch up on {change}", 1 << 18, count => catch_up(count, change)))
+  }
+
   if passes.has(false) { 1 } else { 0 }
 }
