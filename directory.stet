@@ -155,8 +155,7 @@ pub fn Directory.apply(edit self, correction: Correction<K>) -> ignorable Bool {
     return false
   }
 
-  for listing in correction.shards { assign(edit @starts, listing) }
-
+  assign_all(edit @starts, correction.shards)
   @version = correction.version
   true
 }
@@ -207,6 +206,96 @@ fn Directory.receive<K: Key + Ordered + Copy + Owned, T: Owned>(
   }
 }
 
+// Whether the shard is that of a listing that has the edge, or is the earlier one if none has it.
+spec fn is_assigned<K: Key + Ordered + Copy + Owned>(
+  shard: ShardId,
+  edge: Edge<K>,
+  listings: [Listing<K>],
+  earlier: ShardId,
+) -> Bool {
+  (any listing in listings { listing.range.has_start(edge) and shard == listing.id })
+    or (shard == earlier and every listing in listings { not listing.range.has_start(edge) })
+}
+
+// Shifting the starts this many times costs about as much as moving them one by one.
+const max_shifts = 16
+
+// Gives each range to its shard. Each would shift all the starts above it, so if there are many,
+// the starts are set aside, and put back as the ranges reach them.
+fn assign_all<K: Key + Ordered + Copy + Owned>(edit starts: Starts<K>, listings: [Listing<K>]) {
+  proved require rise_from_bottom(starts)
+  claim rise_from_bottom(starts)
+  claim every edge: Edge<K> {
+    is_assigned(shard_from(starts, edge), edge, listings, shard_from(old starts, edge))
+  }
+
+  kept = if listings.size > max_shifts { 1 } else { starts.size }
+  aside = starts.split_off(kept)
+  var done = 0
+  for at, start in take aside {
+    invariant 0 <= done <= listings.size and rise_from_bottom(starts)
+    invariant if kept + at < (old starts).size {
+      starts[starts.size - 1].edge.precedes((old starts)[kept + at].edge)
+        and every listing in listings[..done] {
+          listing.range.end.precedes((old starts)[kept + at].edge)
+        }
+    }
+
+    invariant every edge: Edge<K> {
+      if kept + at == (old starts).size or edge.precedes((old starts)[kept + at].edge) {
+        is_assigned(shard_from(starts, edge), edge, listings[..done], shard_from(old starts, edge))
+      }
+    }
+
+    while done < listings.size and listings[done].range.end.precedes(start.edge) {
+      invariant 0 <= done <= listings.size and rise_from_bottom(starts)
+      invariant starts[starts.size - 1].edge.precedes(start.edge)
+      invariant every listing in listings[..done] { listing.range.end.precedes(start.edge) }
+      invariant every edge: Edge<K> {
+        if edge.precedes(start.edge) {
+          is_assigned(
+            shard_from(starts, edge),
+            edge,
+            listings[..done],
+            shard_from(old starts, edge),
+          )
+        }
+      }
+
+      assign(edit starts, listings[done])
+      done += 1
+    }
+
+    add_start(edit starts, start)
+  }
+
+  for at in done..listings.size {
+    invariant rise_from_bottom(starts)
+    invariant every edge: Edge<K> {
+      is_assigned(shard_from(starts, edge), edge, listings[..at], shard_from(old starts, edge))
+    }
+
+    assign(edit starts, listings[at])
+  }
+}
+
+// Adds a start above all the others.
+fn add_start<K: Key + Ordered + Copy + Owned>(edit starts: Starts<K>, take start: Start<K>) {
+  proved require rise_from_bottom(starts)
+  proved require starts[starts.size - 1].edge.precedes(start.edge) and start.edge is not :top
+  claim rise_from_bottom(starts)
+  claim every edge: Edge<K> {
+    shard_from(starts, edge)
+      == if edge.precedes((old start).edge) {
+        shard_from(old starts, edge)
+      } else {
+        (old start).shard
+      }
+  }
+
+  starts.push(start)
+}
+
 // Gives a range to a shard, and leaves every other key where it was.
 fn assign<K: Key + Ordered + Copy + Owned>(edit starts: Starts<K>, listing: Listing<K>) {
   proved require rise_from_bottom(starts)
@@ -215,6 +304,9 @@ fn assign<K: Key + Ordered + Copy + Owned>(edit starts: Starts<K>, listing: List
     shard_from(starts, edge)
       == if listing.range.has_start(edge) { listing.id } else { shard_from(old starts, edge) }
   }
+
+  claim starts[starts.size - 1].edge == (old starts)[(old starts).size - 1].edge
+    or not listing.range.end.precedes(starts[starts.size - 1].edge)
 
   range = listing.range
   if not range.start.precedes(range.end) { return }

@@ -54,3 +54,21 @@ test "any list of ranges, however damaged, leaves each key with the last shard t
     expect directory.shards().count(shard => shard.range.has(key)) == 1
   }
 }
+
+test "a long correction, in any order, does what its listings would do one at a time" (
+  known: List<Listing<SmallKey>>,
+  news: List<Listing<SmallKey>>,
+) {
+  var at_once = Directory<SmallKey>.new()
+  at_once.apply(Correction { since: 0, version: 1, shards: known })
+  var one_by_one = copy at_once
+
+  empty = Listing<SmallKey> { id: 1, range: KeyRange { start: :bottom, end: :bottom } }
+  shards = List.filled(max_shifts, empty) + news
+  expect at_once.apply(Correction { since: 1, version: 2, shards })
+  for shard in shards {
+    one_by_one.apply(Correction { since: 1, version: 2, shards: [shard] })
+  }
+
+  expect at_once.shards() == one_by_one.shards()
+}
