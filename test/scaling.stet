@@ -1,7 +1,7 @@
 // Checks that a job takes time in step with its size. One large run is compared with many small
 // ones that add up to as much work, so the machine's speed doesn't matter.
 
-import shardmap { Bounds, Directory, Limits, Route, ShardMap }
+import shardmap { Bounds, Directory, KeyRange, Limits, Route, ShardMap }
 
 type Table = ShardMap<Int, Int>
 
@@ -65,11 +65,36 @@ fn catch_up(count: Int, change: Change) -> Duration {
   elapsed
 }
 
+// Each new entry is declared inseparable from the first.
+fn grow_group(count: Int) -> Duration {
+  var map = Table.new(up_to(200))
+  time_of(
+    () => for key in 0..count {
+      map.keep_together(0, key)
+      put(edit map, key)
+    }
+  )
+}
+
+// The entries all start in one shard, which the traffic splits.
+fn sweep(count: Int) -> Duration {
+  var map = filled(count, Limits { ..up_to(count), traffic: Bounds { lower: 50, upper: 500 } })
+  var caller = map.directory(), rest = some(KeyRange<Int>.all())
+  time_of(
+    () => while rest is some(range) {
+      rest = caller.send_scan(range, route => map.scan(route, range, 100)).rest
+    }
+  )
+}
+
 fn main() -> u8 {
   var passes = List<Bool>()
   for change in Change.all {
     passes.push(scales("catch up on {change}", 1 << 18, count => catch_up(count, change)))
   }
+
+  passes.push(scales("grow a group", 1 << 15, grow_group))
+  passes.push(scales("scan a large shard", 1 << 20, sweep))
 
   if passes.has(false) { 1 } else { 0 }
 }
