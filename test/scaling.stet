@@ -65,20 +65,58 @@ fn catch_up(count: Int, change: Change) -> Duration {
   elapsed
 }
 
+type Order = ascending | descending | inward | outward
+
+// Returns the keys 0..count in this order.
+fn Order.keys(self, count: Int) -> List<Int> {
+  keys = List.filled_by(count, turn => match self {
+    :ascending | :descending => turn
+    :inward | :outward => if turn % 2 == 0 { turn / 2 } else { count - 1 - turn / 2 }
+  })
+
+  if self is :descending | :outward { keys.reversed() } else { keys }
+}
+
 // Each new entry is declared inseparable from the first.
-fn grow_group(count: Int) -> Duration {
-  var map = Table.new(up_to(200))
+fn grow_group(keys: [Int]) -> Duration {
+  var map = Table.new(up_to(100))
   time_of(
-    () => for key in 0..count {
-      map.keep_together(0, key)
+    () => for key in keys {
+      map.keep_together(keys[0], key)
       put(edit map, key)
     }
   )
 }
 
-// The entries all start in one shard, which the traffic splits.
-fn sweep(count: Int) -> Duration {
-  var map = filled(count, Limits { ..up_to(count), traffic: Bounds { lower: 50, upper: 500 } })
+// A group of all the keys gives them up from its ends, `step` at a time.
+fn shrink_group(keys: [Int], step: Int) -> Duration {
+  var map = filled(keys.size, up_to(100)), low = 0, high = keys.size - 1
+  map.keep_together(low, high)
+  time_of(
+    () => for leaving in keys[..keys.size - 1].chunks(step) {
+      (first, last) = (low, high)
+      for key in leaving {
+        if key == low { low += 1 } else { high -= 1 }
+      }
+
+      map.keep_together(low, high)
+      if not map.release(first, last) { panic("a group was forgotten") }
+    }
+  )
+}
+
+// Returns a map whose entries are all in one shard, until traffic splits it.
+fn one_large_shard(count: Int) -> Table {
+  filled(count, Limits { ..up_to(count), traffic: Bounds { lower: 50, upper: 200 } })
+}
+
+fn get_all(keys: [Int]) -> Duration {
+  var map = one_large_shard(keys.size)
+  time_of(() => for key in keys { _ = map.get(route_to(map, key), key) })
+}
+
+fn scan_all(count: Int) -> Duration {
+  var map = one_large_shard(count)
   var caller = map.directory(), rest = some(KeyRange<Int>.all())
   time_of(
     () => while rest is some(range) {
@@ -93,8 +131,19 @@ fn main() -> u8 {
     passes.push(scales("catch up on {change}", 1 << 18, count => catch_up(count, change)))
   }
 
-  passes.push(scales("grow a group", 1 << 15, grow_group))
-  passes.push(scales("scan a large shard", 1 << 20, sweep))
+  passes.push(scales("scan a large shard", 1 << 18, scan_all))
+  for order in Order.all {
+    passes.push(scales("get keys {order}", 1 << 18, count => get_all(order.keys(count))))
+    passes.push(scales("grow a group {order}", 1 << 15, count => grow_group(order.keys(count))))
+  }
+
+  for order in [Order.ascending, :descending, :inward] {
+    // What's given up at each step is under the limit on weight, or over it.
+    for (step, size) in [(1, 1 << 15), (300, 1 << 18)] {
+      title = "shrink a group {order} by {step}"
+      passes.push(scales(title, size, count => shrink_group(order.keys(count), step)))
+    }
+  }
 
   if passes.has(false) { 1 } else { 0 }
 }
