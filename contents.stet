@@ -71,6 +71,18 @@ internal spec fn Contents.fuller_side(
   )
 }
 
+// Whether the range's running total passes half of its load within this part of it.
+internal spec fn Contents.has_midpoint_in(
+  self,
+  part: KeyRange<K>,
+  range: KeyRange<K>,
+  measure: Measure,
+) -> Bool {
+  @amount_in(KeyRange { start: range.start, end: part.start }, measure)
+    <= @amount_in(range, measure) / 2
+    < @amount_in(KeyRange { start: range.start, end: part.end }, measure)
+}
+
 // The keys that have an entry, and then those that have had a request in this period.
 pub spec fn Contents.keys(self) -> [K] {
   @stored.entries().map(entry => entry.key) + @traffic.entries().map(entry => entry.key)
@@ -122,7 +134,6 @@ internal proof fn Contents.part_has_less(
 internal proof fn Contents.cuts_worsen_outward(
   self,
   range: KeyRange<K>,
-  key: K,
   middle: KeyRange<K>,
   measure: Measure,
 ) {
@@ -130,11 +141,10 @@ internal proof fn Contents.cuts_worsen_outward(
   spec below = @amount_in(KeyRange { start: range.start, end: middle.start }, measure)
   spec above = @amount_in(KeyRange { start: middle.end, end: range.end }, measure)
 
-  require middle.has(key),
+  require middle.start.precedes(middle.end),
     not middle.start.precedes(range.start),
     not range.end.precedes(middle.end)
-  require @amount_in(KeyRange { start: range.start, end: :before(key) }, measure) <= whole / 2
-  require @amount_in(KeyRange { start: range.start, end: :after(key) }, measure) > whole / 2
+  require @has_midpoint_in(middle, range, measure)
 
   claim @fuller_side(range, middle.start, measure) == whole - below
   claim @fuller_side(range, middle.end, measure) == whole - above
@@ -159,16 +169,7 @@ internal proof fn Contents.cuts_worsen_outward(
   }
 
   @cut_shares_out(range, middle.start, measure)
-  @part_has_less(
-    KeyRange { start: range.start, end: middle.start },
-    KeyRange { start: range.start, end: :before(key) },
-    measure,
-  )
-  @part_has_less(
-    KeyRange { start: range.start, end: :after(key) },
-    KeyRange { start: range.start, end: middle.end },
-    measure,
-  )
+  @cut_shares_out(range, middle.end, measure)
 }
 
 // Each part of the load on any range fits in an Int.
@@ -260,29 +261,86 @@ pub fn Contents.stored_in(self, range: KeyRange<K>) -> Iter<K, Stored<V>> {
   found
 }
 
-pub fn Contents.load_in(self, range: KeyRange<K>) -> Load {
-  claim @has_load(range, result)
+// Returns how much of a range's load is below a cut. It reads only as many keys as the shorter side
+// has, so taking a little off a large shard is cheap.
+internal fn Contents.amount_below(
+  self,
+  cut: Edge<K>,
+  range: KeyRange<K>,
+  load: Load,
+  measure: Measure,
+) -> Amount {
+  proved require @has_load(range, load)
+  proved require not cut.precedes(range.start) and not range.end.precedes(cut)
+  claim result == @amount_in(KeyRange { start: range.start, end: cut }, measure)
+  claim load.amount(measure) - result
+    == @amount_in(KeyRange { start: cut, end: range.end }, measure)
 
-  Load {
-    weight: total(inside(@stored, range), stored => stored.weight),
-    traffic: total(inside(@traffic, range), count => count),
-    last_traffic: total(inside(@last_traffic, range), count => count),
+  match measure {
+    :weight => total_below(cut, @stored, range, load.weight, stored => stored.weight)
+    :traffic => total_below(cut, @traffic, range, load.traffic, count => count)
   }
 }
 
-// Returns a key in the range that has at most half of its load on each side.
-internal fn Contents.midpoint(self, range: KeyRange<K>, load: Load, measure: Measure) -> K {
-  proved require @has_load(range, load) and load.amount(measure) > 0
+// Returns the loads below and above a cut.
+internal fn Contents.loads_beside(
+  self,
+  cut: Edge<K>,
+  range: KeyRange<K>,
+  load: Load,
+) -> (Load, Load) {
+  proved require @has_load(range, load) and range.is_cut_by(cut)
+  claim @has_load(KeyRange { start: range.start, end: cut }, result.0)
+  claim @has_load(KeyRange { start: cut, end: range.end }, result.1)
 
-  spec half = load.amount(measure) / 2
+  below = Load {
+    weight: @amount_below(cut, range, load, :weight),
+    traffic: @amount_below(cut, range, load, :traffic),
+    last_traffic: total_below(cut, @last_traffic, range, load.last_traffic, count => count),
+  }
+
+  (below, load.minus(below))
+}
+
+// Returns the key at which the range's running total passes the mark.
+internal fn Contents.key_past(self, mark: Amount, range: KeyRange<K>, measure: Measure) -> K {
+  proved require mark < @amount_in(range, measure)
   claim range.has(result) and @keys().has(result)
-  claim @amount_in(KeyRange { start: range.start, end: :before(result) }, measure) <= half
-  claim @amount_in(KeyRange { start: range.start, end: :after(result) }, measure) > half
+  claim @amount_in(KeyRange { start: range.start, end: :before(result) }, measure) <= mark
+  claim @amount_in(KeyRange { start: range.start, end: :after(result) }, measure) > mark
 
   match measure {
-    :weight => key_past(load.weight / 2, @stored, range, stored => stored.weight)
-    :traffic => key_past(load.traffic / 2, @traffic, range, count => count)
+    :weight => key_past(mark, @stored, range, stored => stored.weight)
+    :traffic => key_past(mark, @traffic, range, count => count)
   }
+}
+
+fn total_below<K: Key + Ordered + Copy + Owned, T>(
+  cut: Edge<K>,
+  map: SortedMap<K, T>,
+  range: KeyRange<K>,
+  whole: Amount,
+  amount_of: fn(T) -> Amount,
+) -> Amount {
+  proved require map.is_valid() and whole == sum_in(map.entries(), range, amount_of)
+  proved require not cut.precedes(range.start) and not range.end.precedes(cut)
+  claim result <= whole
+  claim result == sum_in(map.entries(), KeyRange { start: range.start, end: cut }, amount_of)
+  claim whole - result == sum_in(map.entries(), KeyRange { start: cut, end: range.end }, amount_of)
+
+  below = inside(map, KeyRange { start: range.start, end: cut })
+  above = inside(map, KeyRange { start: cut, end: range.end })
+  if is_no_longer(below, above) { total(below, amount_of) } else { whole - total(above, amount_of) }
+}
+
+// This stops at the end of the shorter one, which counting them wouldn't.
+fn is_no_longer<K: Key + Ordered, T>(one: Iter<K, T>, other: Iter<K, T>) -> Bool {
+  var rest = copy other
+  for _ in copy one {
+    if rest.next() is none { return false }
+  }
+
+  true
 }
 
 fn total<K: Key + Ordered, T>(items: Iter<K, T>, amount_of: fn(T) -> Amount) -> Amount {

@@ -2,6 +2,19 @@ import ./keyspace { Edge }
 
 type SmallKey = Int where 0 <= it <= 9
 
+// Adds up a range's load the slow way.
+fn Contents.load_in(self, range: KeyRange<K>) -> Load {
+  Load {
+    weight: @stored.iter()
+      .map((key, stored) => if range.has(key) { stored.weight } else { 0 })
+      .sum(),
+    traffic: @traffic.iter().map((key, count) => if range.has(key) { count } else { 0 }).sum(),
+    last_traffic: @last_traffic.iter()
+      .map((key, count) => if range.has(key) { count } else { 0 })
+      .sum(),
+  }
+}
+
 test "the total weight follows puts and removals" {
   var contents = Contents<Text, Int>.new()
   expect contents.put("a", 1, 10) is none and contents.put("b", 2, 5) is none
@@ -57,7 +70,7 @@ test "the midpoint has at most half of the load on each side" (puts: List<(Small
 
   load = contents.load_in(KeyRange.all())
   for measure in Measure.all {
-    key = contents.midpoint(KeyRange.all(), load, measure)
+    key = contents.key_past(load.amount(measure) / 2, KeyRange.all(), measure)
     for side in [KeyRange.half_open(0, key), KeyRange.inclusive(key + 1, 10)] {
       match measure {
         :weight => expect 2 * contents.load_in(side).weight <= load.weight

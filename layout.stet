@@ -275,7 +275,7 @@ internal fn Layout.keep_together<K: Key + Ordered + Copy + Owned, V: Copy + Owne
   if from >= to { return }
 
   range = KeyRange { start: @shards[from].range.start, end: @shards[to].range.end }
-  spanning = new_shard(edit @version, range, contents)
+  spanning = new_shard(edit @version, range, total_load(@shards, from, to, contents))
   @shards.replace_range(from, to + 1, [spanning])
   rebalance(edit @shards, edit @version, from, from + 1, @rules, contents)
 }
@@ -427,8 +427,9 @@ fn Run.add_splitting<K: Key + Ordered + Copy + Owned, V: Copy + Owned>(
   measure = rules.reason_to_split(shard) else return @add_merging(shard, rules, contents)
   cut = best_cut(shard, measure, rules.groups, contents)
   spec whole = shard.range
-  lower = new_shard(edit @version, KeyRange { start: shard.range.start, end: cut }, contents)
-  upper = new_shard(edit @version, KeyRange { start: cut, end: shard.range.end }, contents)
+  (below, above) = contents.loads_beside(cut, shard.range, shard.load)
+  lower = new_shard(edit @version, KeyRange { start: shard.range.start, end: cut }, below)
+  upper = new_shard(edit @version, KeyRange { start: cut, end: shard.range.end }, above)
 
   proof cut_is_used_up(lower.range, whole, lower.range.end, rules.groups, contents)
   proof cut_is_used_up(upper.range, whole, lower.range.end, rules.groups, contents)
@@ -517,27 +518,92 @@ fn best_cut<K: Key + Ordered + Copy + Owned, V: Copy + Owned>(
   }
 
   range = shard.range
-  key = contents.midpoint(range, shard.load, measure)
-  middle = groups.unit_around(key)
-  proof contents.cuts_worsen_outward(range, key, middle, measure)
+  middle = groups.unit_around(middle_key(shard, measure, groups, contents))
+  proof contents.cuts_worsen_outward(range, middle, measure)
   if middle.start == range.start { return middle.end }
   if middle.end == range.end { return middle.start }
 
-  below = contents.load_in(KeyRange { start: range.start, end: middle.start })
-  above = contents.load_in(KeyRange { start: middle.end, end: range.end })
-  if below.amount(measure) >= above.amount(measure) { middle.start } else { middle.end }
+  below = contents.amount_below(middle.start, range, shard.load, measure)
+  above = shard.load.amount(measure) - contents.amount_below(middle.end, range, shard.load, measure)
+  if below >= above { middle.start } else { middle.end }
 }
 
-fn new_shard<K: Key + Ordered + Copy + Owned, V: Copy + Owned>(
+// Returns the key at the shard's midpoint, or one in the same block. A walk straight there could
+// read half of a huge block, so it goes in strides that double, and steps over the block where each
+// ends.
+fn middle_key<K: Key + Ordered + Copy + Owned, V: Copy + Owned>(
+  shard: Shard<K>,
+  measure: Measure,
+  groups: Groups<K>,
+  contents: Contents<K, V>,
+) -> K {
+  proved require not groups.are_separated_by(shard.range.end)
+  proved require contents.has_load(shard.range, shard.load) and shard.load.amount(measure) > 0
+  claim shard.range.has(result) and contents.keys().has(result)
+  claim contents.has_midpoint_in(groups.unit_around(result), shard.range, measure)
+
+  range = shard.range
+  half = shard.load.amount(measure) / 2
+  var mark = 0
+  loop {
+    invariant 0 <= mark <= half
+    decreases half - mark
+
+    key = contents.key_past(mark, range, measure)
+    unit = groups.unit_around(key)
+    passed = contents.amount_below(unit.end, range, shard.load, measure)
+    proof contents.part_has_less(
+      KeyRange { start: range.start, end: unit.start },
+      KeyRange { start: range.start, end: :before(key) },
+      measure,
+    )
+    proof contents.part_has_less(
+      KeyRange { start: range.start, end: :after(key) },
+      KeyRange { start: range.start, end: unit.end },
+      measure,
+    )
+    if passed > half { return key }
+    mark = min(2 * passed, half)
+  }
+}
+
+// Adds up the loads of the shards at from..=to.
+fn total_load<K: Key + Ordered + Copy + Owned, V: Copy + Owned>(
+  shards: [Shard<K>],
+  from: Size,
+  to: Size,
+  contents: Contents<K, V>,
+) -> Load {
+  require from <= to < shards.size
+  proved require are_linked(shards) and have_true_loads(shards, contents)
+
+  spec start = shards[from].range.start
+  claim contents.has_load(KeyRange { start, end: shards[to].range.end }, result)
+
+  var sum = shards[from].load
+  for at in from..to {
+    invariant start.precedes(shards[at].range.end)
+    invariant contents.has_load(KeyRange { start, end: shards[at].range.end }, sum)
+
+    next = shards[at + 1]
+    proof contents.loads_add_up(KeyRange { start, end: shards[at].range.end }, next.range)
+    proof contents.load_fits(KeyRange { start, end: next.range.end })
+    sum = sum.plus(next.load)
+  }
+
+  sum
+}
+
+fn new_shard<K: Key + Ordered + Copy + Owned>(
   edit version: Version,
   take range: KeyRange<K>,
-  contents: Contents<K, V>,
+  load: Load,
 ) -> Shard<K> {
-  claim contents.has_load(result.range, result.load)
-  claim result.range == old range and result.id == version and version == old version + 1
+  claim result.range == old range and result.load == load
+  claim result.id == version and version == old version + 1
 
   version += 1
-  Shard { id: version, load: contents.load_in(range), range }
+  Shard { id: version, range, load }
 }
 
 fn joined<K: Key + Ordered + Copy + Owned>(

@@ -25,6 +25,16 @@ pub fn Load.plus(self, other: Load) -> Load {
   }
 }
 
+internal fn Load.minus(self, part: Load) -> Load {
+  proved require @is_at_least(part)
+
+  Load {
+    weight: @weight - part.weight,
+    traffic: @traffic - part.traffic,
+    last_traffic: @last_traffic - part.last_traffic,
+  }
+}
+
 pub spec fn Load.is_at_least(self, other: Load) -> Bool {
   @weight >= other.weight and @traffic >= other.traffic and @last_traffic >= other.last_traffic
 }
