@@ -105,6 +105,17 @@ fn shrink_group(keys: [Int], step: Int) -> Duration {
   )
 }
 
+// Each key is declared inseparable from the first, and then they're released one at a time.
+fn release_all(count: Int) -> Duration {
+  var map = filled(count, up_to(100))
+  for key in 0..count { map.keep_together(0, key) }
+  time_of(() => {
+    for key in 0..count {
+      if not map.release(0, key) { panic("a group was forgotten") }
+    }
+  })
+}
+
 // Returns a map whose entries are all in one shard, until traffic splits it.
 fn one_large_shard(count: Int) -> Table {
   filled(count, Limits { ..up_to(count), traffic: Bounds { lower: 50, upper: 200 } })
@@ -144,6 +155,8 @@ fn main() -> u8 {
       passes.push(scales(title, size, count => shrink_group(order.keys(count), step)))
     }
   }
+
+  passes.push(scales("release groups", 1 << 13, release_all))
 
   if passes.has(false) { 1 } else { 0 }
 }
