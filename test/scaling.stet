@@ -105,13 +105,28 @@ fn shrink_group(keys: [Int], step: Int) -> Duration {
   )
 }
 
-// Each key is declared inseparable from the first, and then they're released one at a time.
-fn release_all(count: Int) -> Duration {
-  var map = filled(count, up_to(100))
-  for key in 0..count { map.keep_together(0, key) }
+// Ways for many groups to hold one another together.
+type Overlap = same_first | same_last | chain | windows | inside_one
+
+fn Overlap.group_of(self, key: Int, count: Int) -> (Int, Int) {
+  match self {
+    :same_first => (0, key)
+    :same_last => (key, count)
+    :chain => (key, key + 1)
+    :windows => (key, key + count / 2)
+    :inside_one => (2 * key, 2 * key + 1)
+  }
+}
+
+// Declares a group for each key, and then releases them one at a time.
+fn release_all(keys: [Int], overlap: Overlap) -> Duration {
+  var map = filled(keys.size, up_to(100))
+  if overlap is :inside_one { map.keep_together(0, 2 * keys.size) }
+  groups = keys.map(key => overlap.group_of(key, keys.size))
   time_of(() => {
-    for key in 0..count {
-      if not map.release(0, key) { panic("a group was forgotten") }
+    for (first, last) in groups { map.keep_together(first, last) }
+    for (first, last) in groups {
+      if not map.release(first, last) { panic("a group was forgotten") }
     }
   })
 }
@@ -146,6 +161,10 @@ fn main() -> u8 {
   for order in Order.all {
     passes.push(scales("get keys {order}", 1 << 18, count => get_all(order.keys(count))))
     passes.push(scales("grow a group {order}", 1 << 15, count => grow_group(order.keys(count))))
+    for overlap in Overlap.all {
+      title = "release {overlap} {order}"
+      passes.push(scales(title, 1 << 14, count => release_all(order.keys(count), overlap)))
+    }
   }
 
   for order in [Order.ascending, :descending, :inward] {
@@ -155,8 +174,6 @@ fn main() -> u8 {
       passes.push(scales(title, size, count => shrink_group(order.keys(count), step)))
     }
   }
-
-  passes.push(scales("release groups", 1 << 13, release_all))
 
   if passes.has(false) { 1 } else { 0 }
 }
