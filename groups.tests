@@ -22,7 +22,7 @@ test "removing a group frees only what it held together" {
   var groups = groups_of([(1, 3), (5, 7), (3, 5)])
   expect not groups.remove(1, 7)
   expect groups.remove(3, 5)
-  expect groups.blocks.iter().map((first, last) => (first, last)) == [(1, 3), (5, 7)]
+  expect groups.cover.blocks.iter().map((first, last) => (first, last)) == [(1, 3), (5, 7)]
 }
 
 type SmallKey = Int where 0 <= it <= 9
@@ -48,5 +48,16 @@ test "a unit reaches as far as a chain of groups does" (steps: List<Step>) {
       while model.any(((first, last)) => first <= high < last) { high += 1 }
       expect groups.unit_around(key) == KeyRange.inclusive(low, high)
     }
+  }
+}
+
+// The test above seldom removes a group that's there. This one removes them all.
+test "a removed group leaves no trace" (spans: List<(SmallKey, SmallKey)>, picks: [u8; 8]) {
+  var left = Set.of(spans.map(((a, b)) => (Int(min(a, b)), Int(max(a, b))))).keys()
+  var groups = groups_of(left)
+  while not left.is_empty() {
+    (first, last) = left.remove(Int(picks[left.size % 8]) % left.size)
+    expect groups.remove(first, last)
+    expect groups.cover == groups_of(left).cover
   }
 }
