@@ -156,7 +156,8 @@ pub fn Layout.find_from(self, start: Edge<K>) -> Size {
 pub spec fn Layout.is_described_by(self, correction: Correction<K>) -> Bool {
   correction.version == @version
     and (every listing in correction.shards {
-      any shard in @shards { shard.id == listing.id and shard.range == listing.range }
+      listing.id > correction.since
+        and any shard in @shards { shard.id == listing.id and shard.range == listing.range }
     })
     and every shard in @shards {
       shard.id <= correction.since or any listing in correction.shards {
