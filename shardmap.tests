@@ -94,6 +94,23 @@ test "a directory from another map goes uncorrected while its version and its ro
   expect caller.shards() == map.directory().shards()
 }
 
+// This is where rule 5 stops too. A directory can't tell a late whole correction from a rebuilt
+// map's.
+test "a whole correction that arrives late, just ahead of a reply, costs one more request" {
+  var map = filled(2, 6)
+  late = map.correction_since(0) else panic("a blank directory lacks nothing")
+  map.store(2, "2", 6)
+  var caller = map.directory()
+  map.store(3, "3", 6)
+
+  :refused(correction) = map.get(caller.route(3), 3) else panic("it wasn't refused")
+  expect caller.apply(late) and not caller.apply(correction)
+  expect caller.version == late.version
+
+  expect caller.send(0, route => map.get(route, 0), max_tries: 1) == "0"
+  expect caller.shards() == map.directory().shards()
+}
+
 test "a caller gives up on a shard that changes before every try" {
   var map = filled(1, 6), caller = map.directory()
   expect caller.send(99, max_tries: 3, request: route => {
