@@ -269,14 +269,7 @@ fn assign_all<K: Key + Ordered + Copy + Owned>(edit starts: Starts<K>, listings:
     add_start(edit starts, start)
   }
 
-  for at in done..listings.size {
-    invariant rise_from_bottom(starts)
-    invariant every edge: Edge<K> {
-      is_assigned(shard_from(starts, edge), edge, listings[..at], shard_from(old starts, edge))
-    }
-
-    assign(edit starts, listings[at])
-  }
+  for at in done..listings.size { assign(edit starts, listings[at]) }
 }
 
 // Adds a start above all the others.

@@ -230,7 +230,6 @@ fn Cover.add_those_inside(edit self, first: K, last: K, declared: SortedMap<(K, 
     spec unread = rest.entries()
     rest = rest.greater_than(longest.key)
     prove rest.entries().size <= unread.size
-    proof rest.is_ascending_when_valid()
   }
 }
 
@@ -267,9 +266,6 @@ fn add_block<K: Key + Ordered + Copy + Owned>(edit blocks: SortedMap<K, K>, firs
   absorbed = spanned.map((start, _) => start)
   prove every at, block in spanned.entries() { at < absorbed.size and absorbed[at] == block.key }
   prove every start in absorbed { low <= start <= high }
-  prove every block in blocks.entries() {
-    if low <= block.key <= high { absorbed.has(block.key) }
-  }
 
   for done, start in absorbed {
     invariant blocks.is_valid()

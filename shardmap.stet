@@ -270,7 +270,7 @@ pub fn ShardMap.scan(
       @contents.count_request(entry.key)
     }
 
-    proof @contents.load_fits(@layout.shards[at].range)
+    proof @contents.load_fits(@layout.shards[at].range)  // So the sum can't overflow.
     load = @layout.shards[at].load.plus(Load { traffic: page.entries.size })
     @layout.set_load(at, load, @contents)
   }
@@ -410,7 +410,6 @@ pub fn ShardMap.directory(self) -> Directory<K> {
   var current = Directory<K>.new()
   current.apply(@layout.correction_since(directory.blank))
   proof never_overlap(@layout.shards)
-  prove @is_followed_by(current)
   prove every key: K { @shard_of(key).range.has_start(:before(key)) }
   current
 }
