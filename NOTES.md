@@ -11,9 +11,19 @@
 - **What if one key, or one inseparable group, is over an upper limit by itself?** The write is
   accepted, and the key or group gets a shard of its own, which stays over the limit.
 - **Does a directory outlive its map?** We take it that it needn't. A route doesn't say which map it
-  was made for, so a rebuilt map can take an old directory for a current one and not correct it.
-  Writes still reach only the shard that owns the key. To close that, each map would need an
-  identity from its owner, sent in every route and correction.
+  was made for, so a rebuilt map can take an old directory for a current one and not correct it, or
+  correct only a part, which leaves it listing shards that don't exist. Writes still reach only the
+  shard that owns the key. For the same reason, a late correction that lists every shard sets a
+  directory back, and the reply that it was waiting for is then ignored. Both are exceptions to rule
+  5. To close them, each map would need an identity from its owner, sent in every route and correction.
+- **Is a scan that finds nothing traffic?** It isn't, though a get that finds nothing is. So a shard
+  that callers keep polling with empty scans looks quiet, and merges instead of splitting. It could
+  count against the key where the scan starts, but a scan from the very bottom has no such key.
+- **Does a map have to handle 100,000 shards or more?** We take it that it needn't. Each split and each
+  correction passes over all the shards, so filling such a map takes quadratic time. To change that, the
+  shards would go in a tree with an index by id, and `shards()` could no longer lend a list.
+- **Are groups ever nested thousands deep, with no end in common?** We take it that they aren't.
+  Releasing those from the outside in takes quadratic time, which an interval tree would avoid.
 
 ## Rules that must always hold
 1. Every possible key belongs to exactly one shard: there are no gaps and no overlaps.
@@ -33,8 +43,13 @@
 - A cut leaves as little as it can on its fuller side. Of cuts that tie, one that leaves the upper
   side at least as full comes first, and then the one that's nearest to the midpoint.
 - If a shard could merge with either neighbor, it takes the one with the lower keys.
-- A request that's refused, or that fails, isn't counted as traffic. One that finds nothing is.
+- A request that's refused, or that fails, isn't counted as traffic. A get or a removal that finds
+  nothing is.
 - Shard ids and versions only grow, but they skip numbers.
 - A directory always takes a correction that lists every shard, even an older one, since the map may
   have been rebuilt. Its next request brings it forward again.
 - A scan counts as one request for each entry that it returns.
+- Turning the limit on traffic off doesn't forget the requests so far. They count again if it's turned
+  back on in the same period.
+- The map doesn't know that nothing lies between two keys. So if 1 and 2 each get a shard of their own,
+  there's an empty shard (1, 2) between them.

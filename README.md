@@ -67,9 +67,16 @@ directory's `route(key)` and `apply(correction)` in place of `send`.
   call `end_period()` at a steady pace. Until you do, the counts grow, and so do the shards' number and
   the memory for each key that was asked for.
 
-A request takes logarithmic time. A split also reads its shard's entries, and a split, a merge or a
-correction passes once over the list of shards. With a million Int keys in 7,000 shards, a request
-took about 2 µs, counting its splits and four callers' corrections.
+## Speed
+
+A request takes logarithmic time. With a million Int keys in 7,000 shards, one took about 2 µs,
+counting its splits and four callers' corrections. Some calls do more:
+- A split reads the entries on the shorter side of its cut. A split by weight also reads those below
+  the midpoint, but steps over a group that makes up most of the shard.
+- A split, a merge or a correction passes once over the list of shards, so choose limits that keep them
+  to some tens of thousands. Filling 40,000 shards took 1 s, and 200,000 took 37 s.
+- `release` reads the groups that only the released one enclosed. That adds up if thousands are nested
+  like rings, and you release them from the outside in: 10,000 took 2 s.
 
 ## What's proved
 
@@ -104,6 +111,9 @@ For keys of Int and of Text, with values of Int, after any series of calls:
 - Every reply to an outdated route has a correction. The reply to one request of any kind makes a
   directory right about every key and every scan, even if earlier corrections were lost, repeated,
   late or out of order. A put that fails has no reply, and so no correction.
+- That's for a reply that's applied next. If a late correction that lists every shard gets in ahead of
+  it, the directory can go back to that older version until its next request.
+- A correction lists just the shards that are newer than its `since`.
 - **That stops at the map that the directory came from.** It has to start as `Directory.new()` or
   that map's `directory()`, and take only that map's corrections. A route doesn't say which map it was
   made for, so a rebuilt map may serve an old directory's request and leave it wrong about other keys,
@@ -114,17 +124,21 @@ For keys of Int and of Text, with values of Int, after any series of calls:
 **Panics and hangs**
 - Every call ends, if the closures that you pass it do.
 - No index, sum or other check in the package's own code can fail, unless the shard ids, or the requests
-  in one period, pass the largest Int. `stet add` still reports 1 call of `panic` and 14 unproved
-  guards, since it doesn't use the claims. Three of the guards are on those counters, and the rest,
-  with the panic, are proved never to fire. This doesn't cover running out of memory or stack, or
-  Stet's own libraries.
+  in one period, pass the largest Int. This doesn't cover running out of memory or stack, or Stet's own
+  libraries.
+- `stet add` doesn't use these proofs, so it still reports 1 call of `panic`, 19 unproved guards and 3
+  loops that may not end. Three of the guards are on those counters, and all the rest is ruled out. A
+  program that says `must terminate` can't be released with this package.
 
 These are only tested, mostly against a plain model in tests/model.tests that predicts every boundary:
 - Which of several equally good cuts is taken, which neighbor a shard merges with, and that shards
   change only when they must.
 - What `size`, `groups`, `each_in` and a directory's `shards` return.
-- A scan of many pages while the shards change, and that `send` applies the correction that comes with
-  an answer, and gives up after `max_tries`.
+- A scan of many pages while the shards change.
+- That `send` returns the first answer that it gets, applies the correction that comes with it, and
+  gives up after `max_tries`.
+- Speed. test/scaling.stet checks that catching up, cutting large shards and releasing groups don't take
+  quadratic time.
 - Several tasks that share a map, and sending replies as JSON or bytes.
 - That splits don't nest deeply enough to run out of stack.
 - Other types of keys and values. test/importers.sh releases and runs a program that uses six.
