@@ -1,0 +1,36 @@
+// Callers keep running while a map is rebuilt, and their messages come late.
+
+import shardmap { Bounds, Directory, Limits, ShardMap }
+
+type Table = ShardMap<Int, Int>
+
+const limits = Limits { weight: Bounds { lower: 0, upper: 10 } }
+
+// Returns a map that was given these keys in order. Each weighs 6, and so gets a shard of its own.
+fn map_of(keys: [Int]) -> Table {
+  var map = Table.new(limits)
+  for key in keys { _ = map.put(map.directory().route(key), key, key, weight: 6) }
+  map
+}
+
+fn listed(caller: Directory<Int>) -> Text {
+  caller.shards().map(listing => "{listing.range}").join(" ")
+}
+
+test "a rebuilt map refuses and corrects an old route, though its shard and version match" {
+  var caller = map_of([10, 20]).directory(), rebuilt = map_of([100, 200])
+  route = caller.route(5)
+  expect route.version == rebuilt.version() and route.shard == rebuilt.shard_of(5).id
+
+  :refused(correction) = rebuilt.put(route, 5, 5, weight: 1) else panic("it wasn't refused")
+  expect rebuilt.size() == 2 and caller.apply(correction)
+  expect listed(caller) == "(.., 200) [200, ..)" and caller.shards() == rebuilt.directory().shards()
+  expect rebuilt.put(caller.route(5), 5, 5, weight: 1) == :done(none, none)
+  expect rebuilt.weight() == 13
+}
+
+test "a rebuilt map with a higher version corrects all of an old directory" {
+  var caller = map_of([10, 20]).directory(), rebuilt = map_of([100, 200, 300])
+  expect caller.send(5, route => rebuilt.get(route, 5), max_tries: 2) is none
+  expect listed(caller) == "(.., 200) [200, 300) [300, ..)"
+}
