@@ -195,6 +195,18 @@ fn World.new() -> World {
   World { map: ShardMap.new(limits), model: Model { limits }, callers }
 }
 
+// Replaces the map with an empty one. The callers keep their directories, and the old map's delayed
+// corrections are still on their way.
+fn World.rebuild(edit self) {
+  @map = ShardMap.new(@model.limits)
+  @model = Model { limits: @model.limits }
+}
+
+fn World.is_listed_by(self, caller: Directory<Int>) -> Bool {
+  caller.shards().map(listing => (listing.id, listing.range))
+    == @map.shards().map(shard => (shard.id, shard.range))
+}
+
 // Makes a request, checks its answer if it's served, and returns whether it was, with its
 // correction.
 fn World.request(
@@ -278,13 +290,13 @@ fn World.call(edit self, caller: Caller, habit: Habit, key: SmallKey, request: R
   expect is_served or not was_current
   expect (correction is not none) == (route.version != @map.version())
 
-  news = correction else return
   match habit {
     :applies => {
-      expect @callers[caller].apply(news) and @callers[caller].version == @map.version()
+      if correction is some(news) { expect @callers[caller].apply(news) }
+      expect @callers[caller].version == @map.version() and @is_listed_by(@callers[caller])
     }
     :loses => {}
-    :delays => @delayed.push(news)
+    :delays => if correction is some(news) { @delayed.push(news) }
   }
 }
 
@@ -352,9 +364,7 @@ fn World.check(self) {
   }
 
   for caller in @callers {
-    if caller.version != @map.version() { continue }
-    expect caller.shards().map(listing => (listing.id, listing.range))
-      == shards.map(shard => (shard.id, shard.range))
+    if caller.version == @map.version() { expect @is_listed_by(caller) }
   }
 }
 
@@ -363,11 +373,9 @@ test "the map agrees with the model" (steps: List<Step>) {
   for step in steps { world.step(step) }
 }
 
-// Generated lists are short, and mostly the owner's steps. These runs are long, and mostly
-// requests.
-test "the map agrees with the model through long runs" {
-  var rng = random.new(each(0..20)), world = World.new()
-  for _ in 0..400 {
+// Generated lists are short, and mostly the owner's steps. These steps are mostly requests.
+fn World.take_random_steps(edit self, count: Int, edit rng: random.Rng) {
+  for _ in 0..count {
     key = rng.below(key_count)
     other = rng.below(key_count)
     caller = rng.below(caller_count)
@@ -377,7 +385,7 @@ test "the map agrees with the model through long runs" {
       else => :applies
     }
 
-    world.step(match rng.below(40) {
+    @step(match rng.below(40) {
       0..=2 => :end_period
       3 => :keep_together(key, min(key + other / 3, key_count - 1))
       4 => :release(u8(other))
@@ -395,8 +403,21 @@ test "the map agrees with the model through long runs" {
       else => :request(caller, habit, key, :put(other * other / 12))
     })
   }
+}
 
+test "the map agrees with the model through long runs" {
+  var rng = random.new(each(0..20)), world = World.new()
+  world.take_random_steps(400, edit rng)
   expect world.map.version() > 20
+}
+
+// The maps are short-lived, so one's ids and versions often match another's.
+test "the map agrees with the model while its callers outlive one rebuild after another" {
+  var rng = random.new(each(0..20)), world = World.new()
+  for _ in 0..20 {
+    world.take_random_steps(rng.below(30), edit rng)
+    world.rebuild()
+  }
 }
 
 test "every range is scanned as the model says, with pages of each size" {
