@@ -10,12 +10,6 @@
   moved out of the way at once. We don't refuse the declaration.
 - **What if one key, or one inseparable group, is over an upper limit by itself?** The write is
   accepted, and the key or group gets a shard of its own, which stays over the limit.
-- **Does a directory outlive its map?** We take it that it needn't. A route doesn't say which map it
-  was made for, so a rebuilt map can take an old directory for a current one and not correct it, or
-  correct only a part, which leaves it listing shards that don't exist. Writes still reach only the
-  shard that owns the key. For the same reason, a late correction that lists every shard sets a
-  directory back, and the reply that it was waiting for is then ignored. Both are exceptions to rule
-  5. To close them, each map would need an identity from its owner, sent in every route and correction.
 - **Is a scan that finds nothing traffic?** It isn't, though a get that finds nothing is. So a shard
   that callers keep polling with empty scans looks quiet, and merges instead of splitting. It could
   count against the key where the scan starts, but a scan from the very bottom has no such key.
@@ -30,13 +24,14 @@
 2. Keys that I declared inseparable are always in the same shard.
 3. A merge never makes a shard that qualifies for splitting.
 4. However old my directory is, my write goes to the shard that owns the key, or changes nothing.
-5. A request made with an outdated directory of this map returns a correction that brings it up to
-   date.
+5. The reply to one request brings my directory fully up to date, whether it came from this map or an
+   earlier generation.
 6. Splitting and merging never lose, repeat or change an entry.
 7. No shard stays over an upper limit if it could be split.
 8. A shard splits as near to its midpoint of load as its keys and groups allow.
 9. Quiet neighbors that fit together are merged. No others are, unless I declare a group across them.
 10. A scan returns each entry of its range once, in key order.
+11. A request whose route is from another generation changes nothing.
 
 ## Other rules
 - A shard that's over both upper limits is cut at its midpoint of weight first.

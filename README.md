@@ -11,7 +11,9 @@ Add it with `stet add PATH/TO/shardmap local/shardmap`. It uses no ports.
 import local/shardmap { Bounds, Directory, KeyRange, Limits, ShardMap }
 
 fn main() {
-  var map = ShardMap<Text, Int>.new(Limits { weight: Bounds { lower: 30, upper: 100 } })
+  // Each time that a map is rebuilt, it needs a higher generation.
+  limits = Limits { weight: Bounds { lower: 30, upper: 100 } }
+  var map = ShardMap<Text, Int>.new(limits, generation: Clock.now().ms())
   map.keep_together("gull", "heron")
 
   // `send` finds the route, applies any correction, and tries again if it was refused.
@@ -45,8 +47,8 @@ through a port, with their routes and replies sent as JSON.
 | `scan(route, range, max_entries)` | Answers with a page of entries from one shard, and the range that's left. |
 
 A reply is `:done(answer, correction?)` or `:refused(correction)`. A request is refused, and changes
-nothing, unless its route names the shard that owns the key. To handle replies yourself, use the
-directory's `route(key)` and `apply(correction)` in place of `send`.
+nothing, unless its route is from the map's generation and names the shard that owns the key. To handle
+replies yourself, use the directory's `route(key)` and `apply(correction)` in place of `send`.
 
 | For the map's owner | |
 |-|-|
@@ -54,7 +56,21 @@ directory's `route(key)` and `apply(correction)` in place of `send`.
 | `end_period()` | Starts a new period of traffic. |
 | `set_limits(limits)` | Changes the limits, and reshapes the shards at once. |
 | `shards()`, `shard_of(key)`, `peek(key)`, `each_in(range, visit)` | Look at shards and entries, without counting as traffic. |
-| `directory()`, `correction_since(version)` | Give a current directory, or the shards that are new since a version. A shard's id always means the same range, so you can hand out work by it. |
+| `directory()`, `correction_since(generation, version)` | Give a current directory, or the shards that a directory of that generation and version lacks. Within a generation, a shard's id always means the same range, so you can hand out work by it. |
+
+## Rebuilding a map
+
+Callers can keep their directories when a map is rebuilt. `ShardMap.new` takes the map's **generation**,
+a whole number of 1 or more, and `generation()` reads it back. Give a rebuilt map a higher one, such as
+a count of restarts, or the time if your clock never goes back. Routes and corrections carry it.
+
+- A request with another generation's route is refused, and isn't traffic. Its correction lists every
+  shard, which a `since` of 0 says.
+- Only such a correction moves a directory to a later generation, and it then keeps nothing of the old
+  map. A new directory's generation is 0, which is earlier than any map's.
+- **Two maps that are given the same generation can't be told apart.** A write still reaches only the
+  shard that owns the key, but a directory from one can go uncorrected by the other, and list shards that
+  don't exist. Such callers may need new directories.
 
 ## When shards change
 

@@ -2,31 +2,42 @@
 
 import ./keyspace { Edge, KeyRange }
 
-// Shards are numbered from 1 in the order that they're made. A shard's range never changes, since a
-// split or a merge makes new shards, and a number is never used again.
+// A map's identity, which its owner gives it. A rebuilt map has a higher one.
+pub type Generation = Int where it >= 1
+
+// A map's shards are numbered from 1 in the order that they're made. A shard's range never changes,
+// since a split or a merge makes new shards, and the map never uses a number again.
 pub type ShardId = Int
 
 // A directory's version is the number of the newest shard that it knows of. So what it lacks is
-// just the shards with higher numbers.
+// just the shards with higher numbers. Ids and versions mean nothing in another generation.
 pub type Version = Int
 
-// The version of a directory that knows nothing yet, and the shard that it names.
+// The generation and the version of a directory that knows nothing yet, and the shard that it
+// names.
 internal const blank = 0
 
 // What a caller sends with a request: where its directory says to go, and how old that advice is.
-pub data Route { version: Version, shard: ShardId }
+pub data Route { generation: Int, version: Version, shard: ShardId }
 
 pub data Listing<K: Key + Ordered + Copy + Owned> { id: ShardId, range: KeyRange<K> }
 
 // The shards of `version` that are newer than `since`, in key order. If `since` is 0, that's all.
 pub data Correction<K: Key + Ordered + Copy + Owned> {
+  generation: Generation,
   since: Version,
   version: Version,
   shards: List<Listing<K>>,
 }
 
+// Whether it lists every shard, or carries on from the directory that made the route.
+pub spec fn Correction.builds_on(self, route: Route) -> Bool {
+  @since == blank or (@generation == route.generation and @since == route.version)
+}
+
 // The map's reply to a request. `done` has the answer, and a correction if the route is outdated,
-// even by this very request. `refused` means that it went to the wrong shard, and changed nothing.
+// even by this very request. `refused` means that it went to the wrong shard or the wrong
+// generation, and changed nothing.
 pub type Reply<K: Key + Ordered + Copy + Owned, T: Owned> =
   | done(T, Correction<K>?)
   | refused(Correction<K>)
@@ -47,6 +58,7 @@ type Start<K: Key + Ordered + Copy + Owned> { edge: Edge<K>, shard: ShardId }
 type Starts<K: Key + Ordered + Copy + Owned> = List<Start<K>> where it.size > 0
 
 pub type Directory<K: Key + Ordered + Copy + Owned> {
+  pub readonly generation: Int,
   pub readonly version: Version,
   starts: Starts<K>,
 }
@@ -107,20 +119,22 @@ pub spec fn Directory.shard_from(self, edge: Edge<K>) -> ShardId { shard_from(@s
 
 // Returns a directory that knows nothing. The reply to its first request fills it in.
 pub fn Directory.new() -> Directory<K> {
-  Directory { version: blank, starts: [Start { edge: :bottom, shard: blank }] }
+  Directory { generation: blank, version: blank, starts: [Start { edge: :bottom, shard: blank }] }
 }
 
 pub fn Directory.route(self, key: K) -> Route {
-  claim result.version == @version and result.shard == @shard_from(:before(key))
+  claim result.generation == @generation and result.version == @version
+  claim result.shard == @shard_from(:before(key))
 
-  Route { version: @version, shard: shard_at(@starts, key) }
+  Route { generation: @generation, version: @version, shard: shard_at(@starts, key) }
 }
 
 // Returns the route for a scan, which goes to the shard where its range starts.
 pub fn Directory.route_scan(self, range: KeyRange<K>) -> Route {
-  claim result.version == @version and result.shard == @shard_from(range.start)
+  claim result.generation == @generation and result.version == @version
+  claim result.shard == @shard_from(range.start)
 
-  Route { version: @version, shard: shard_from(@starts, range.start) }
+  Route { generation: @generation, version: @version, shard: shard_from(@starts, range.start) }
 }
 
 // Returns the shards that this copy knows of, in key order.
@@ -137,8 +151,15 @@ pub fn Directory.shards(self) -> List<Listing<K>> {
 // A whole directory is always taken, whatever its version, since the map may have been rebuilt.
 pub fn Directory.apply(edit self, correction: Correction<K>) -> ignorable Bool {
   claim result
-    == (correction.since == blank or correction.since <= old @version <= correction.version)
-  claim if result { @version == correction.version } else { identical(self, old self) }
+    == (correction.since == blank
+      or (correction.generation == old @generation
+        and correction.since <= old @version <= correction.version))
+  claim if result {
+    @generation == correction.generation and @version == correction.version
+  } else {
+    identical(self, old self)
+  }
+
   claim every edge: Edge<K> {
     if result and any listing in correction.shards { listing.range.has_start(edge) } {
       any listing in correction.shards {
@@ -151,11 +172,13 @@ pub fn Directory.apply(edit self, correction: Correction<K>) -> ignorable Bool {
 
   if correction.since == blank {
     self = Directory.new()
-  } else if not (correction.since <= @version <= correction.version) {
+  } else if correction.generation != @generation
+      or not (correction.since <= @version <= correction.version) {
     return false
   }
 
   assign_all(edit @starts, correction.shards)
+  @generation = correction.generation
   @version = correction.version
   true
 }

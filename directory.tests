@@ -4,16 +4,16 @@ fn listing(id: ShardId, start: Edge<Int>, end: Edge<Int>) -> Listing<Int> {
 
 fn halves() -> Correction<Int> {
   shards: List<Listing<Int>> = [listing(2, :bottom, :before(50)), listing(3, :before(50), :top)]
-  Correction { since: 0, version: 3, shards }
+  Correction { generation: 1, since: 0, version: 3, shards }
 }
 
 fn upper_half_split() -> Correction<Int> {
   shards: List<Listing<Int>> = [listing(4, :before(50), :after(70)), listing(5, :after(70), :top)]
-  Correction { since: 3, version: 5, shards }
+  Correction { generation: 1, since: 3, version: 5, shards }
 }
 
 test "a new directory names no real shard" {
-  expect Directory<Int>.new().route(7) == Route { version: 0, shard: 0 }
+  expect Directory<Int>.new().route(7) == Route { generation: 0, version: 0, shard: 0 }
 }
 
 test "a correction replaces just the ranges that it lists" {
@@ -30,7 +30,7 @@ test "a correction that comes late, or skips a version, is ignored" {
 
   directory.apply(halves())
   merged = listing(6, :bottom, :top)
-  expect directory.apply(Correction { since: 3, version: 6, shards: [merged] })
+  expect directory.apply(Correction { generation: 1, since: 3, version: 6, shards: [merged] })
   expect not directory.apply(upper_half_split())
   expect directory.version == 6 and directory.shards() == [merged]
 }
@@ -47,7 +47,7 @@ test "any list of ranges, however damaged, leaves each key with the last shard t
   shards: List<Listing<SmallKey>>,
 ) {
   var directory = Directory<SmallKey>.new()
-  directory.apply(Correction { since: 0, version: 1, shards })
+  directory.apply(Correction { generation: 1, since: 0, version: 1, shards })
   for key in 0..=4 {
     expected = shards.last_where(shard => shard.range.has(key))?.id else blank
     expect directory.route(key).shard == expected
@@ -60,14 +60,14 @@ test "a long correction, in any order, does what its listings would do one at a 
   news: List<Listing<SmallKey>>,
 ) {
   var at_once = Directory<SmallKey>.new()
-  at_once.apply(Correction { since: 0, version: 1, shards: known })
+  at_once.apply(Correction { generation: 1, since: 0, version: 1, shards: known })
   var one_by_one = copy at_once
 
   empty = Listing<SmallKey> { id: 1, range: KeyRange { start: :bottom, end: :bottom } }
   shards = List.filled(max_shifts, empty) + news
-  expect at_once.apply(Correction { since: 1, version: 2, shards })
+  expect at_once.apply(Correction { generation: 1, since: 1, version: 2, shards })
   for shard in shards {
-    one_by_one.apply(Correction { since: 1, version: 2, shards: [shard] })
+    one_by_one.apply(Correction { generation: 1, since: 1, version: 2, shards: [shard] })
   }
 
   expect at_once.shards() == one_by_one.shards()

@@ -1,7 +1,7 @@
 // The shards, and how they split and merge.
 
 import ./contents { Contents }
-import ./directory { Correction, Listing, Route, ShardId, Version, blank }
+import ./directory { Correction, Generation, Listing, Route, ShardId, Version, blank }
 import ./groups { Groups }
 import ./keyspace { Edge, KeyRange }
 import ./limits { Limits, Load, Measure }
@@ -12,6 +12,7 @@ pub data Shard<K: Key + Ordered + Copy + Owned> { id: ShardId, range: KeyRange<K
 type Shards<K: Key + Ordered + Copy + Owned> = List<Shard<K>> where it.size > 0
 
 pub type Layout<K: Key + Ordered + Copy + Owned> {
+  pub readonly generation: Generation,
   pub readonly shards: Shards<K>,  // In key order.
   pub readonly version: Version,   // The newest shard's id.
   pub readonly rules: Rules<K>,
@@ -120,8 +121,9 @@ fn Rules.reason_to_split(self, shard: Shard<K>) -> Measure? {
   if @groups.is_unit(shard.range) { none } else { measure }
 }
 
-pub fn Layout.new(limits: Limits) -> Layout<K> {
+pub fn Layout.new(limits: Limits, generation: Generation) -> Layout<K> {
   Layout {
+    generation,
     shards: [Shard { id: 1, range: KeyRange.all(), load: Load {} }],
     version: 1,
     rules: Rules { limits, groups: Groups.new() },
@@ -154,7 +156,8 @@ pub fn Layout.find_from(self, start: Edge<K>) -> Size {
 
 // Whether a correction lists just the shards that are newer than its `since`.
 pub spec fn Layout.is_described_by(self, correction: Correction<K>) -> Bool {
-  correction.version == @version
+  correction.generation == @generation
+    and correction.version == @version
     and (every listing in correction.shards {
       listing.id > correction.since
         and any shard in @shards { shard.id == listing.id and shard.range == listing.range }
@@ -176,19 +179,22 @@ pub fn Layout.correction_since(self, version: Version) -> Correction<K> {
     if shard.id > since { Listing { id: shard.id, range: shard.range } } else { none }
   })
 
-  Correction { since, version: @version, shards }
+  Correction { generation: @generation, since, version: @version, shards }
 }
 
-// Returns a correction unless the route names the shard at this position. If that shard is no newer
-// than the route, then the caller's directory was never this map's, and none of it can be kept.
+// Returns a correction unless the route names this generation, and the shard at this position. If
+// that shard is no newer than a route that misses it, then another map was given this generation,
+// and none of the caller's directory can be kept.
 pub fn Layout.redirection(self, route: Route, at: Size) -> Correction<K>? {
   require at < @shards.size
-  claim (result is none) == (@shards[at].id == route.shard)
+  claim (result is none) == (route.generation == @generation and route.shard == @shards[at].id)
   claim if result is some(correction) {
     @is_described_by(correction)
       and correction.since < @shards[at].id
-      and (correction.since == blank or correction.since == route.version)
+      and correction.builds_on(route)
   }
+
+  if route.generation != @generation { return @correction_since(blank) }
 
   owner = @shards[at].id
   if owner == route.shard { return none }

@@ -12,7 +12,7 @@ fn contents_of(weights: [Int]) -> Contents<Int, ()> {
 // Starts with all of the weights in one shard, and then rebalances it.
 fn layout_of(weights: [Int], spans: [(Int, Int)] = []) -> Layout<Int> {
   contents = contents_of(weights)
-  var layout = Layout<Int>.new(small)
+  var layout = Layout<Int>.new(small, generation: 1)
   for (first, last) in spans { layout.rules.groups.add(first, last) }
   layout.set_load(0, Load { weight: contents.weight }, contents)
   layout

@@ -9,8 +9,8 @@ must terminate
 
 import ./layout { are_in_order, follow_on, never_overlap }
 import ./shardmap {
-  Amount, Correction, Directory, Edge, KeyRange, Limits, PageSize, Reply, Route, ShardMap,
-  StillRefused, TooHeavy, Version,
+  Amount, Correction, Directory, Edge, Generation, KeyRange, Limits, PageSize, Reply, Route,
+  ShardMap, StillRefused, TooHeavy, Version,
 }
 
 // Every key is in one shard, and in no other.
@@ -62,7 +62,7 @@ pub type Change<K: Key + Ordered + Copy + Owned> =
   | keep_together(K, K)
   | release(K, K)
   | set_limits(Limits)
-  | ask_for_correction(Version)
+  | ask_for_correction(Int, Version)
 
 // Makes a request of any kind, and returns its reply without the answer.
 fn ask<K: Key + Ordered + Copy + Owned>(
@@ -70,14 +70,23 @@ fn ask<K: Key + Ordered + Copy + Owned>(
   route: Route,
   request: Request<K>,
 ) -> Reply<K, ()> fails TooHeavy {
+  claim map.generation() == (old map).generation()
   claim follow_on(map.shards(), map.version(), (old map).shards(), (old map).version())
   claim if succeeds { map.corrects(result, route) } else { request is :put(_, _, _) }
   claim if succeeds {
-    (result is :done(_, _)) == ((old map).shard_from(request.start()).id == route.shard)
+    (result is :done(_, _)) == (old map).leads_to(route, (old map).shard_from(request.start()))
   }
 
   claim if succeeds and result is :refused(_) {
     identical(map, old map) and map.points_to(result, request.start())
+  }
+
+  // A request from another generation is refused, changes nothing, and is told of every shard.
+  claim if route.generation != (old map).generation() {
+    identical(map, old map)
+      and succeeds
+      and result is :refused(correction)
+      and correction.since == 0
   }
 
   match request {
@@ -107,6 +116,7 @@ fn make<K: Key + Ordered + Copy + Owned>(
   edit map: ShardMap<K, Int>,
   change: Change<K>,
 ) -> Correction<K>? {
+  claim map.generation() == (old map).generation()
   claim follow_on(map.shards(), map.version(), (old map).shards(), (old map).version())
   claim if result is some(correction) { is_still_true(correction, map) }
 
@@ -116,9 +126,9 @@ fn make<K: Key + Ordered + Copy + Owned>(
       proof are_in_order(map.shards())
       return correction_in(reply)
     }
-    :ask_for_correction(version) => {
+    :ask_for_correction(generation, version) => {
       proof are_in_order(map.shards())
-      return map.correction_since(version)
+      return map.correction_since(generation, version)
     }
     :end_period => map.end_period()
     :keep_together(one, other) => map.keep_together(one, other)
@@ -129,11 +139,14 @@ fn make<K: Key + Ordered + Copy + Owned>(
   none
 }
 
-// Whether a correction is right about those shards of its version that are still there.
+// Whether a correction is from an earlier generation, or is right about those shards of its version
+// that are still there.
 spec fn is_still_true<K: Key + Ordered + Copy + Owned>(
   correction: Correction<K>,
   map: ShardMap<K, Int>,
 ) -> Bool {
+  if correction.generation != map.generation() { return correction.generation < map.generation() }
+
   correction.version <= map.version()
     and (every shard in map.shards() {
       if correction.since < shard.id <= correction.version {
@@ -167,7 +180,7 @@ fn write_late<K: Key + Ordered + Copy + Owned>(
   claim if result { (old map).shards()[known_at].range.has(key) }
 
   known = copy map.shards()[known_at]
-  route = Route { version: map.version(), shard: known.id }
+  route = Route { generation: map.generation(), version: map.version(), shard: known.id }
   for change in changes {
     invariant known.id <= map.version()
     invariant every shard in map.shards() {
@@ -230,7 +243,8 @@ spec fn is_current<K: Key + Ordered + Copy + Owned>(
   caller: Directory<K>,
   map: ShardMap<K, Int>,
 ) -> Bool {
-  caller.version == map.version()
+  caller.generation == map.generation()
+    and caller.version == map.version()
     and (every key: K { caller.route(key).shard == map.shard_of(key).id })
     and every range: KeyRange<K> {
       caller.route_scan(range).shard == map.shard_from(range.start).id
@@ -244,9 +258,10 @@ fn deliver<K: Key + Ordered + Copy + Owned>(
 ) {
   proved require map.is_followed_by(caller) and is_still_true(correction, map)
   claim map.is_followed_by(caller)
-  claim if correction.version == map.version()
-      and (correction.since == 0 or correction.since == (old caller).version) {
-    caller.version == map.version()
+  claim if correction.generation == map.generation()
+      and correction.version == map.version()
+      and correction.builds_on((old caller).route_scan(KeyRange.all())) {
+    caller.generation == map.generation() and caller.version == map.version()
   }
 
   caller.apply(correction)
@@ -290,11 +305,12 @@ fn look_at<K: Key + Ordered + Copy + Owned>(map: ShardMap<K, Int>, key: K) {
 
 fn use_rules<K: Key + Ordered + Copy + Owned>(
   limits: Limits,
+  generation: Generation,
   changes: [Change<K>],
   events: [Event<K>],
   keys: [K; 4],
 ) -> Bool {
-  var map = ShardMap<K, Int>.new(limits)
+  var map = ShardMap<K, Int>.new(limits, generation)
   for change in changes { _ = make(edit map, change) }
 
   // Nothing needs these, but citing them is what has them proved for this type of key.
@@ -312,18 +328,20 @@ fn use_rules<K: Key + Ordered + Copy + Owned>(
 
 pub fn with_int_keys(
   limits: Limits,
+  generation: Generation,
   changes: [Change<Int>],
   events: [Event<Int>],
   keys: [Int; 4],
 ) -> Bool {
-  use_rules(limits, changes, events, keys)
+  use_rules(limits, generation, changes, events, keys)
 }
 
 pub fn with_text_keys(
   limits: Limits,
+  generation: Generation,
   changes: [Change<Text>],
   events: [Event<Text>],
   keys: [Text; 4],
 ) -> Bool {
-  use_rules(limits, changes, events, keys)
+  use_rules(limits, generation, changes, events, keys)
 }

@@ -1,7 +1,8 @@
 // An ordered map that's divided into key ranges, called shards, which split and merge by weight and
 // traffic. Each caller keeps a Directory of the shards, and replies correct it when it's outdated.
 //
-//     var map = ShardMap<Text, Int>.new(Limits { weight: Bounds { lower: 250, upper: 1000 } })
+//     limits = Limits { weight: Bounds { lower: 250, upper: 1000 } }
+//     var map = ShardMap<Text, Int>.new(limits, generation: Clock.now().ms())
 //     var directory = Directory<Text>.new()
 //     _ = directory.send("heron", route => map.put(route, "heron", 7, weight: 40))
 //     count = directory.send("heron", route => map.get(route, "heron"))
@@ -27,6 +28,7 @@ pub type Limits = limits.Limits
 pub type Load = limits.Load
 pub type Correction<K: Key + Ordered + Copy + Owned> = directory.Correction<K>
 pub type Directory<K: Key + Ordered + Copy + Owned> = directory.Directory<K>
+pub type Generation = directory.Generation
 pub type Listing<K: Key + Ordered + Copy + Owned> = directory.Listing<K>
 pub type Reply<K: Key + Ordered + Copy + Owned, T: Owned> = directory.Reply<K, T>
 pub type Route = directory.Route
@@ -47,6 +49,9 @@ pub type ShardMap<K: Key + Ordered + Copy + Owned, V: Copy + Owned> {
 }
   // Each shard's load, which decides its splits and merges, is what its keys really hold and get.
   claim have_true_loads(@layout.shards, @contents)
+
+  // A map keeps the generation that it was given.
+  claim every pub method { @generation() == (old self).generation() }
 
   // An id never comes to stand for another range.
   claim every pub method {
@@ -105,6 +110,11 @@ pub spec fn ShardMap.shard_from(self, start: Edge<K>) -> Shard<K> {
   @layout.shards[@layout.find_from(start)]
 }
 
+// Whether a route is from this map's generation, and names this shard of it.
+pub spec fn ShardMap.leads_to(self, route: Route, shard: Shard<K>) -> Bool {
+  route.generation == @generation() and route.shard == shard.id
+}
+
 // Whether a reply has a correction up to the map's version, unless the route was current and right.
 pub spec fn ShardMap.corrects<K: Key + Ordered + Copy + Owned, V: Copy + Owned, T: Owned>(
   self,
@@ -112,9 +122,9 @@ pub spec fn ShardMap.corrects<K: Key + Ordered + Copy + Owned, V: Copy + Owned, 
   route: Route,
 ) -> Bool {
   match reply {
-    :done(_, none) => route.version == @version()
-    :done(_, some(correction)) | :refused(correction) => @layout.is_described_by(correction)
-      and (correction.since == route.version or correction.since == directory.blank)
+    :done(_, none) => route.generation == @generation() and route.version == @version()
+    :done(_, some(correction)) | :refused(correction) =>
+      @layout.is_described_by(correction) and correction.builds_on(route)
   }
 }
 
@@ -127,9 +137,11 @@ pub spec fn ShardMap.points_to<K: Key + Ordered + Copy + Owned, V: Copy + Owned,
   if reply is :refused(correction) { correction.since < @shard_from(start).id } else { true }
 }
 
-// Whether a directory is right about each shard that's no newer than it is. That's true of a blank
-// one, and stays true while it takes only this map's corrections, however late they come.
+// Whether a directory is from an earlier generation, as a blank one is, or is right about each
+// shard that's no newer than it is. No correction from this map or an earlier generation ends that.
 pub spec fn ShardMap.is_followed_by(self, caller: Directory<K>) -> Bool {
+  if caller.generation != @generation() { return caller.generation < @generation() }
+
   caller.version <= @version() and every shard in @shards() {
     every edge: Edge<K> {
       if shard.id <= caller.version and shard.range.has_start(edge) {
@@ -139,16 +151,19 @@ pub spec fn ShardMap.is_followed_by(self, caller: Directory<K>) -> Bool {
   }
 }
 
-// Returns an empty map, with one shard for all keys.
-pub fn ShardMap.new(limits: Limits) -> ShardMap<K, V> {
-  claim result.limits() == limits
+// Returns an empty map, with one shard for all keys. Give a rebuilt map a higher generation than
+// the one before it, such as a count of restarts or the time, since that's all that tells them
+// apart.
+pub fn ShardMap.new(limits: Limits, generation: Generation) -> ShardMap<K, V> {
+  claim result.limits() == limits and result.generation() == generation
   claim every key: K { result.stored_at(key) is none }
   claim every group: (K, K) { not result.has_group(group) }
 
-  ShardMap { contents: Contents.new(), layout: Layout.new(limits) }
+  ShardMap { contents: Contents.new(), layout: Layout.new(limits, generation) }
 }
 
-// Requests. Each is carried out only if its route names the shard that owns its key.
+// Requests. Each is carried out only if its route is from this generation, and names the shard that
+// owns its key.
 
 // Stores a value, and answers with the one that it replaces.
 pub fn ShardMap.put(
@@ -158,7 +173,7 @@ pub fn ShardMap.put(
   take value: V,
   weight: Amount = 1,
 ) -> Reply<K, V?> fails TooHeavy {
-  spec is_owner = (old self).shard_of(key).id == route.shard
+  spec is_owner = (old self).leads_to(route, (old self).shard_of(key))
   spec new_total = (old self).total_weight() - ((old self).stored_at(key)?.1 else 0) + weight
 
   claim fails == (is_owner and new_total > Int.max_value())
@@ -185,12 +200,12 @@ pub fn ShardMap.put(
 
   replaced = @contents.put(key, value, weight)
   record_request(edit @layout, edit @contents, at, key, weight - weight_of(replaced))
-  :done(replaced?.value, @correction_since(route.version))
+  :done(replaced?.value, @correction_since(route.generation, route.version))
 }
 
 // Answers with a copy of the key's value.
 pub fn ShardMap.get(edit self, route: Route, key: K) -> Reply<K, V?> {
-  claim (result is :done(_, _)) == ((old self).shard_of(key).id == route.shard)
+  claim (result is :done(_, _)) == (old self).leads_to(route, (old self).shard_of(key))
   claim if result is :done(value, _) {
     identical(value, (old self).stored_at(key)?.0)
   } else {
@@ -204,12 +219,12 @@ pub fn ShardMap.get(edit self, route: Route, key: K) -> Reply<K, V?> {
   if @layout.redirection(route, at) is some(correction) { return :refused(correction) }
 
   record_request(edit @layout, edit @contents, at, key, 0)
-  :done(@contents.stored.get(key)?.value, @correction_since(route.version))
+  :done(@contents.stored.get(key)?.value, @correction_since(route.generation, route.version))
 }
 
 // Removes an entry, and answers with its value.
 pub fn ShardMap.remove(edit self, route: Route, key: K) -> Reply<K, V?> {
-  claim (result is :done(_, _)) == ((old self).shard_of(key).id == route.shard)
+  claim (result is :done(_, _)) == (old self).leads_to(route, (old self).shard_of(key))
   claim if result is :done(answer, _) {
     identical(answer, (old self).stored_at(key)?.0) and @stored_at(key) is none
   } else {
@@ -228,7 +243,7 @@ pub fn ShardMap.remove(edit self, route: Route, key: K) -> Reply<K, V?> {
 
   removed = @contents.remove(key)
   record_request(edit @layout, edit @contents, at, key, -weight_of(removed))
-  :done(removed?.value, @correction_since(route.version))
+  :done(removed?.value, @correction_since(route.generation, route.version))
 }
 
 // Answers with the first entries of a range, from the shard where it starts. A page stops at the
@@ -241,7 +256,7 @@ pub fn ShardMap.scan(
 ) -> Reply<K, Page<K, V>> {
   spec owner = (old self).shard_from(range.start)
 
-  claim (result is :done(_, _)) == (owner.id == route.shard)
+  claim (result is :done(_, _)) == (old self).leads_to(route, owner)
   claim if result is :done(page, _) {
     page.begins(range, old @contents) and page.stops_at(max_entries, owner.range.end)
   } else {
@@ -275,7 +290,7 @@ pub fn ShardMap.scan(
     @layout.set_load(at, load, @contents)
   }
 
-  :done(page, @correction_since(route.version))
+  :done(page, @correction_since(route.generation, route.version))
 }
 
 // Adds a request, and the weight that it gained or lost, to the load of the shard at this position.
@@ -370,6 +385,8 @@ pub fn ShardMap.weight(self) -> Amount {
   @contents.weight
 }
 
+pub fn ShardMap.generation(self) -> Generation { @layout.generation }
+
 pub fn ShardMap.version(self) -> Version { @layout.version }
 
 // Returns the shards in key order.
@@ -395,16 +412,21 @@ pub fn ShardMap.each_in<K: Key + Ordered + Copy + Owned, V: Copy + Owned, E>(
   }
 }
 
-// Returns what a directory of this version lacks, or none if it's current.
-pub fn ShardMap.correction_since(self, version: Version) -> Correction<K>? {
-  claim @corrects(Reply<K, ()>.done((), result), Route { version, shard: directory.blank })
+// Returns what a directory of this generation and version lacks, or none if it's current. One of
+// another generation lacks every shard.
+pub fn ShardMap.correction_since(self, generation: Int, version: Version) -> Correction<K>? {
+  spec asker = Route { generation, version, shard: directory.blank }
 
+  claim @corrects(Reply<K, ()>.done((), result), asker)
+
+  if generation != @layout.generation { return @layout.correction_since(directory.blank) }
   if version == @layout.version { none } else { @layout.correction_since(version) }
 }
 
 // Returns a current directory, for a caller to keep.
 pub fn ShardMap.directory(self) -> Directory<K> {
-  claim result.version == @version() and @is_followed_by(result)
+  claim result.generation == @generation() and result.version == @version()
+  claim @is_followed_by(result)
   claim every key: K { result.route(key).shard == @shard_of(key).id }
 
   var current = Directory<K>.new()

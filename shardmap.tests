@@ -6,7 +6,7 @@ fn ShardMap.store(edit self, key: K, take value: V, weight: Amount) {
 
 // Returns a map with the keys 0..count, whose values are their names.
 fn filled(count: Int, weight: Amount, limits: Limits = by_weight) -> ShardMap<Int, Text> {
-  var map = ShardMap<Int, Text>.new(limits)
+  var map = ShardMap<Int, Text>.new(limits, generation: 1)
   for key in 0..count { map.store(key, "{key}", weight) }
   map
 }
@@ -14,7 +14,7 @@ fn filled(count: Int, weight: Amount, limits: Limits = by_weight) -> ShardMap<In
 fn ranges(map: ShardMap<Int, Text>) -> Text { map.shards().map(shard => "{shard.range}").join(" ") }
 
 test "a caller with a blank directory can put, get and remove" {
-  var map = ShardMap<Text, Int>.new(by_weight), caller = Directory<Text>.new()
+  var map = ShardMap<Text, Int>.new(by_weight, generation: 1), caller = Directory<Text>.new()
   expect caller.send("heron", route => map.put(route, "heron", 7, weight: 4)) is none
   expect caller.send("heron", route => map.put(route, "heron", 8, weight: 2)) == 7
   expect caller.send("heron", route => map.get(route, "heron")) == 8
@@ -65,7 +65,7 @@ test "a current route for one key doesn't let in another shard's" {
   expect map.put(map.directory().route(0), 1, "new") is :refused(_)
 }
 
-test "a directory from another map, older or newer, is mended by one refusal" {
+test "a directory from another map of the same generation is mended by one refusal" {
   var map = filled(6, 6), caller = filled(each(2, 9, 14, 40), 4).directory()
   for key in 0..6 {
     expect caller.send(key, route => map.get(route, key), max_tries: 2) == "{key}"
@@ -74,8 +74,8 @@ test "a directory from another map, older or newer, is mended by one refusal" {
   expect caller.shards() == map.directory().shards()
 }
 
-// This is where rule 5 stops. Nothing in a route says which map it was made for.
-test "a directory from another map goes uncorrected while its version and its route happen to fit" {
+// This is where rule 5 stops. Two maps that were given the same generation can't be told apart.
+test "another map's directory goes uncorrected while its generation, version and route all fit" {
   limits = Limits { weight: Bounds { lower: 0, upper: 10 } }
   var earlier = filled(0, 1, limits), map = filled(0, 1, limits)
   for key in [10, 20] {
@@ -98,7 +98,7 @@ test "a directory from another map goes uncorrected while its version and its ro
 // map's.
 test "a whole correction that arrives late, just ahead of a reply, costs one more request" {
   var map = filled(2, 6)
-  late = map.correction_since(0) else panic("a blank directory lacks nothing")
+  late = map.correction_since(0, 0) else panic("a blank directory lacks nothing")
   map.store(2, "2", 6)
   var caller = map.directory()
   map.store(3, "3", 6)
@@ -295,7 +295,7 @@ test "a scan is traffic for the entries that it returns, and the owner's visit i
 }
 
 test "keys can be tuples, with a group for each customer's rows" {
-  var map = ShardMap<(Text, Int), ()>.new(by_weight)
+  var map = ShardMap<(Text, Int), ()>.new(by_weight, generation: 1)
   for customer in ["ann", "bob"] {
     map.keep_together((customer, Int.min_value()), (customer, Int.max_value()))
     for row in 0..8 { map.store((customer, row), (), 1) }

@@ -14,11 +14,13 @@ fn show(title: Str, photos: Photos) {
 }
 
 fn main() {
-  var photos = Photos.new(Limits {
+  limits = Limits {
     weight: Bounds { lower: 40, upper: 100 },  // In megabytes.
     traffic: Bounds { lower: 5, upper: 20 },   // In requests per period.
-  })
+  }
 
+  // No caller outlives this program, so there's no earlier generation to stay above.
+  var photos = Photos.new(limits, generation: 1)
   var uploader = Directory<Text>.new(), visitor = photos.directory()
 
   photos.keep_together("paris/0", "paris/9")

@@ -21,7 +21,7 @@ Account is Ordered
 // Makes each kind of call, and returns how many entries are left.
 fn use<K: Key + Ordered + Copy + Owned, V: Copy + Owned>(one: K, other: K, value: V) -> Int {
   limits = Limits { weight: Bounds { lower: 30, upper: 100 } }
-  var map = ShardMap<K, V>.new(limits)
+  var map = ShardMap<K, V>.new(limits, generation: 1)
   map.keep_together(one, other)
   var directory = map.directory()
   _ = directory.send(one, route => map.put(route, one, value, weight: 140))

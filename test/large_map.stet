@@ -93,7 +93,7 @@ fn main() {
 
   var rng = random.new(1)
   var trial = Trial {
-    map: ShardMap.new(limits),
+    map: ShardMap.new(limits, generation: 1),
     callers: List.filled(4, Directory<Int>.new()),
     keys: List.filled_by(count, key => key),
   }

@@ -32,7 +32,7 @@ fn time_of<E>(work: fn() fails E) -> Duration fails E {
 fn up_to(upper: Int) -> Limits { Limits { weight: Bounds { lower: upper / 4, upper } } }
 
 fn route_to(map: Table, key: Int) -> Route {
-  Route { version: map.version(), shard: map.shard_of(key).id }
+  Route { generation: map.generation(), version: map.version(), shard: map.shard_of(key).id }
 }
 
 fn put(edit map: Table, key: Int, weight: Int = 1) {
@@ -41,7 +41,7 @@ fn put(edit map: Table, key: Int, weight: Int = 1) {
 
 // Returns a map of the keys 0..count, each of weight 1.
 fn filled(count: Int, limits: Limits) -> Table {
-  var map = Table.new(up_to(count))
+  var map = Table.new(up_to(count), generation: 1)
   for key in 0..count { put(edit map, key) }
   map.set_limits(limits)
   map
@@ -59,7 +59,7 @@ fn catch_up(count: Int, change: Change) -> Duration {
     :whole_directory => caller = Directory.new()
   }
 
-  correction = map.correction_since(caller.version) else panic("nothing changed")
+  correction = map.correction_since(caller.generation, caller.version) else panic("nothing changed")
   elapsed = time_of(() => _ = caller.apply(correction))
   if caller.shards() != map.directory().shards() { panic("the caller didn't catch up") }
   elapsed
@@ -79,7 +79,7 @@ fn Order.keys(self, count: Int) -> List<Int> {
 
 // Each new entry is declared inseparable from the first.
 fn grow_group(keys: [Int]) -> Duration {
-  var map = Table.new(up_to(100))
+  var map = Table.new(up_to(100), generation: 1)
   time_of(
     () => for key in keys {
       map.keep_together(keys[0], key)

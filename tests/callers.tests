@@ -50,7 +50,7 @@ fn put_remotely(edit directory: Directory<Int>, key: Int, value: Int) -> Int? {
 test "each write is made exactly once, while other callers split and merge the shards" {
   limits = Limits { weight: Bounds { lower: 6, upper: 8 }, traffic: Bounds { lower: 2, upper: 3 } }
 
-  with Service = Server { map: ShardMap.new(limits) } {
+  with Service = Server { map: ShardMap.new(limits, generation: 1) } {
     _ = simulate(only: [], () => tasks.map(List.filled_by(caller_count, i => i), caller => {
       var directory = Directory<Int>.new()
       for turn in 0..keys_each {
@@ -68,7 +68,7 @@ test "each write is made exactly once, while other callers split and merge the s
 }
 
 test "a reply reads back from bytes too" {
-  var map = ShardMap<Int, Int>.new(Limits { weight: Bounds { lower: 0, upper: 1 } })
+  var map = ShardMap<Int, Int>.new(Limits { weight: Bounds { lower: 0, upper: 1 } }, generation: 1)
   answer = Answer { reply: map.put(map.directory().route(5), 5, 0, weight: 2) }
   expect answer.reply is :done(_, some(correction)) and correction.shards.size == 3
   expect bytes.try_decode<Answer>(bytes.encode(answer)) == answer

@@ -1,14 +1,14 @@
 // Callers keep running while a map is rebuilt, and their messages come late.
 
-import shardmap { Bounds, Directory, Limits, ShardMap }
+import shardmap { Bounds, Directory, Generation, Limits, ShardMap }
 
 type Table = ShardMap<Int, Int>
 
 const limits = Limits { weight: Bounds { lower: 0, upper: 10 } }
 
 // Returns a map that was given these keys in order. Each weighs 6, and so gets a shard of its own.
-fn map_of(keys: [Int]) -> Table {
-  var map = Table.new(limits)
+fn map_of(generation: Generation, keys: [Int]) -> Table {
+  var map = Table.new(limits, generation)
   for key in keys { _ = map.put(map.directory().route(key), key, key, weight: 6) }
   map
 }
@@ -18,7 +18,7 @@ fn listed(caller: Directory<Int>) -> Text {
 }
 
 test "a rebuilt map refuses and corrects an old route, though its shard and version match" {
-  var caller = map_of([10, 20]).directory(), rebuilt = map_of([100, 200])
+  var caller = map_of(1, [10, 20]).directory(), rebuilt = map_of(2, [100, 200])
   route = caller.route(5)
   expect route.version == rebuilt.version() and route.shard == rebuilt.shard_of(5).id
 
@@ -30,7 +30,7 @@ test "a rebuilt map refuses and corrects an old route, though its shard and vers
 }
 
 test "a rebuilt map with a higher version corrects all of an old directory" {
-  var caller = map_of([10, 20]).directory(), rebuilt = map_of([100, 200, 300])
+  var caller = map_of(1, [10, 20]).directory(), rebuilt = map_of(2, [100, 200, 300])
   expect caller.send(5, route => rebuilt.get(route, 5), max_tries: 2) is none
   expect listed(caller) == "(.., 200) [200, 300) [300, ..)"
 }

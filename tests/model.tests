@@ -192,13 +192,13 @@ fn World.new() -> World {
   limits = Limits { weight: Bounds { lower: 5, upper: 9 }, traffic: Bounds { lower: 2, upper: 5 } }
 
   callers = List.filled(caller_count, Directory<Int>.new())
-  World { map: ShardMap.new(limits), model: Model { limits }, callers }
+  World { map: ShardMap.new(limits, generation: 1), model: Model { limits }, callers }
 }
 
 // Replaces the map with an empty one. The callers keep their directories, and the old map's delayed
 // corrections are still on their way.
 fn World.rebuild(edit self) {
-  @map = ShardMap.new(@model.limits)
+  @map = ShardMap.new(@model.limits, @map.generation() + 1)
   @model = Model { limits: @model.limits }
 }
 
@@ -284,11 +284,12 @@ fn World.call(edit self, caller: Caller, habit: Habit, key: SmallKey, request: R
   }
 
   owner = @map.shards().last_where(shard => place(shard.range.start) <= start) else panic("a gap")
-  was_current = route.version == @map.version()
+  is_ours = route.generation == @map.generation()
+  was_current = is_ours and route.version == @map.version()
   (is_served, correction) = @request(route, key, request, owner.range)
-  expect is_served == (route.shard == owner.id)
+  expect is_served == (is_ours and route.shard == owner.id)
   expect is_served or not was_current
-  expect (correction is not none) == (route.version != @map.version())
+  expect (correction is none) == (is_ours and route.version == @map.version())
 
   match habit {
     :applies => {
@@ -364,7 +365,9 @@ fn World.check(self) {
   }
 
   for caller in @callers {
-    if caller.version == @map.version() { expect @is_listed_by(caller) }
+    if caller.generation == @map.generation() and caller.version == @map.version() {
+      expect @is_listed_by(caller)
+    }
   }
 }
 
