@@ -34,3 +34,17 @@ test "a rebuilt map with a higher version corrects all of an old directory" {
   expect caller.send(5, route => rebuilt.get(route, 5), max_tries: 2) is none
   expect listed(caller) == "(.., 200) [200, 300) [300, ..)"
 }
+
+test "a late correction that lists every shard is ignored, and the reply behind it is taken" {
+  var map = map_of(1, [])
+  :refused(late) = map.get(Directory<Int>.new().route(10), 10) else panic("it wasn't refused")
+  var caller = map.directory()
+  for key in [10, 20] {
+    _ = caller.send(key, route => map.put(route, key, key, weight: 6))
+  }
+
+  reply = map.put(caller.route(30), 30, 30, weight: 6)
+  :done(_, some(correction)) = reply else panic("it wasn't corrected")
+  expect not caller.apply(late) and listed(caller) == "(.., 20) [20, ..)"
+  expect caller.apply(correction) and listed(caller) == "(.., 20) [20, 30) [30, ..)"
+}
