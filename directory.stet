@@ -64,6 +64,14 @@ pub type Directory<K: Key + Ordered + Copy + Owned> {
 }
   claim rise_from_bottom(@starts)
 
+  // Nothing sets a directory back.
+  claim every pub method { @has_reached(old @generation, old @version) }
+
+// Whether it's at this version of this generation, or anywhere later.
+pub spec fn Directory.has_reached(self, generation: Int, version: Version) -> Bool {
+  @generation > generation or (@generation == generation and @version >= version)
+}
+
 spec fn rise_from_bottom<K: Key + Ordered + Copy + Owned>(starts: [Start<K>]) -> Bool {
   starts.size > 0 and starts[0].edge is :bottom and every j in 0..starts.size {
     starts[j].edge is not :top and every i in 0..j { starts[i].edge.precedes(starts[j].edge) }

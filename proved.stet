@@ -200,24 +200,34 @@ fn write_late<K: Key + Ordered + Copy + Owned>(
 }
 
 // A correction that the map has given out can reach a caller at any later time, or never, or twice.
-pub type Event<K: Key + Ordered + Copy + Owned> = change(Change<K>) | arrival(Size)
+// So can one from an earlier generation, whatever it lists.
+pub type Event<K: Key + Ordered + Copy + Owned> =
+  | change(Change<K>)
+  | arrival(Size)
+  | leftover(Correction<K>)
+  | fresh_directory
 
-// Anything at all happens to the map, and any of its corrections reach a caller in any order. Then
-// the reply to one request, of any kind, makes the caller right about every key and every scan.
-fn catch_up<K: Key + Ordered + Copy + Owned>(
+// Anything at all happens to the map, and any corrections reach the caller in any order.
+fn pass_time<K: Key + Ordered + Copy + Owned>(
   edit map: ShardMap<K, Int>,
   edit caller: Directory<K>,
+  edit given_out: List<Correction<K>>,
   events: [Event<K>],
-  request: Request<K>,
-) fails TooHeavy {
+) {
   proved require map.is_followed_by(caller)
-  claim if succeeds { is_current(caller, map) } else { request is :put(_, _, _) }
+  proved require every correction in given_out { is_still_true(correction, map) }
   claim map.is_followed_by(caller)
+  claim every correction in given_out { is_still_true(correction, map) }
+  claim every correction in old given_out { is_still_true(correction, map) }
+  claim map.generation() == (old map).generation()
+  claim caller.has_reached((old caller).generation, (old caller).version)
 
-  var given_out = List<Correction<K>>()
   for event in events {
     invariant map.is_followed_by(caller)
     invariant every correction in given_out { is_still_true(correction, map) }
+    invariant every correction in old given_out { is_still_true(correction, map) }
+    invariant map.generation() == (old map).generation()
+    invariant caller.has_reached((old caller).generation, (old caller).version)
 
     match event {
       :change(change) => if make(edit map, change) is some(correction) {
@@ -226,17 +236,56 @@ fn catch_up<K: Key + Ordered + Copy + Owned>(
       :arrival(at) => if given_out.get(at) is some(correction) {
         deliver(correction, edit caller, map)
       }
+      :leftover(correction) => if correction.generation < map.generation() {
+        deliver(correction, edit caller, map)
+      }
+      :fresh_directory => caller = map.directory()
     }
   }
+}
 
+// What happens before a request is made, while it's on its way, and while its reply is.
+pub data History<K: Key + Ordered + Copy + Owned> {
+  earlier: List<Event<K>>,
+  ahead_of_request: List<Event<K>>,
+  ahead_of_reply: List<Event<K>>,
+}
+
+// The reply to one request, of any kind, brings the caller at least to the version that the map
+// replied at, which is the result. If that's still the map's version, then the caller is right
+// about every key and every scan.
+fn catch_up<K: Key + Ordered + Copy + Owned>(
+  edit map: ShardMap<K, Int>,
+  edit caller: Directory<K>,
+  history: History<K>,
+  request: Request<K>,
+) -> Version fails TooHeavy {
+  proved require map.is_followed_by(caller)
+  claim if succeeds {
+    caller.has_reached(map.generation(), result)
+  } else {
+    request is :put(_, _, _)
+  }
+
+  claim if succeeds and result == map.version() { is_current(caller, map) }
+  claim map.is_followed_by(caller)
+
+  var given_out = List<Correction<K>>()
+  pass_time(edit map, edit caller, edit given_out, history.earlier)
   route = match request {
     :put(key, _, _) | :get(key) | :remove(key) => caller.route(key)
     :scan(range, _) => caller.route_scan(range)
   }
 
-  reply = ask(edit map, route, request)
+  pass_time(edit map, edit caller, edit given_out, history.ahead_of_request)
+  news = correction_in(ask(edit map, route, request))
+  replied_at = map.version()
   proof are_in_order(map.shards())
-  if correction_in(reply) is some(correction) { deliver(correction, edit caller, map) }
+  if news is some(correction) { given_out.push(correction) }
+
+  pass_time(edit map, edit caller, edit given_out, history.ahead_of_reply)
+  if news is some(correction) { deliver(correction, edit caller, map) }
+  replied_at
 }
 
 spec fn is_current<K: Key + Ordered + Copy + Owned>(
@@ -258,10 +307,10 @@ fn deliver<K: Key + Ordered + Copy + Owned>(
 ) {
   proved require map.is_followed_by(caller) and is_still_true(correction, map)
   claim map.is_followed_by(caller)
-  claim if correction.generation == map.generation()
-      and correction.version == map.version()
-      and correction.builds_on((old caller).route_scan(KeyRange.all())) {
-    caller.generation == map.generation() and caller.version == map.version()
+  claim caller.has_reached((old caller).generation, (old caller).version)
+  claim if correction.since == 0
+      or (old caller).has_reached(correction.generation, correction.since) {
+    caller.has_reached(correction.generation, correction.version)
   }
 
   caller.apply(correction)
@@ -307,7 +356,7 @@ fn use_rules<K: Key + Ordered + Copy + Owned>(
   limits: Limits,
   generation: Generation,
   changes: [Change<K>],
-  events: [Event<K>],
+  history: History<K>,
   keys: [K; 4],
 ) -> Bool {
   var map = ShardMap<K, Int>.new(limits, generation)
@@ -320,8 +369,8 @@ fn use_rules<K: Key + Ordered + Copy + Owned>(
 
   look_at(map, keys[0])
   var kept = map.directory(), blank = Directory<K>.new()
-  catch_up(edit map, edit kept, events, :get(keys[0])) catch _ { return false }
-  catch_up(edit map, edit blank, events, :get(keys[0])) catch _ { return false }
+  _ = catch_up(edit map, edit kept, history, :get(keys[0])) catch _ { return false }
+  _ = catch_up(edit map, edit blank, history, :get(keys[0])) catch _ { return false }
   send_twice(edit map, edit kept, :get(keys[0])) catch _ { return false }
   write_late(edit map, 0, changes, keys[0], true)
 }
@@ -330,18 +379,18 @@ pub fn with_int_keys(
   limits: Limits,
   generation: Generation,
   changes: [Change<Int>],
-  events: [Event<Int>],
+  history: History<Int>,
   keys: [Int; 4],
 ) -> Bool {
-  use_rules(limits, generation, changes, events, keys)
+  use_rules(limits, generation, changes, history, keys)
 }
 
 pub fn with_text_keys(
   limits: Limits,
   generation: Generation,
   changes: [Change<Text>],
-  events: [Event<Text>],
+  history: History<Text>,
   keys: [Text; 4],
 ) -> Bool {
-  use_rules(limits, generation, changes, events, keys)
+  use_rules(limits, generation, changes, history, keys)
 }

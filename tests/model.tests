@@ -13,8 +13,9 @@ type SmallKey = Int where 0 <= it < key_count
 type SmallAmount = Int where 0 <= it <= 12
 type Caller = Int where 0 <= it < caller_count
 
-// What a caller does with a correction. One that's delayed arrives at a later `deliver`.
-type Habit = applies | loses | delays
+// What a caller does with a correction. One that's delayed arrives at a later `deliver`. A caller
+// that's overtaken gets a copy of each delayed one, newest first, and then applies its own.
+type Habit = applies | is_overtaken | loses | delays
 
 // A scan starts at this side of its request's key, and ends at a side of another.
 type Side = bottom | before | after | top
@@ -180,6 +181,25 @@ fn Model.count(edit self, key: Int) {
   if @limits.traffic is not none { @loads[key].traffic += 1 }
 }
 
+// Applies a correction that may be late, and checks that it's taken just when it should be.
+fn deliver(correction: Correction<Int>, edit caller: Directory<Int>) {
+  before = copy caller
+  is_due = if correction.generation == caller.generation {
+    correction.since <= caller.version <= correction.version
+  } else {
+    correction.generation > caller.generation and correction.since == 0
+  }
+
+  expect caller.apply(correction) == is_due
+  if is_due {
+    expect caller.generation == correction.generation and caller.version == correction.version
+    if correction.since == 0 { expect caller.shards() == correction.shards }
+  } else {
+    expect caller.generation == before.generation and caller.version == before.version
+    expect caller.shards() == before.shards()
+  }
+}
+
 type World {
   map: ShardMap<Int, Int>,
   model: Model,
@@ -292,7 +312,11 @@ fn World.call(edit self, caller: Caller, habit: Habit, key: SmallKey, request: R
   expect (correction is none) == (is_ours and route.version == @map.version())
 
   match habit {
-    :applies => {
+    :applies | :is_overtaken => {
+      if habit is :is_overtaken {
+        for late in reverse @delayed { deliver(late, edit @callers[caller]) }
+      }
+
       if correction is some(news) { expect @callers[caller].apply(news) }
       expect @callers[caller].version == @map.version() and @is_listed_by(@callers[caller])
     }
@@ -307,7 +331,7 @@ fn World.step(edit self, step: Step) {
   @steps_taken += 1
   match step {
     :request(caller, habit, key, request) => @call(caller, habit, key, request)
-    :deliver(caller) => if @delayed.pop() is some(news) { @callers[caller].apply(news) }
+    :deliver(caller) => if @delayed.pop() is some(news) { deliver(news, edit @callers[caller]) }
     :end_period => {
       @map.end_period()
       for edit load in @model.loads {
@@ -385,6 +409,7 @@ fn World.take_random_steps(edit self, count: Int, edit rng: random.Rng) {
     habit: Habit = match rng.below(6) {
       0 => :loses
       1 => :delays
+      2 => :is_overtaken
       else => :applies
     }
 
