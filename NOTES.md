@@ -25,13 +25,14 @@
 3. A merge never makes a shard that qualifies for splitting.
 4. However old my directory is, my write goes to the shard that owns the key, or changes nothing.
 5. The reply to one request brings my directory fully up to date, whether it came from this map or an
-   earlier generation.
+   earlier generation, and whatever late corrections get in ahead of that reply.
 6. Splitting and merging never lose, repeat or change an entry.
 7. No shard stays over an upper limit if it could be split.
 8. A shard splits as near to its midpoint of load as its keys and groups allow.
 9. Quiet neighbors that fit together are merged. No others are, unless I declare a group across them.
 10. A scan returns each entry of its range once, in key order.
 11. A request whose route is from another generation changes nothing.
+12. No correction, however late or repeated, sets my directory back.
 
 ## Other rules
 - A shard that's over both upper limits is cut at its midpoint of weight first.
@@ -41,8 +42,7 @@
 - A request that's refused, or that fails, isn't counted as traffic. A get or a removal that finds
   nothing is.
 - Shard ids and versions only grow, but they skip numbers.
-- A directory always takes a correction that lists every shard, even an older one, since the map may
-  have been rebuilt. Its next request brings it forward again.
+- A correction of the version that a directory already has isn't older, so `apply` returns true.
 - A scan counts as one request for each entry that it returns.
 - Turning the limit on traffic off doesn't forget the requests so far. They count again if it's turned
   back on in the same period.

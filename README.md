@@ -68,9 +68,12 @@ a count of restarts, or the time if your clock never goes back. Routes and corre
   shard, which a `since` of 0 says.
 - Only such a correction moves a directory to a later generation, and it then keeps nothing of the old
   map. A new directory's generation is 0, which is earlier than any map's.
+- A directory never goes back. If a correction is from an earlier generation, or from an older version
+  of its own, `apply` ignores it and returns false. So a caller who has reached the rebuilt map can't
+  use the old one, where `send` and `send_scan` fail with `StillRefused`.
 - **Two maps that are given the same generation can't be told apart.** A write still reaches only the
-  shard that owns the key, but a directory from one can go uncorrected by the other, and list shards that
-  don't exist. Such callers may need new directories.
+  shard that owns the key, but a directory from one may be left listing shards that the other doesn't
+  have, or be refused on every try. Such callers may need new directories.
 
 ## When shards change
 

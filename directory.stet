@@ -64,8 +64,10 @@ pub type Directory<K: Key + Ordered + Copy + Owned> {
 }
   claim rise_from_bottom(@starts)
 
-  // Nothing sets a directory back.
-  claim every pub method { @has_reached(old @generation, old @version) }
+  // Nothing sets a directory back. `send` and `send_scan` change it only through `receive`, and a
+  // claim on them would stop the prover from ruling out the guards in the requests that they're
+  // given.
+  claim every method except [send, send_scan] { @has_reached(old @generation, old @version) }
 
 // Whether it's at this version of this generation, or anywhere later.
 pub spec fn Directory.has_reached(self, generation: Int, version: Version) -> Bool {
@@ -153,15 +155,18 @@ pub fn Directory.shards(self) -> List<Listing<K>> {
   })
 }
 
-// Brings the directory up to the correction's version. It returns false, and changes nothing, if
-// the correction is older than this copy, or builds on a version that this copy hasn't reached.
-//
-// A whole directory is always taken, whatever its version, since the map may have been rebuilt.
+// Brings the directory up to the correction's generation and version. It returns false, and changes
+// nothing, if the correction is older than this copy, or builds on a version that this copy hasn't
+// reached. So only a correction that lists every shard moves it to a later generation.
 pub fn Directory.apply(edit self, correction: Correction<K>) -> ignorable Bool {
   claim result
-    == (correction.since == blank
-      or (correction.generation == old @generation
-        and correction.since <= old @version <= correction.version))
+    == if correction.generation == old @generation {
+      old @version <= correction.version
+        and (correction.since == blank or correction.since <= old @version)
+    } else {
+      correction.generation > old @generation and correction.since == blank
+    }
+
   claim if result {
     @generation == correction.generation and @version == correction.version
   } else {
@@ -178,10 +183,11 @@ pub fn Directory.apply(edit self, correction: Correction<K>) -> ignorable Bool {
     }
   }
 
+  if (correction.generation, correction.version) < (@generation, @version) { return false }
+
   if correction.since == blank {
     self = Directory.new()
-  } else if correction.generation != @generation
-      or not (correction.since <= @version <= correction.version) {
+  } else if correction.generation != @generation or correction.since > @version {
     return false
   }
 
@@ -192,7 +198,8 @@ pub fn Directory.apply(edit self, correction: Correction<K>) -> ignorable Bool {
 }
 
 // Makes a request about a key, and returns its answer. It applies each correction, and tries again
-// after a refusal. A second refusal means that the key's shard changed again in the meantime.
+// after a refusal. A second refusal means that the key's shard changed again in the meantime, or
+// that the map is older than this copy, and so will refuse every try.
 pub fn Directory.send<K: Key + Ordered + Copy + Owned, T: Owned, E>(
   edit self,
   key: K,

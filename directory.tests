@@ -35,10 +35,21 @@ test "a correction that comes late, or skips a version, is ignored" {
   expect directory.version == 6 and directory.shards() == [merged]
 }
 
-test "a whole directory replaces a newer one" {
+test "a whole directory doesn't replace a newer one" {
   var directory = Directory<Int>.new()
-  for correction in [halves(), upper_half_split(), halves()] { expect directory.apply(correction) }
-  expect directory.version == 3 and directory.shards() == halves().shards
+  expect directory.apply(halves()) and directory.apply(upper_half_split())
+  expect not directory.apply(halves())
+  expect directory.version == 5
+    and directory.shards() == halves().shards[..1] + upper_half_split().shards
+}
+
+test "a correction that's repeated at once is taken, and changes nothing" {
+  var directory = Directory<Int>.new()
+  for correction in [halves(), upper_half_split()] {
+    directory.apply(correction)
+    before = directory.shards()
+    expect directory.apply(correction) and directory.shards() == before
+  }
 }
 
 type SmallKey = Int where 0 <= it <= 4

@@ -316,14 +316,16 @@ fn deliver<K: Key + Ordered + Copy + Owned>(
   caller.apply(correction)
 }
 
-// Whatever a directory holds, even another map's shards, `send` needs at most one retry if nobody
-// else changes the map meanwhile.
+// Whatever a directory holds, so long as it's no later than the map, `send` needs at most one retry
+// if nobody else changes the map meanwhile.
 fn send_twice<K: Key + Ordered + Copy + Owned>(
   edit map: ShardMap<K, Int>,
   edit caller: Directory<K>,
   request: Request<K>,
 ) fails TooHeavy | StillRefused {
+  proved require not caller.has_reached(map.generation(), map.version() + 1)
   claim never fails StillRefused
+  claim caller.has_reached((old caller).generation, (old caller).version)
 
   spec start = request.start()
   spec owner = map.shard_from(start).id
@@ -370,8 +372,8 @@ fn use_rules<K: Key + Ordered + Copy + Owned>(
   look_at(map, keys[0])
   var kept = map.directory(), blank = Directory<K>.new()
   _ = catch_up(edit map, edit kept, history, :get(keys[0])) catch _ { return false }
-  _ = catch_up(edit map, edit blank, history, :get(keys[0])) catch _ { return false }
   send_twice(edit map, edit kept, :get(keys[0])) catch _ { return false }
+  _ = catch_up(edit map, edit blank, history, :get(keys[0])) catch _ { return false }
   write_late(edit map, 0, changes, keys[0], true)
 }
 

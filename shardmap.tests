@@ -5,8 +5,13 @@ fn ShardMap.store(edit self, key: K, take value: V, weight: Amount) {
 }
 
 // Returns a map with the keys 0..count, whose values are their names.
-fn filled(count: Int, weight: Amount, limits: Limits = by_weight) -> ShardMap<Int, Text> {
-  var map = ShardMap<Int, Text>.new(limits, generation: 1)
+fn filled(
+  count: Int,
+  weight: Amount,
+  limits: Limits = by_weight,
+  generation: Generation = 1,
+) -> ShardMap<Int, Text> {
+  var map = ShardMap<Int, Text>.new(limits, generation)
   for key in 0..count { map.store(key, "{key}", weight) }
   map
 }
@@ -65,8 +70,8 @@ test "a current route for one key doesn't let in another shard's" {
   expect map.put(map.directory().route(0), 1, "new") is :refused(_)
 }
 
-test "a directory from another map of the same generation is mended by one refusal" {
-  var map = filled(6, 6), caller = filled(each(2, 9, 14, 40), 4).directory()
+test "a directory from an earlier generation, of any version, is mended by one refusal" {
+  var map = filled(6, 6, generation: 2), caller = filled(each(2, 9, 14, 40), 4).directory()
   for key in 0..6 {
     expect caller.send(key, route => map.get(route, key), max_tries: 2) == "{key}"
   }
@@ -91,23 +96,6 @@ test "another map's directory goes uncorrected while its generation, version and
   // A write that it would send astray is still refused, and that mends it.
   :refused(correction) = map.put(caller.route(50), 50, "fifty") else panic("it wasn't refused")
   expect map.peek(50) is none and caller.apply(correction)
-  expect caller.shards() == map.directory().shards()
-}
-
-// This is where rule 5 stops too. A directory can't tell a late whole correction from a rebuilt
-// map's.
-test "a whole correction that arrives late, just ahead of a reply, costs one more request" {
-  var map = filled(2, 6)
-  late = map.correction_since(0, 0) else panic("a blank directory lacks nothing")
-  map.store(2, "2", 6)
-  var caller = map.directory()
-  map.store(3, "3", 6)
-
-  :refused(correction) = map.get(caller.route(3), 3) else panic("it wasn't refused")
-  expect caller.apply(late) and not caller.apply(correction)
-  expect caller.version == late.version
-
-  expect caller.send(0, route => map.get(route, 0), max_tries: 1) == "0"
   expect caller.shards() == map.directory().shards()
 }
 
