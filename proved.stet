@@ -348,6 +348,31 @@ fn send_twice<K: Key + Ordered + Copy + Owned>(
   }
 }
 
+// A caller who has reached a later generation can't use this map, and neither of them changes.
+fn send_to_old_map<K: Key + Ordered + Copy + Owned>(
+  edit map: ShardMap<K, Int>,
+  edit caller: Directory<K>,
+  request: Request<K>,
+  max_tries: Size,
+) fails TooHeavy | StillRefused {
+  proved require caller.generation > map.generation()
+  claim fails StillRefused
+  claim identical(map, old map) and identical(caller, old caller)
+
+  match request {
+    :put(key, _, _) | :get(key) | :remove(key) => caller.send(key, route => {
+      invariant identical(map, old map) and identical(caller, old caller)
+
+      ask(edit map, route, request)
+    }, max_tries)
+    :scan(range, _) => caller.send_scan(range, route => {
+      invariant identical(map, old map) and identical(caller, old caller)
+
+      ask(edit map, route, request)
+    }, max_tries)
+  }
+}
+
 // Makes the calls that no rule above does, so that they're proved for this type of key too.
 fn look_at<K: Key + Ordered + Copy + Owned>(map: ShardMap<K, Int>, key: K) {
   _ = (map.size(), map.weight(), map.peek(key), map.groups(), map.directory().shards())
@@ -374,6 +399,11 @@ fn use_rules<K: Key + Ordered + Copy + Owned>(
   _ = catch_up(edit map, edit kept, history, :get(keys[0])) catch _ { return false }
   send_twice(edit map, edit kept, :get(keys[0])) catch _ { return false }
   _ = catch_up(edit map, edit blank, history, :get(keys[0])) catch _ { return false }
+  var later = ShardMap<K, Int>.new(limits, Int.max_value()).directory()
+  if later.generation > map.generation() {
+    send_to_old_map(edit map, edit later, :get(keys[0]), 3) catch _ {}
+  }
+
   write_late(edit map, 0, changes, keys[0], true)
 }
 

@@ -1,6 +1,6 @@
 // Callers keep running while a map is rebuilt, and their messages come late.
 
-import shardmap { Bounds, Directory, Generation, Limits, ShardMap }
+import shardmap { Bounds, Directory, Generation, KeyRange, Limits, ShardMap, StillRefused }
 
 type Table = ShardMap<Int, Int>
 
@@ -47,4 +47,24 @@ test "a late correction that lists every shard is ignored, and the reply behind 
   :done(_, some(correction)) = reply else panic("it wasn't corrected")
   expect not caller.apply(late) and listed(caller) == "(.., 20) [20, ..)"
   expect caller.apply(correction) and listed(caller) == "(.., 20) [20, 30) [30, ..)"
+}
+
+test "a caller who has reached the rebuilt map ignores the old one, and can't use it" {
+  var earlier = map_of(1, [10, 20, 30, 40, 50]), caller = map_of(2, [100, 200]).directory()
+  whole = earlier.correction_since(0, 0) else panic("a new directory lacks nothing")
+  expect whole.version > caller.version and whole.shards.size == 5
+  expect not caller.apply(whole)
+
+  expect caller.send(
+    5,
+    route => earlier.put(route, 5, 5, weight: 6),
+    max_tries: 3,
+  ) fails StillRefused { tries: 3 }
+  range = KeyRange<Int>.all()
+  expect caller.send_scan(
+    range,
+    route => earlier.scan(route, range, 9),
+    max_tries: 3,
+  ) fails StillRefused { tries: 3 }
+  expect earlier.size() == 5 and listed(caller) == "(.., 200) [200, ..)"
 }
