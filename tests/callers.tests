@@ -13,7 +13,7 @@ const keys_each = 8
 data Put is Json { route: Route, key: Int, value: Int }
 data Answer is Json, Bytes { reply: Reply<Int, Int?> }
 
-shared port Service = Server { put, end_period, refusals, entries }
+shared port Service = Server { put, end_period, rebuild, refusals, entries }
 
 type Server { map: ShardMap<Int, Int>, refusal_count: Int = 0 }
 
@@ -21,12 +21,23 @@ fn Server.put(edit self, message: Str) -> Text fails TooHeavy {
   request = json.decode<Put>(message) catch _ { panic("a request didn't read back") }
   owner = copy @map.shard_of(request.key)
   reply = @map.put(request.route, request.key, request.value, weight: 2)
-  expect (reply is :done(_, _)) == (request.route.shard == owner.id)
+  expect (reply is :done(_, _))
+    == (request.route.generation == @map.generation() and request.route.shard == owner.id)
   if reply is :refused(_) { @refusal_count += 1 }
   json.encode(Answer { reply })
 }
 
 fn Server.end_period(edit self) { @map.end_period() }
+
+// Moves the entries to a map of the next generation.
+fn Server.rebuild(edit self) fails TooHeavy {
+  var rebuilt = ShardMap<Int, Int>.new(@map.limits(), @map.generation() + 1)
+  @map.each_in(KeyRange.all(), (key, value, weight) => {
+    _ = rebuilt.put(rebuilt.directory().route(key), key, value, weight)
+  })
+
+  @map = rebuilt
+}
 
 fn Server.refusals(self) -> Int { @refusal_count }
 
@@ -47,7 +58,8 @@ fn put_remotely(edit directory: Directory<Int>, key: Int, value: Int) -> Int? {
   })
 }
 
-test "each write is made exactly once, while other callers split and merge the shards" {
+test "each write is made exactly once, while the shards split and merge or the map is rebuilt" {
+  is_rebuilt = each(false, true)
   limits = Limits { weight: Bounds { lower: 6, upper: 8 }, traffic: Bounds { lower: 2, upper: 3 } }
 
   with Service = Server { map: ShardMap.new(limits, generation: 1) } {
@@ -59,6 +71,7 @@ test "each write is made exactly once, while other callers split and merge the s
         expect put_remotely(edit directory, key, -1) is none
         expect put_remotely(edit directory, key, key) == -1
         if caller == 0 { Service.end_period() }
+        if caller == 1 and is_rebuilt { Service.rebuild() }
       }
     }))
 
