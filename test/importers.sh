@@ -21,7 +21,8 @@ Account is Ordered
 // Makes each kind of call, and returns how many entries are left.
 fn use<K: Key + Ordered + Copy + Owned, V: Copy + Owned>(one: K, other: K, value: V) -> Int {
   limits = Limits { weight: Bounds { lower: 30, upper: 100 } }
-  var map = ShardMap<K, V>.new(limits, generation: 1)
+  generation = Env.args()[0].to_int() else panic("the generation isn't a number")
+  var map = ShardMap<K, V>.new(limits, generation)
   map.keep_together(one, other)
   var directory = map.directory()
   _ = directory.send(one, route => map.put(route, one, value, weight: 140))
@@ -56,4 +57,12 @@ if grep '^Proved' release.log; then
   exit 1
 fi
 
-test "$(out/main)" = 6
+test "$(out/main 1)" = 6
+
+for generation in 0 -1; do
+  if out/main $generation 2> panic.log || ! grep -q 'Where' panic.log; then
+    echo "a generation of $generation wasn't rejected"
+    cat panic.log
+    exit 1
+  fi
+done
