@@ -85,6 +85,8 @@ a count of restarts, or the time if your clock never goes back. Routes and corre
 - **Traffic** is counted only if you limit it, as in `traffic: Bounds { lower: 50, upper: 500 }`. Then
   call `end_period()` at a steady pace. Until you do, the counts grow, and so do the shards' number and
   the memory for each key that was asked for.
+- **Polling with empty scans leaves a shard looking quiet,** so it may merge instead of splitting. A scan
+  is traffic only for the entries that it returns.
 
 ## Speed
 

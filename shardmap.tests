@@ -282,6 +282,15 @@ test "a scan is traffic for the entries that it returns, and the owner's visit i
   expect map.shard_of(0).load.traffic == 3
 }
 
+test "polling with empty scans leaves a shard quiet" {
+  var map = filled(0, 1, by_traffic)
+  for _ in 0..20 {
+    expect pages_of(edit map, KeyRange.inclusive(1, 9), 2, _ => {}) == [[]]
+  }
+
+  expect map.shards().map(shard => shard.load) == [Load {}]
+}
+
 test "keys can be tuples, with a group for each customer's rows" {
   var map = ShardMap<(Text, Int), ()>.new(by_weight, generation: 1)
   for customer in ["ann", "bob"] {
