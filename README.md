@@ -117,9 +117,9 @@ For keys of Int and of Text, with values of Int, after any series of calls:
   returns, and nothing else counts.
 
 **Requests**
-- A request is served exactly when its route names the shard that owns its key, or in which its scan
-  starts. Otherwise it changes nothing. A shard's id never comes to mean another range in the same
-  map, however old the route is.
+- A map keeps the generation that it was given. A request is served exactly when its route has that
+  generation, and names the shard that owns its key or in which its scan starts. Otherwise it changes
+  nothing. A shard's id never comes to mean another range in the same map, however old the route is.
 - The one exception is a put that would take the sum of the entries' weights past the largest Int.
   Just those puts fail, and they change nothing. `weight()` is that sum.
 - A put, a get or a removal answers with the value that the key had. A put or a removal changes only
@@ -129,18 +129,20 @@ For keys of Int and of Text, with values of Int, after any series of calls:
   page is full or its shard has ended.
 
 **Directories**
-- Every reply to an outdated route has a correction. The reply to one request of any kind makes a
-  directory right about every key and every scan, even if earlier corrections were lost, repeated,
-  late or out of order. A put that fails has no reply, and so no correction.
-- That's for a reply that's applied next. If a late correction that lists every shard gets in ahead of
-  it, the directory can go back to that older version until its next request.
-- A correction lists just the shards that are newer than its `since`.
-- **That stops at the map that the directory came from.** It has to start as `Directory.new()` or
-  that map's `directory()`, and take only that map's corrections. A route doesn't say which map it was
-  made for, so a rebuilt map may serve an old directory's request and leave it wrong about other keys,
-  or about the shard's range. When you rebuild a map, have its callers start new directories.
-- With any directory at all, a write reaches only the shard that owns the key in this map, and `send`
-  and `send_scan` need at most one retry unless the map changes in between.
+- Every reply to an outdated route has a correction, which lists just the shards that are newer than its
+  `since`. For a route or an asker from another generation, that's every shard. A put that fails has no
+  reply, and so no correction.
+- The reply to one request of any kind brings a directory at least to the version that the map replied
+  at. Unless the shards have changed again, it's then right about every key and every scan. That holds
+  even if other corrections were lost, repeated or out of order, or got in ahead of the reply.
+- `send` and `send_scan` need at most one retry, unless the map changes in between.
+- Those last two cover a new directory, one from this map, and one from any earlier generation. They stop
+  at one that has taken a correction from a later generation, or from another map with this generation.
+- No correction takes any directory to an earlier generation, or to an older version of its own. One that
+  `apply` returns false for changes nothing. Only one whose `since` is 0 moves it to a later generation.
+- With a directory from a later generation, `send` and `send_scan` fail with `StillRefused`, and change
+  neither the map nor the directory.
+- With any directory at all, a write reaches only the shard that owns the key in this map.
 
 **Panics and hangs**
 - Every call ends, if the closures that you pass it do.
@@ -154,7 +156,8 @@ For keys of Int and of Text, with values of Int, after any series of calls:
 These are only tested, mostly against a plain model in tests/model.tests that predicts every boundary:
 - Which of several equally good cuts is taken, which neighbor a shard merges with, and that shards
   change only when they must.
-- What `size`, `groups`, `each_in` and a directory's `shards` return.
+- What `size`, `groups`, `each_in` and a directory's `shards` return. So a current directory's routes are
+  proved right, but that it lists just the map's shards, and none of an old map's, is only tested.
 - A scan of many pages while the shards change.
 - That `send` returns the first answer that it gets, applies the correction that comes with it, and
   gives up after `max_tries`.
@@ -165,5 +168,5 @@ These are only tested, mostly against a plain model in tests/model.tests that pr
 - Other types of keys and values. test/importers.sh releases and runs a program that uses six.
 
 These are checked at run time, when you pass them: that a weight isn't negative, a lower limit isn't
-above its upper one, a page's size is at least 1, `max_tries` isn't negative, and the loads that you
-give to `Load.plus` add up without overflow.
+above its upper one, a generation and a page's size are at least 1, `max_tries` isn't negative, and the
+loads that you give to `Load.plus` add up without overflow.
