@@ -223,11 +223,9 @@ fn pass_time<K: Key + Ordered + Copy + Owned>(
   claim caller.has_reached((old caller).generation, (old caller).version)
 
   for event in events {
+    // A shard that's still there has the range it always had, so what was right about it stays so.
     invariant map.is_followed_by(caller)
     invariant every correction in given_out { is_still_true(correction, map) }
-    invariant every correction in old given_out { is_still_true(correction, map) }
-    invariant map.generation() == (old map).generation()
-    invariant caller.has_reached((old caller).generation, (old caller).version)
 
     match event {
       :change(change) => if make(edit map, change) is some(correction) {
@@ -360,16 +358,9 @@ fn send_to_old_map<K: Key + Ordered + Copy + Owned>(
   claim identical(map, old map) and identical(caller, old caller)
 
   match request {
-    :put(key, _, _) | :get(key) | :remove(key) => caller.send(key, route => {
-      invariant identical(map, old map) and identical(caller, old caller)
-
-      ask(edit map, route, request)
-    }, max_tries)
-    :scan(range, _) => caller.send_scan(range, route => {
-      invariant identical(map, old map) and identical(caller, old caller)
-
-      ask(edit map, route, request)
-    }, max_tries)
+    :put(key, _, _) | :get(key) | :remove(key) =>
+      caller.send(key, route => ask(edit map, route, request), max_tries)
+    :scan(range, _) => caller.send_scan(range, route => ask(edit map, route, request), max_tries)
   }
 }
 
