@@ -32,7 +32,7 @@ None.
 - If a shard could merge with either neighbor, it takes the one with the lower keys.
 - A request that's refused, or that fails, isn't counted as traffic. A get or a removal that finds
   nothing is.
-- Shard ids and versions only grow, but they skip numbers.
+- Shard ids and versions only grow, but they skip numbers, and start again in each generation.
 - A correction of the version that a directory already has isn't older, so `apply` returns true.
 - A scan counts as one request for each entry that it returns, so an empty scan isn't traffic.
 - Turning the limit on traffic off doesn't forget the requests so far. They count again if it's turned
