@@ -17,6 +17,13 @@ None.
 10. A scan returns each entry of its range once, in key order.
 11. A request whose route is from another generation changes nothing.
 12. No correction, however late or repeated, sets my directory back.
+13. Once there are workers, every shard is on exactly one current worker.
+14. However old my directory is, a request is served only if its route names the worker that holds the
+    key now.
+15. Applying each collection of handovers in turn tells me the true worker of every key.
+16. Within a generation, a shard's id always means one range on one worker.
+17. A shard that a split or a merge makes goes to a worker that held part of its range.
+18. Never collecting the handovers doesn't make memory grow.
 
 ## Other rules
 - A request from an outdated directory of the map's generation is carried out if it reached the right
@@ -39,3 +46,10 @@ None.
   back on in the same period.
 - The map doesn't know that nothing lies between two keys. So if 1 and 2 each get a shard of their own,
   there's an empty shard (1, 2) between them.
+- A worker that held only an empty part of a new shard's range, even (1, 2), still held part of it. So
+  it can win the shard on a tie at a weight of 0.
+- A request is judged by the worker that holds its key when it arrives. If it causes a merge that takes
+  the key to another worker, it's still served, and its correction names the new one.
+- Balancing a map that has no workers makes no moves, and doesn't fail.
+- One balancing may move a shard more than once. Each move counts, and gives it a new id.
+- Balancing by traffic goes by the requests that were counted, so it needs a limit on traffic.
