@@ -5,9 +5,12 @@ import ./keyspace { Edge, KeyRange }
 // A map's identity, which its owner gives it. A rebuilt map has a higher one.
 pub type Generation = Int where it >= 1
 
-// A map's shards are numbered from 1 in the order that they're made. A shard's range never changes,
-// since a split or a merge makes new shards, and the map never uses a number again.
+// A map's shards are numbered from 1 in the order that they're made. An id always means one range
+// on one worker, since a split, a merge or a move takes new ids, and none is ever used again.
 pub type ShardId = Int
+
+// The number that the map's owner gives to something that holds shards.
+pub type Worker = Int where it >= 1
 
 // A directory's version is the number of the newest shard that it knows of. So what it lacks is
 // just the shards with higher numbers. Ids and versions mean nothing in another generation.
@@ -17,10 +20,21 @@ pub type Version = Int
 // names.
 internal const blank = 0
 
-// What a caller sends with a request: where its directory says to go, and how old that advice is.
-pub data Route { generation: Int, version: Version, shard: ShardId }
+// Where a request goes. A shard has no worker until the map has some.
+pub data Address { shard: ShardId, worker: Worker? }
 
-pub data Listing<K: Key + Ordered + Copy + Owned> { id: ShardId, range: KeyRange<K> }
+// What a caller sends with a request: where its directory says to go, and how old that advice is.
+pub data Route { generation: Int, version: Version, shard: ShardId, worker: Worker? = none }
+
+pub spec fn Route.address(self) -> Address { Address { shard: @shard, worker: @worker } }
+
+pub data Listing<K: Key + Ordered + Copy + Owned> {
+  id: ShardId,
+  range: KeyRange<K>,
+  worker: Worker? = none,
+}
+
+internal fn Listing.address(self) -> Address { Address { shard: @id, worker: @worker } }
 
 // The shards of `version` that are newer than `since`, in key order. If `since` is 0, that's all.
 pub data Correction<K: Key + Ordered + Copy + Owned> {
@@ -52,7 +66,7 @@ pub StillRefused is Shown {
 }
 
 // A shard runs from its start to the next one's, so there can be no gap or overlap.
-type Start<K: Key + Ordered + Copy + Owned> { edge: Edge<K>, shard: ShardId }
+type Start<K: Key + Ordered + Copy + Owned> { edge: Edge<K>, address: Address }
 
 // The first is at the bottom, so a search has only the others to look at.
 type Starts<K: Key + Ordered + Copy + Owned> = List<Start<K>> where it.size > 0
@@ -91,15 +105,15 @@ spec fn is_last_below<K: Key + Ordered + Copy + Owned>(
     and (at + 1 == starts.size or not starts[at + 1].edge.is_below(key))
 }
 
-fn shard_at<K: Key + Ordered + Copy + Owned>(starts: Starts<K>, key: K) -> ShardId {
+fn address_at<K: Key + Ordered + Copy + Owned>(starts: Starts<K>, key: K) -> Address {
   proved require rise_from_bottom(starts)
   claim any at in 0..starts.size { is_last_below(starts, at, key) }
   claim every at, start in starts {
-    if is_last_below(starts, at, key) { result == start.shard }
+    if is_last_below(starts, at, key) { result == start.address }
   }
 
   at = starts[1..].partition_point(start => start.edge.is_below(key))
-  starts[at].shard
+  starts[at].address
 }
 
 // Whether the start at this position is the last one that the edge doesn't precede.
@@ -113,45 +127,51 @@ spec fn is_last_up_to<K: Key + Ordered + Copy + Owned>(
     and (at + 1 == starts.size or edge.precedes(starts[at + 1].edge))
 }
 
-fn shard_from<K: Key + Ordered + Copy + Owned>(starts: Starts<K>, edge: Edge<K>) -> ShardId {
+fn address_from<K: Key + Ordered + Copy + Owned>(starts: Starts<K>, edge: Edge<K>) -> Address {
   proved require rise_from_bottom(starts)
   claim any at in 0..starts.size { is_last_up_to(starts, at, edge) }
   claim every at, start in starts {
-    if is_last_up_to(starts, at, edge) { result == start.shard }
+    if is_last_up_to(starts, at, edge) { result == start.address }
   }
 
   at = starts[1..].partition_point(start => not edge.precedes(start.edge))
-  starts[at].shard
+  starts[at].address
 }
 
-// Returns the shard that this copy names for a scan from this edge.
-pub spec fn Directory.shard_from(self, edge: Edge<K>) -> ShardId { shard_from(@starts, edge) }
+// Returns the shard and the worker that this copy names for a scan from this edge.
+pub spec fn Directory.address_from(self, edge: Edge<K>) -> Address { address_from(@starts, edge) }
 
 // Returns a directory that knows nothing. The reply to its first request fills it in.
 pub fn Directory.new() -> Directory<K> {
-  Directory { generation: blank, version: blank, starts: [Start { edge: :bottom, shard: blank }] }
+  address = Address { shard: blank, worker: none }
+  Directory { generation: blank, version: blank, starts: [Start { edge: :bottom, address }] }
 }
 
 pub fn Directory.route(self, key: K) -> Route {
   claim result.generation == @generation and result.version == @version
-  claim result.shard == @shard_from(:before(key))
+  claim result.address() == @address_from(:before(key))
 
-  Route { generation: @generation, version: @version, shard: shard_at(@starts, key) }
+  @route_to(address_at(@starts, key))
 }
 
 // Returns the route for a scan, which goes to the shard where its range starts.
 pub fn Directory.route_scan(self, range: KeyRange<K>) -> Route {
   claim result.generation == @generation and result.version == @version
-  claim result.shard == @shard_from(range.start)
+  claim result.address() == @address_from(range.start)
 
-  Route { generation: @generation, version: @version, shard: shard_from(@starts, range.start) }
+  @route_to(address_from(@starts, range.start))
+}
+
+fn Directory.route_to(self, address: Address) -> Route {
+  Route { generation: @generation, version: @version, shard: address.shard, worker: address.worker }
 }
 
 // Returns the shards that this copy knows of, in key order.
 pub fn Directory.shards(self) -> List<Listing<K>> {
   List.filled_by(@starts.size, at => {
     end = @starts.get(at + 1)?.edge else Edge<K>.top
-    Listing { id: @starts[at].shard, range: KeyRange { start: @starts[at].edge, end } }
+    Address { shard, worker } = @starts[at].address
+    Listing { id: shard, range: KeyRange { start: @starts[at].edge, end }, worker }
   })
 }
 
@@ -176,10 +196,10 @@ pub fn Directory.apply(edit self, correction: Correction<K>) -> ignorable Bool {
   claim every edge: Edge<K> {
     if result and any listing in correction.shards { listing.range.has_start(edge) } {
       any listing in correction.shards {
-        listing.range.has_start(edge) and @shard_from(edge) == listing.id
+        listing.range.has_start(edge) and @address_from(edge) == listing.address()
       }
     } else {
-      correction.since == blank or @shard_from(edge) == (old self).shard_from(edge)
+      correction.since == blank or @address_from(edge) == (old self).address_from(edge)
     }
   }
 
@@ -244,15 +264,16 @@ fn Directory.receive<K: Key + Ordered + Copy + Owned, T: Owned>(
   }
 }
 
-// Whether the shard is that of a listing that has the edge, or is the earlier one if none has it.
+// Whether the address is that of a listing that has the edge, or is the earlier one if none has it.
 spec fn is_assigned<K: Key + Ordered + Copy + Owned>(
-  shard: ShardId,
+  address: Address,
   edge: Edge<K>,
   listings: [Listing<K>],
-  earlier: ShardId,
+  earlier: Address,
 ) -> Bool {
-  (any listing in listings { listing.range.has_start(edge) and shard == listing.id })
-    or (shard == earlier and every listing in listings { not listing.range.has_start(edge) })
+  (any listing in listings {
+    listing.range.has_start(edge) and address == listing.address()
+  }) or (address == earlier and every listing in listings { not listing.range.has_start(edge) })
 }
 
 // Shifting the starts this many times costs about as much as moving them one by one.
@@ -264,7 +285,7 @@ fn assign_all<K: Key + Ordered + Copy + Owned>(edit starts: Starts<K>, listings:
   proved require rise_from_bottom(starts)
   claim rise_from_bottom(starts)
   claim every edge: Edge<K> {
-    is_assigned(shard_from(starts, edge), edge, listings, shard_from(old starts, edge))
+    is_assigned(address_from(starts, edge), edge, listings, address_from(old starts, edge))
   }
 
   kept = if listings.size > max_shifts { 1 } else { starts.size }
@@ -281,7 +302,12 @@ fn assign_all<K: Key + Ordered + Copy + Owned>(edit starts: Starts<K>, listings:
 
     invariant every edge: Edge<K> {
       if kept + at == (old starts).size or edge.precedes((old starts)[kept + at].edge) {
-        is_assigned(shard_from(starts, edge), edge, listings[..done], shard_from(old starts, edge))
+        is_assigned(
+          address_from(starts, edge),
+          edge,
+          listings[..done],
+          address_from(old starts, edge),
+        )
       }
     }
 
@@ -292,10 +318,10 @@ fn assign_all<K: Key + Ordered + Copy + Owned>(edit starts: Starts<K>, listings:
       invariant every edge: Edge<K> {
         if edge.precedes(start.edge) {
           is_assigned(
-            shard_from(starts, edge),
+            address_from(starts, edge),
             edge,
             listings[..done],
-            shard_from(old starts, edge),
+            address_from(old starts, edge),
           )
         }
       }
@@ -316,11 +342,11 @@ fn add_start<K: Key + Ordered + Copy + Owned>(edit starts: Starts<K>, take start
   proved require starts[starts.size - 1].edge.precedes(start.edge) and start.edge is not :top
   claim rise_from_bottom(starts)
   claim every edge: Edge<K> {
-    shard_from(starts, edge)
+    address_from(starts, edge)
       == if edge.precedes((old start).edge) {
-        shard_from(old starts, edge)
+        address_from(old starts, edge)
       } else {
-        (old start).shard
+        (old start).address
       }
   }
 
@@ -332,8 +358,12 @@ fn assign<K: Key + Ordered + Copy + Owned>(edit starts: Starts<K>, listing: List
   proved require rise_from_bottom(starts)
   claim rise_from_bottom(starts)
   claim every edge: Edge<K> {
-    shard_from(starts, edge)
-      == if listing.range.has_start(edge) { listing.id } else { shard_from(old starts, edge) }
+    address_from(starts, edge)
+      == if listing.range.has_start(edge) {
+        listing.address()
+      } else {
+        address_from(old starts, edge)
+      }
   }
 
   claim starts[starts.size - 1].edge == (old starts)[(old starts).size - 1].edge
@@ -346,9 +376,9 @@ fn assign<K: Key + Ordered + Copy + Owned>(edit starts: Starts<K>, listing: List
   from = starts[..to].partition_point(start => start.edge.precedes(range.start))
   prove every at, start in starts { start.edge.precedes(range.start) == (at < from) }
   prove every at, start in starts { range.end.precedes(start.edge) == (at >= to) }
-  var fresh: List<Start<K>> = [Start { edge: range.start, shard: listing.id }]
+  var fresh: List<Start<K>> = [Start { edge: range.start, address: listing.address() }]
   if range.end is not :top {
-    fresh.push(Start { edge: range.end, shard: starts[to - 1].shard })
+    fresh.push(Start { edge: range.end, address: starts[to - 1].address })
   }
 
   starts.replace_range(from, to, fresh)

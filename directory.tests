@@ -24,6 +24,16 @@ test "a correction replaces just the ranges that it lists" {
   expect directory.shards() == halves().shards[..1] + upper_half_split().shards
 }
 
+test "routes and listings name the worker that a correction gave" {
+  var directory = Directory<Int>.new()
+  moved = Listing { ..listing(4, :before(50), :top), worker: 7 }
+  directory.apply(halves())
+  directory.apply(Correction { generation: 1, since: 3, version: 4, shards: [moved] })
+  expect directory.route(49).worker is none and directory.route(50).worker == 7
+  expect directory.route_scan(KeyRange.inclusive(60, 70)).worker == 7
+  expect directory.shards() == [halves().shards[0], moved]
+}
+
 test "a correction that comes late, or skips a version, is ignored" {
   var directory = Directory<Int>.new()
   expect not directory.apply(upper_half_split())
@@ -60,8 +70,9 @@ test "any list of ranges, however damaged, leaves each key with the last shard t
   var directory = Directory<SmallKey>.new()
   directory.apply(Correction { generation: 1, since: 0, version: 1, shards })
   for key in 0..=4 {
-    expected = shards.last_where(shard => shard.range.has(key))?.id else blank
-    expect directory.route(key).shard == expected
+    expected = shards.last_where(shard => shard.range.has(key))
+    expect directory.route(key).shard == (expected?.id else blank)
+    expect directory.route(key).worker == expected?.worker
     expect directory.shards().count(shard => shard.range.has(key)) == 1
   }
 }

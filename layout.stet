@@ -1,13 +1,22 @@
 // The shards, and how they split and merge.
 
 import ./contents { Contents }
-import ./directory { Correction, Generation, Listing, Route, ShardId, Version, blank }
+import ./directory {
+  Address, Correction, Generation, Listing, Route, ShardId, Version, Worker, blank,
+}
 import ./groups { Groups }
 import ./keyspace { Edge, KeyRange }
 import ./limits { Limits, Load, Measure }
 
-// One contiguous range of keys, and the load on it.
-pub data Shard<K: Key + Ordered + Copy + Owned> { id: ShardId, range: KeyRange<K>, load: Load }
+// One contiguous range of keys, the load on it, and its worker if the map has any.
+pub data Shard<K: Key + Ordered + Copy + Owned> {
+  id: ShardId,
+  range: KeyRange<K>,
+  load: Load,
+  worker: Worker? = none,
+}
+
+pub spec fn Shard.address(self) -> Address { Address { shard: @id, worker: @worker } }
 
 type Shards<K: Key + Ordered + Copy + Owned> = List<Shard<K>> where it.size > 0
 
@@ -159,12 +168,13 @@ pub spec fn Layout.is_described_by(self, correction: Correction<K>) -> Bool {
   correction.generation == @generation
     and correction.version == @version
     and (every listing in correction.shards {
-      listing.id > correction.since
-        and any shard in @shards { shard.id == listing.id and shard.range == listing.range }
+      listing.id > correction.since and any shard in @shards {
+        shard.address() == listing.address() and shard.range == listing.range
+      }
     })
     and every shard in @shards {
       shard.id <= correction.since or any listing in correction.shards {
-        shard.id == listing.id and shard.range == listing.range
+        shard.address() == listing.address() and shard.range == listing.range
       }
     }
 }
@@ -176,18 +186,23 @@ pub fn Layout.correction_since(self, version: Version) -> Correction<K> {
 
   since = if blank <= version <= @version { version } else { blank }
   shards = @shards.filter_map(shard => {
-    if shard.id > since { Listing { id: shard.id, range: shard.range } } else { none }
+    if shard.id > since {
+      Listing { id: shard.id, range: shard.range, worker: shard.worker }
+    } else {
+      none
+    }
   })
 
   Correction { generation: @generation, since, version: @version, shards }
 }
 
-// Returns a correction unless the route names this generation, and the shard at this position. If
-// that shard is no newer than a route that misses it, then another map was given this generation,
-// and none of the caller's directory can be kept.
+// Returns a correction unless the route names this generation, the shard at this position and its
+// worker. If that shard is no newer than a route that misses it, then another map was given this
+// generation, and none of the caller's directory can be kept.
 pub fn Layout.redirection(self, route: Route, at: Size) -> Correction<K>? {
   require at < @shards.size
-  claim (result is none) == (route.generation == @generation and route.shard == @shards[at].id)
+  claim (result is none)
+    == (route.generation == @generation and route.address() == @shards[at].address())
   claim if result is some(correction) {
     @is_described_by(correction)
       and correction.since < @shards[at].id
@@ -197,7 +212,7 @@ pub fn Layout.redirection(self, route: Route, at: Size) -> Correction<K>? {
   if route.generation != @generation { return @correction_since(blank) }
 
   owner = @shards[at].id
-  if owner == route.shard { return none }
+  if owner == route.shard and @shards[at].worker == route.worker { return none }
   @correction_since(if owner > route.version { route.version } else { blank })
 }
 

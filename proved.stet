@@ -159,7 +159,7 @@ spec fn is_still_true<K: Key + Ordered + Copy + Owned>(
           if shard.id <= correction.version
               and shard.range.has_start(edge)
               and listing.range.has_start(edge) {
-            listing.id == shard.id
+            listing.address() == shard.address()
           }
         }
       }
@@ -292,9 +292,9 @@ spec fn is_current<K: Key + Ordered + Copy + Owned>(
 ) -> Bool {
   caller.generation == map.generation()
     and caller.version == map.version()
-    and (every key: K { caller.route(key).shard == map.shard_of(key).id })
+    and (every key: K { caller.route(key).address() == map.shard_of(key).address() })
     and every range: KeyRange<K> {
-      caller.route_scan(range).shard == map.shard_from(range.start).id
+      caller.route_scan(range).address() == map.shard_from(range.start).address()
     }
 }
 
@@ -326,19 +326,19 @@ fn send_twice<K: Key + Ordered + Copy + Owned>(
   claim caller.has_reached((old caller).generation, (old caller).version)
 
   spec start = request.start()
-  spec owner = map.shard_from(start).id
+  spec owner = map.shard_from(start).address()
   spec var tries = 0
   match request {
     :put(key, _, _) | :get(key) | :remove(key) => caller.send(key, max_tries: 2, request: route => {
       // After one refusal, the directory names the right shard.
-      invariant tries == 0 or (tries == 1 and caller.shard_from(start) == owner)
+      invariant tries == 0 or (tries == 1 and caller.address_from(start) == owner)
 
       spec tries += 1
       ask(edit map, route, request)
     })
     :scan(range, _) => caller.send_scan(range, max_tries: 2, request: route => {
       // The same goes for the start of a scan.
-      invariant tries == 0 or (tries == 1 and caller.shard_from(start) == owner)
+      invariant tries == 0 or (tries == 1 and caller.address_from(start) == owner)
 
       spec tries += 1
       ask(edit map, route, request)

@@ -16,6 +16,8 @@ import ./layout { Layout, are_in_order, follow_on, have_true_loads, never_overla
 import ./limits
 import ./pages { read_page }
 
+pub type Address = directory.Address
+
 pub type Stored<V> = contents.Stored<V>
 
 pub type Contents<K, V> = contents.Contents<K, V>
@@ -35,6 +37,7 @@ pub type Route = directory.Route
 pub type ShardId = directory.ShardId
 pub type StillRefused = directory.StillRefused
 pub type Version = directory.Version
+pub type Worker = directory.Worker
 pub type Shard<K: Key + Ordered + Copy + Owned> = layout.Shard<K>
 pub type Entry<K: Key + Ordered + Copy + Owned, V: Copy + Owned> = pages.Entry<K, V>
 pub type Page<K: Key + Ordered + Copy + Owned, V: Copy + Owned> = pages.Page<K, V>
@@ -110,9 +113,9 @@ pub spec fn ShardMap.shard_from(self, start: Edge<K>) -> Shard<K> {
   @layout.shards[@layout.find_from(start)]
 }
 
-// Whether a route is from this map's generation, and names this shard of it.
+// Whether a route is from this map's generation, and names this shard of it and its worker.
 pub spec fn ShardMap.leads_to(self, route: Route, shard: Shard<K>) -> Bool {
-  route.generation == @generation() and route.shard == shard.id
+  route.generation == @generation() and route.shard == shard.id and route.worker == shard.worker
 }
 
 // Whether a reply has a correction up to the map's version, unless the route was current and right.
@@ -145,7 +148,7 @@ pub spec fn ShardMap.is_followed_by(self, caller: Directory<K>) -> Bool {
   caller.version <= @version() and every shard in @shards() {
     every edge: Edge<K> {
       if shard.id <= caller.version and shard.range.has_start(edge) {
-        caller.shard_from(edge) == shard.id
+        caller.address_from(edge) == shard.address()
       }
     }
   }
@@ -163,7 +166,7 @@ pub fn ShardMap.new(limits: Limits, generation: Generation) -> ShardMap<K, V> {
 }
 
 // Requests. Each is carried out only if its route is from this generation, and names the shard that
-// owns its key.
+// owns its key and that shard's worker.
 
 // Stores a value, and answers with the one that it replaces.
 pub fn ShardMap.put(
@@ -427,7 +430,7 @@ pub fn ShardMap.correction_since(self, generation: Int, version: Version) -> Cor
 pub fn ShardMap.directory(self) -> Directory<K> {
   claim result.generation == @generation() and result.version == @version()
   claim @is_followed_by(result)
-  claim every key: K { result.route(key).shard == @shard_of(key).id }
+  claim every key: K { result.route(key).address() == @shard_of(key).address() }
 
   var current = Directory<K>.new()
   current.apply(@layout.correction_since(directory.blank))

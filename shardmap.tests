@@ -70,6 +70,12 @@ test "a current route for one key doesn't let in another shard's" {
   expect map.put(map.directory().route(0), 1, "new") is :refused(_)
 }
 
+test "a route that names a worker is refused by a map that has none" {
+  var map = filled(2, 6)
+  route = Route { ..map.directory().route(1), worker: 1 }
+  expect map.put(route, 1, "new") is :refused(_) and map.peek(1) == "1"
+}
+
 test "a directory from an earlier generation, of any version, is mended by one refusal" {
   var map = filled(6, 6, generation: 2), caller = filled(each(2, 9, 14, 40), 4).directory()
   for key in 0..6 {
