@@ -70,6 +70,14 @@ pub fn KeyRange.is_cut_by(self, edge: Edge<K>) -> Bool {
   @start.precedes(edge) and edge.precedes(@end)
 }
 
+// The part that two ranges have in common, which may be empty.
+internal fn KeyRange.overlap(self, other: KeyRange<K>) -> KeyRange<K> {
+  KeyRange {
+    start: if @start.precedes(other.start) { other.start } else { @start },
+    end: if other.end.precedes(@end) { other.end } else { @end },
+  }
+}
+
 // A correction that's sent to a caller holds ranges. They're written as their parts, and not as
 // text.
 pub KeyRange<K: Key + Ordered + Copy + Owned + Json> is Json

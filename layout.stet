@@ -1,12 +1,14 @@
-// The shards, and how they split and merge.
+// The shards, and how they split, merge and move.
 
 import ./contents { Contents }
 import ./directory {
   Address, Correction, Generation, Listing, Route, ShardId, Version, Worker, blank,
 }
 import ./groups { Groups }
+import ./heirs { inherit }
 import ./keyspace { Edge, KeyRange }
 import ./limits { Limits, Load, Measure }
+import ./workers { WorkerError }
 
 // One contiguous range of keys, the load on it, and its worker if the map has any.
 pub data Shard<K: Key + Ordered + Copy + Owned> {
@@ -25,6 +27,7 @@ pub type Layout<K: Key + Ordered + Copy + Owned> {
   pub readonly shards: Shards<K>,  // In key order.
   pub readonly version: Version,   // The newest shard's id.
   pub readonly rules: Rules<K>,
+  pub readonly workers: Set<Worker>,
 }
   // The shards cover the whole key space, with no gaps or overlaps.
   claim cover_all_keys(@shards)
@@ -136,6 +139,7 @@ pub fn Layout.new(limits: Limits, generation: Generation) -> Layout<K> {
     shards: [Shard { id: 1, range: KeyRange.all(), load: Load {} }],
     version: 1,
     rules: Rules { limits, groups: Groups.new() },
+    workers: Set(),
   }
 }
 
@@ -296,10 +300,11 @@ internal fn Layout.keep_together<K: Key + Ordered + Copy + Owned, V: Copy + Owne
   @rules.groups.add(first, last)
   if from >= to { return }
 
+  earlier = copy @shards[max(from - 1, 0)..min(to + 2, @shards.size)]
   range = KeyRange { start: @shards[from].range.start, end: @shards[to].range.end }
   spanning = new_shard(edit @version, range, total_load(@shards, from, to, contents))
   @shards.replace_range(from, to + 1, [spanning])
-  rebalance(edit @shards, edit @version, from, from + 1, @rules, contents)
+  rebalance(edit @shards, edit @version, from, from + 1, @rules, contents, earlier)
 }
 
 internal fn Layout.release<K: Key + Ordered + Copy + Owned, V: Copy + Owned>(
@@ -333,8 +338,41 @@ internal fn Layout.release<K: Key + Ordered + Copy + Owned, V: Copy + Owned>(
   true
 }
 
+// The first worker takes every shard.
+pub fn Layout.add_worker(edit self, worker: Worker) fails WorkerError {
+  if @workers.has(worker) { fail :already_added(worker) }
+
+  if @workers.is_empty() {
+    for at in 0..@shards.size { place(edit @shards, edit @version, at, worker) }
+  }
+
+  _ = @workers.add(worker)
+}
+
+pub fn Layout.move_shard(edit self, key: K, worker: Worker) fails WorkerError {
+  if not @workers.has(worker) { fail :unknown(worker) }
+
+  at = @find(key)
+  if @shards[at].worker != worker { place(edit @shards, edit @version, at, worker) }
+}
+
+// Puts the shard at this position on a worker. Its new id is what gets it into corrections.
+fn place<K: Key + Ordered + Copy + Owned>(
+  edit shards: Shards<K>,
+  edit version: Version,
+  at: Size,
+  worker: Worker,
+) {
+  require at < shards.size
+
+  version += 1
+  shards[at].id = version
+  shards[at].worker = worker
+}
+
 // Splits and merges the shards at from..to, and their two neighbors, until none of them needs it.
-// Those that are left as they were keep their ids.
+// Those that are left as they were keep their ids, and new ones go to workers that held their keys.
+// So if the caller has already replaced some of these shards, it passes them all as they were.
 fn rebalance<K: Key + Ordered + Copy + Owned, V: Copy + Owned>(
   edit shards: Shards<K>,
   edit version: Version,
@@ -342,6 +380,7 @@ fn rebalance<K: Key + Ordered + Copy + Owned, V: Copy + Owned>(
   to: Size,
   rules: Rules<K>,
   contents: Contents<K, V>,
+  earlier: [Shard<K>]? = none,
 ) {
   require from < to <= shards.size
   proved require cover_all_keys(shards)
@@ -387,6 +426,7 @@ fn rebalance<K: Key + Ordered + Copy + Owned, V: Copy + Owned>(
     run.add_splitting(shards[at], rules, contents)
   }
 
+  inherit(edit run.shards, earlier else shards[low..high], contents)
   version = run.version
   shards.replace_range(low, high, take run.shards)
 }

@@ -15,8 +15,7 @@ import ./keyspace
 import ./layout { Layout, are_in_order, follow_on, have_true_loads, never_overlap }
 import ./limits
 import ./pages { read_page }
-
-pub type Address = directory.Address
+import ./workers
 
 pub type Stored<V> = contents.Stored<V>
 
@@ -28,6 +27,7 @@ pub type Amount = limits.Amount
 pub type Bounds = limits.Bounds
 pub type Limits = limits.Limits
 pub type Load = limits.Load
+pub type Address = directory.Address
 pub type Correction<K: Key + Ordered + Copy + Owned> = directory.Correction<K>
 pub type Directory<K: Key + Ordered + Copy + Owned> = directory.Directory<K>
 pub type Generation = directory.Generation
@@ -43,6 +43,7 @@ pub type Entry<K: Key + Ordered + Copy + Owned, V: Copy + Owned> = pages.Entry<K
 pub type Page<K: Key + Ordered + Copy + Owned, V: Copy + Owned> = pages.Page<K, V>
 pub type PageSize = pages.PageSize
 pub type TooHeavy = contents.TooHeavy
+pub type WorkerError = workers.WorkerError
 
 // It's a plain value with no clock or lock of its own. For tasks to share one, put it behind a
 // port.
@@ -61,8 +62,9 @@ pub type ShardMap<K: Key + Ordered + Copy + Owned, V: Copy + Owned> {
     follow_on(@shards(), @version(), (old self).shards(), (old self).version())
   }
 
-  // Only a shard that's over an upper limit or quiet is replaced, unless a new group spans it.
-  claim every pub method except [keep_together] {
+  // Only a shard that's over an upper limit or quiet is replaced, unless a new group spans it or
+  // the owner moves it.
+  claim every pub method except [keep_together, add_worker, move_shard] {
     @layout.rules.keep_steady_shards(@shards(), (old self).shards(), @contents)
   }
 
@@ -373,6 +375,16 @@ pub fn ShardMap.set_limits(edit self, limits: Limits) {
   claim @limits() == limits
 
   @layout.set_limits(limits, @contents)
+}
+
+// Adds a worker. The first one takes every shard, and a later one starts with none.
+pub fn ShardMap.add_worker(edit self, worker: Worker) fails WorkerError {
+  @layout.add_worker(worker)
+}
+
+// Moves the shard that owns the key to a worker, unless it's there already.
+pub fn ShardMap.move_shard(edit self, key: K, worker: Worker) fails WorkerError {
+  @layout.move_shard(key, worker)
 }
 
 pub fn ShardMap.limits(self) -> Limits { @layout.rules.limits }

@@ -1,10 +1,7 @@
 // Callers keep running while a map is rebuilt, and their messages come late.
 
-import bytes { Bytes }
-import json { Json }
-import shardmap {
-  Bounds, Directory, Generation, KeyRange, Limits, Reply, Route, ShardMap, StillRefused,
-}
+import shardmap { Bounds, Directory, Generation, KeyRange, Limits, ShardMap, StillRefused }
+import ./links { Link }
 
 type Table = ShardMap<Int, Int>
 
@@ -19,25 +16,6 @@ fn map_of(generation: Generation, keys: [Int]) -> Table {
 
 fn listed(caller: Directory<Int>) -> Text {
   caller.shards().map(listing => "{listing.range}").join(" ")
-}
-
-// How a route or a reply travels.
-type Link = direct | as_json | as_bytes
-
-data RouteMessage is Json, Bytes { route: Route }
-data ReplyMessage is Json, Bytes { reply: Reply<Int, Int?> }
-
-fn Link.carry<T: Json + Bytes<bytes.Anywhere> + Copy + Owned>(self, message: T) -> T {
-  match self {
-    :direct => message
-    :as_json => json.decode<T>(json.encode(message))
-    :as_bytes => bytes.try_decode<T>(bytes.encode(message)) else panic("it didn't read back")
-  }
-}
-
-fn Link.put(self, edit map: Table, route: Route, key: Int) -> Reply<Int, Int?> {
-  reply = map.put(@carry(RouteMessage { route }).route, key, key, weight: 1)
-  @carry(ReplyMessage { reply }).reply
 }
 
 test "a map has the generation that it was given, which is 1 or more" (generation: Generation) {

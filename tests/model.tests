@@ -3,15 +3,17 @@
 import random
 import shardmap {
   Amount, Bounds, Correction, Directory, Edge, KeyRange, Limits, Load, Reply, Route, Shard,
-  ShardMap,
+  ShardMap, Worker,
 }
 
 const key_count = 12
 const caller_count = 3
+const worker_count = 4
 
 type SmallKey = Int where 0 <= it < key_count
 type SmallAmount = Int where 0 <= it <= 12
 type Caller = Int where 0 <= it < caller_count
+type SmallWorker = Int where 1 <= it <= worker_count
 
 // What a caller does with a correction. One that's delayed arrives at a later `deliver`. A caller
 // that's overtaken gets a copy of each delayed one, newest first, and then applies its own.
@@ -32,12 +34,15 @@ type Step =
   | release(u8)
   | limit_weight(SmallAmount, SmallAmount)
   | limit_traffic(SmallAmount, SmallAmount, Bool)
+  | add_worker(SmallWorker)
+  | move_shard(SmallKey, SmallWorker)
 
 type Model {
   limits: Limits,
   values: [Int?; key_count] = [none; key_count],
   loads: [Load; key_count] = [Load {}; key_count],
   groups: List<(Int, Int)> = [],
+  workers: List<Worker> = [],  // In number order.
 }
 
 // The model numbers the edges: key k is at 4k + 2, between its edges at 4k + 1 and 4k + 3.
@@ -177,6 +182,29 @@ fn Model.reshape(self, shards: [Shard<Int>]) -> List<KeyRange<Int>> {
   ranges
 }
 
+// Tries each worker that held part of the range, and takes the first whose keys there weigh most.
+fn Model.heir(self, range: KeyRange<Int>, shards: [Shard<Int>]) -> Worker? {
+  var best: Worker? = none, most = -1
+  for worker in @workers {
+    held = shards.filter(
+      shard => shard.worker == worker
+        and place(shard.range.start) < place(range.end)
+        and place(range.start) < place(shard.range.end)
+    )
+    var weight = 0
+    for key, load in @loads {
+      if holds(range, key) and held.any(shard => holds(shard.range, key)) { weight += load.weight }
+    }
+
+    if not held.is_empty() and weight > most {
+      best = worker
+      most = weight
+    }
+  }
+
+  best
+}
+
 fn Model.count(edit self, key: Int) {
   if @limits.traffic is not none { @loads[key].traffic += 1 }
 }
@@ -223,8 +251,8 @@ fn World.rebuild(edit self) {
 }
 
 fn World.is_listed_by(self, caller: Directory<Int>) -> Bool {
-  caller.shards().map(listing => (listing.id, listing.range))
-    == @map.shards().map(shard => (shard.id, shard.range))
+  caller.shards().map(listing => (listing.id, listing.range, listing.worker))
+    == @map.shards().map(shard => (shard.id, shard.range, shard.worker))
 }
 
 // Makes a request, checks its answer if it's served, and returns whether it was, with its
@@ -307,7 +335,7 @@ fn World.call(edit self, caller: Caller, habit: Habit, key: SmallKey, request: R
   is_ours = route.generation == @map.generation()
   was_current = is_ours and route.version == @map.version()
   (is_served, correction) = @request(route, key, request, owner.range)
-  expect is_served == (is_ours and route.shard == owner.id)
+  expect is_served == (is_ours and route.shard == owner.id and route.worker == owner.worker)
   expect is_served or not was_current
   expect (correction is none) == (is_ours and route.version == @map.version())
 
@@ -325,9 +353,33 @@ fn World.call(edit self, caller: Caller, habit: Habit, key: SmallKey, request: R
   }
 }
 
+fn World.add_worker(edit self, worker: Worker, edit placed: List<Shard<Int>>) {
+  if @model.workers.has(worker) {
+    expect @map.add_worker(worker) fails :already_added(_)
+    return
+  }
+
+  @map.add_worker(worker)
+  @model.workers = (@model.workers + [worker]).sorted()
+  for edit shard in placed { shard.worker = shard.worker else worker }
+}
+
+fn World.move_shard(edit self, key: Int, worker: Worker, edit placed: List<Shard<Int>>) {
+  if not @model.workers.has(worker) {
+    expect @map.move_shard(key, worker) fails :unknown(_)
+    return
+  }
+
+  @map.move_shard(key, worker)
+  for edit shard in placed {
+    if holds(shard.range, key) { shard.worker = worker }
+  }
+}
+
 fn World.step(edit self, step: Step) {
   before = copy @map.shards()
   version = @map.version()
+  var placed = copy before  // The same shards, once the owner has moved any.
   @steps_taken += 1
   match step {
     :request(caller, habit, key, request) => @call(caller, habit, key, request)
@@ -355,15 +407,22 @@ fn World.step(edit self, step: Step) {
       @model.limits.traffic = if is_on { bounds } else { none }
       @map.set_limits(@model.limits)
     }
+    :add_worker(worker) => @add_worker(worker, edit placed)
+    :move_shard(key, worker) => @move_shard(key, worker, edit placed)
   }
 
   expect @map.shards().map(shard => shard.range) == @model.reshape(before)
+  for shard in @map.shards() { expect shard.worker == @model.heir(shard.range, placed) }
 
-  // Shards change only when they have to, and an old id never gets another range.
-  expect (@map.version() == version) == @model.is_content_with(before)
+  // Shards change only when they have to, and an old id never gets another range or worker.
+  expect (@map.version() == version) == (@model.is_content_with(before) and placed == before)
   for shard in @map.shards() {
     expect version < shard.id <= @map.version()
-      or before.any(earlier => earlier.id == shard.id and earlier.range == shard.range)
+      or before.any(
+        earlier => earlier.id == shard.id
+          and earlier.range == shard.range
+          and earlier.worker == shard.worker
+      )
   }
 
   @check()
@@ -377,6 +436,11 @@ fn World.check(self) {
     expect at == 0 or shards[at - 1].range.end == shard.range.start
     expect shard.load == @model.load_of(shard.range)
     expect shards.count(other => other.id == shard.id) == 1
+    expect if shard.worker is some(worker) {
+      @model.workers.has(worker)
+    } else {
+      @model.workers.is_empty()
+    }
   }
 
   expect @model.is_content_with(shards)
@@ -437,6 +501,20 @@ test "the map agrees with the model through long runs" {
   var rng = random.new(each(0..20)), world = World.new()
   world.take_random_steps(400, edit rng)
   expect world.map.version() > 20
+}
+
+test "the map agrees with the model while the owner moves shards between workers" {
+  var rng = random.new(each(0..20)), world = World.new()
+  for _ in 0..150 {
+    world.take_random_steps(rng.below(6), edit rng)
+    worker = 1 + rng.below(worker_count)
+    world.step(match rng.below(10) {
+      0..=1 => :add_worker(worker)
+      else => :move_shard(rng.below(key_count), worker)
+    })
+
+    if rng.below(100) == 0 { world.rebuild() }
+  }
 }
 
 // The maps are short-lived, so one's ids and versions often match another's.

@@ -1,0 +1,135 @@
+// The owner places shards on workers.
+
+import shardmap { Bounds, KeyRange, Limits, Route, ShardMap, Worker, WorkerError }
+import ./links { Link }
+
+type Table = ShardMap<Int, Int>
+
+fn by_weight(lower: Int, upper: Int) -> Limits { Limits { weight: Bounds { lower, upper } } }
+
+fn put(edit map: Table, key: Int, weight: Int) {
+  expect map.put(map.directory().route(key), key, key, weight) is :done(_, _)
+}
+
+// Its shards are (.., 20), [20, 30), [30, 40) and [40, ..).
+fn four_shards() -> Table {
+  var map = Table.new(by_weight(0, 10), generation: 1)
+  for (key, weight) in [(10, 6), (20, 7), (30, 8), (40, 9)] { put(edit map, key, weight) }
+  map
+}
+
+// Worker 1 has the four shards, and worker 2 has none.
+fn two_workers() -> Table {
+  var map = four_shards()
+  map.add_worker(1)
+  map.add_worker(2)
+  map
+}
+
+fn placed(map: Table) -> Text {
+  map.shards().map(shard => "{shard.range}@{name_of(shard.worker)}").join(" ")
+}
+
+fn name_of(worker: Worker?) -> Text {
+  if worker is some(number) { "{number}" } else { "none" }
+}
+
+test "a worker's number is 1 or more" {
+  expect Worker.of(1) == 1 and Worker.of(0) is none and Worker.of(-1) is none
+}
+
+test "the first worker takes every shard under a new id, and the next one moves nothing" {
+  var map = four_shards()
+  version = map.version()
+  expect placed(map) == "(.., 20)@none [20, 30)@none [30, 40)@none [40, ..)@none"
+
+  map.add_worker(5)
+  expect placed(map) == "(.., 20)@5 [20, 30)@5 [30, 40)@5 [40, ..)@5"
+  expect map.shards().all(shard => shard.id > version)
+
+  before = copy map.shards()
+  map.add_worker(2)
+  expect map.shards() == before
+}
+
+test "a call that fails says why, and neither it nor a move to the same place changes anything" {
+  var map = two_workers()
+  expect map.add_worker(2) fails :already_added(2)
+  expect map.move_shard(10, 3) fails :unknown(3)
+  map.move_shard(10, 1)
+  expect map.shards() == two_workers().shards() and map.version() == two_workers().version()
+
+  expect "{WorkerError.already_added(2)}" == "the map already has worker 2"
+  expect "{WorkerError.unknown(3)}" == "the map has no worker 3"
+}
+
+test "a route to a shard that has moved is refused, even once the shard is back" {
+  link = each(Link.all)
+  var map = two_workers(), caller = map.directory()
+  kept = caller.route(25)
+  expect kept.worker == 1
+
+  map.move_shard(25, 2)
+  :refused(correction) = link.put(edit map, kept, 25) else panic("it wasn't refused")
+  expect caller.apply(correction) and caller.route(25).worker == 2
+  expect link.put(edit map, caller.route(25), 25) == :done(none, none)
+
+  map.move_shard(25, 1)
+  expect link.put(edit map, kept, 25) is :refused(_)
+}
+
+test "a route with the right shard is refused and corrected unless it names the worker too" {
+  var map = two_workers()
+  route = Route { ..map.directory().route(25), worker: each(none, 2, 3) }
+  :refused(correction) = map.put(route, 25, 25) else panic("it wasn't refused")
+  expect correction.shards.has(map.directory().shards()[1])
+  expect map.get(route, 20) is :refused(_) and map.remove(route, 20) is :refused(_)
+  expect map.scan(route, KeyRange.inclusive(20, 25), 9) is :refused(_)
+  expect map.shards() == two_workers().shards()
+}
+
+test "a plain split moves nothing" {
+  var map = two_workers()
+  map.move_shard(40, 2)
+  put(edit map, 50, weight: 9)
+  expect placed(map) == "(.., 20)@1 [20, 30)@1 [30, 40)@1 [40, 50)@2 [50, ..)@2"
+}
+
+test "a merged shard goes to the worker of its heavier part" {
+  var map = two_workers()
+  map.move_shard(20, 2)
+  map.set_limits(by_weight(7, 20))
+  expect placed(map) == "(.., 30)@2 [30, 40)@1 [40, ..)@1"
+}
+
+test "parts are weighed after the request that merges them, and a tie goes to the lower number" {
+  var map = two_workers()
+  map.move_shard(20, 2)
+  map.set_limits(by_weight(6, 20))
+  put(edit map, 20, weight: each(5, 6))
+  expect placed(map) == "(.., 30)@1 [30, 40)@1 [40, ..)@1"
+}
+
+test "a worker's parts of a merged shard count together, even if they don't touch" {
+  var map = two_workers()
+  put(edit map, 10, weight: 5)
+  put(edit map, 30, weight: 5)
+  for key in [10, 30] { map.move_shard(key, 2) }
+  map.set_limits(by_weight(17, 17))
+  expect placed(map) == "(.., 40)@2 [40, ..)@1"
+}
+
+test "the shards around a new group go by who held them before it was declared" {
+  var map = two_workers()
+  map.move_shard(30, 2)
+  map.keep_together(10, 30)
+  expect placed(map) == "(.., 10)@1 [10, 30]@1 (30, 40)@2 [40, ..)@1"
+}
+
+test "shards that a group joins, and that fit together, go to the worker of the heavier" {
+  var map = two_workers()
+  map.move_shard(20, 2)
+  map.set_limits(by_weight(0, 20))
+  map.keep_together(10, 20)
+  expect placed(map) == "(.., 30)@2 [30, 40)@1 [40, ..)@1"
+}
