@@ -11,6 +11,7 @@ pub module
 
 import ./contents { weight_of }
 import ./directory
+import ./handovers { Snapshot }
 import ./keyspace
 import ./layout { Layout, are_in_order, follow_on, have_true_loads, never_overlap }
 import ./limits
@@ -43,6 +44,7 @@ pub type Entry<K: Key + Ordered + Copy + Owned, V: Copy + Owned> = pages.Entry<K
 pub type Page<K: Key + Ordered + Copy + Owned, V: Copy + Owned> = pages.Page<K, V>
 pub type PageSize = pages.PageSize
 pub type TooHeavy = contents.TooHeavy
+pub type Handover<K: Key + Ordered + Copy + Owned> = handovers.Handover<K>
 pub type WorkerError = workers.WorkerError
 
 // It's a plain value with no clock or lock of its own. For tasks to share one, put it behind a
@@ -50,6 +52,7 @@ pub type WorkerError = workers.WorkerError
 pub type ShardMap<K: Key + Ordered + Copy + Owned, V: Copy + Owned> {
   contents: Contents<K, V>,
   layout: Layout<K>,
+  collected: Snapshot<K>,
 }
   // Each shard's load, which decides its splits and merges, is what its keys really hold and get.
   claim have_true_loads(@layout.shards, @contents)
@@ -164,7 +167,8 @@ pub fn ShardMap.new(limits: Limits, generation: Generation) -> ShardMap<K, V> {
   claim every key: K { result.stored_at(key) is none }
   claim every group: (K, K) { not result.has_group(group) }
 
-  ShardMap { contents: Contents.new(), layout: Layout.new(limits, generation) }
+  layout = Layout<K>.new(limits, generation)
+  ShardMap { contents: Contents.new(), collected: Snapshot.of(layout), layout }
 }
 
 // Requests. Each is carried out only if its route is from this generation, and names the shard that
@@ -386,6 +390,10 @@ pub fn ShardMap.add_worker(edit self, worker: Worker) fails WorkerError {
 pub fn ShardMap.move_shard(edit self, key: K, worker: Worker) fails WorkerError {
   @layout.move_shard(key, worker)
 }
+
+// Returns each range whose worker differs from what it was at the last collection, or else when the
+// map was made. They're in key order, and those that touch and have the same workers are joined.
+pub fn ShardMap.collect_handovers(edit self) -> List<Handover<K>> { @collected.advance(@layout) }
 
 pub fn ShardMap.limits(self) -> Limits { @layout.rules.limits }
 

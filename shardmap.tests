@@ -297,6 +297,13 @@ test "polling with empty scans leaves a shard quiet" {
   expect map.shards().map(shard => shard.load) == [Load {}]
 }
 
+test "nothing is kept for handovers that aren't collected" {
+  var map = filled(20, 6)
+  for worker in 1..=3 { map.add_worker(worker) }
+  for turn in 0..100 { map.move_shard(turn % 20, 1 + turn % 3) }
+  expect map.collected == filled(0, 6).collected
+}
+
 test "keys can be tuples, with a group for each customer's rows" {
   var map = ShardMap<(Text, Int), ()>.new(by_weight, generation: 1)
   for customer in ["ann", "bob"] {

@@ -36,13 +36,15 @@ type Step =
   | limit_traffic(SmallAmount, SmallAmount, Bool)
   | add_worker(SmallWorker)
   | move_shard(SmallKey, SmallWorker)
+  | collect_handovers
 
 type Model {
   limits: Limits,
   values: [Int?; key_count] = [none; key_count],
   loads: [Load; key_count] = [Load {}; key_count],
   groups: List<(Int, Int)> = [],
-  workers: List<Worker> = [],  // In number order.
+  workers: List<Worker> = [],        // In number order.
+  collected: List<Shard<Int>> = [],  // The shards at the last collection of handovers.
 }
 
 // The model numbers the edges: key k is at 4k + 2, between its edges at 4k + 1 and 4k + 3.
@@ -203,6 +205,25 @@ fn Model.heir(self, range: KeyRange<Int>, shards: [Shard<Int>]) -> Worker? {
   }
 
   best
+}
+
+// Compares the workers in each gap between two edges, whether or not it has a key. Returns each
+// handover's start, end, old worker and new worker.
+fn Model.handovers(self, shards: [Shard<Int>]) -> List<(Int, Int, Worker?, Worker?)> {
+  var found = List<(Int, Int, Worker?, Worker?)>()
+  for start in place(:bottom)..place(:top) by 2 {
+    from = @collected.last_where(shard => place(shard.range.start) <= start)?.worker
+    to = shards.last_where(shard => place(shard.range.start) <= start)?.worker
+    if from == to { continue }
+
+    if found.last() is some(last) and (last.1, last.2, last.3) == (start, from, to) {
+      found[found.size - 1].1 = start + 2
+    } else {
+      found.push((start, start + 2, from, to))
+    }
+  }
+
+  found
 }
 
 fn Model.count(edit self, key: Int) {
@@ -409,6 +430,12 @@ fn World.step(edit self, step: Step) {
     }
     :add_worker(worker) => @add_worker(worker, edit placed)
     :move_shard(key, worker) => @move_shard(key, worker, edit placed)
+    :collect_handovers => {
+      expect @map.collect_handovers()
+          .map(it => (place(it.range.start), place(it.range.end), it.from, some(it.to)))
+        == @model.handovers(before)
+      @model.collected = before
+    }
   }
 
   expect @map.shards().map(shard => shard.range) == @model.reshape(before)
@@ -510,6 +537,7 @@ test "the map agrees with the model while the owner moves shards between workers
     worker = 1 + rng.below(worker_count)
     world.step(match rng.below(10) {
       0..=1 => :add_worker(worker)
+      2..=3 => :collect_handovers
       else => :move_shard(rng.below(key_count), worker)
     })
 

@@ -23,11 +23,16 @@ fn two_workers() -> Table {
   var map = four_shards()
   map.add_worker(1)
   map.add_worker(2)
+  _ = map.collect_handovers()
   map
 }
 
 fn placed(map: Table) -> Text {
   map.shards().map(shard => "{shard.range}@{name_of(shard.worker)}").join(" ")
+}
+
+fn collect(edit map: Table) -> Text {
+  map.collect_handovers().map(it => "{it.range} {name_of(it.from)} to {it.to}").join("; ")
 }
 
 fn name_of(worker: Worker?) -> Text {
@@ -50,6 +55,25 @@ test "the first worker takes every shard under a new id, and the next one moves 
   before = copy map.shards()
   map.add_worker(2)
   expect map.shards() == before
+}
+
+test "the first worker's shards are one handover, which is collected once" {
+  var map = four_shards()
+  if each(false, true) { expect collect(edit map) == "" }
+  map.add_worker(1)
+  map.add_worker(2)
+  expect collect(edit map) == "(.., ..) none to 1"
+  expect collect(edit map) == ""
+}
+
+test "handovers that touch are joined only if both of their workers are the same" {
+  var map = two_workers()
+  map.add_worker(3)
+  for (key, worker) in [(10, 2), (20, 2), (30, 3)] { map.move_shard(key, worker) }
+  expect collect(edit map) == "(.., 30) 1 to 2; [30, 40) 1 to 3"
+
+  for key in [30, 20, 10] { map.move_shard(key, 1) }
+  expect collect(edit map) == "(.., 30) 2 to 1; [30, 40) 3 to 1"
 }
 
 test "a call that fails says why, and neither it nor a move to the same place changes anything" {
@@ -75,6 +99,7 @@ test "a route to a shard that has moved is refused, even once the shard is back"
   expect link.put(edit map, caller.route(25), 25) == :done(none, none)
 
   map.move_shard(25, 1)
+  expect collect(edit map) == ""
   expect link.put(edit map, kept, 25) is :refused(_)
 }
 
@@ -91,15 +116,19 @@ test "a route with the right shard is refused and corrected unless it names the 
 test "a plain split moves nothing" {
   var map = two_workers()
   map.move_shard(40, 2)
+  expect collect(edit map) == "[40, ..) 1 to 2"
   put(edit map, 50, weight: 9)
   expect placed(map) == "(.., 20)@1 [20, 30)@1 [30, 40)@1 [40, 50)@2 [50, ..)@2"
+  expect collect(edit map) == ""
 }
 
 test "a merged shard goes to the worker of its heavier part" {
   var map = two_workers()
   map.move_shard(20, 2)
+  expect collect(edit map) == "[20, 30) 1 to 2"
   map.set_limits(by_weight(7, 20))
   expect placed(map) == "(.., 30)@2 [30, 40)@1 [40, ..)@1"
+  expect collect(edit map) == "(.., 20) 1 to 2"
 }
 
 test "parts are weighed after the request that merges them, and a tie goes to the lower number" {
@@ -122,8 +151,10 @@ test "a worker's parts of a merged shard count together, even if they don't touc
 test "the shards around a new group go by who held them before it was declared" {
   var map = two_workers()
   map.move_shard(30, 2)
+  expect collect(edit map) == "[30, 40) 1 to 2"
   map.keep_together(10, 30)
   expect placed(map) == "(.., 10)@1 [10, 30]@1 (30, 40)@2 [40, ..)@1"
+  expect collect(edit map) == "[30, 30] 2 to 1"
 }
 
 test "shards that a group joins, and that fit together, go to the worker of the heavier" {
