@@ -16,7 +16,7 @@ import ./keyspace
 import ./layout { Layout, are_in_order, follow_on, have_true_loads, never_overlap }
 import ./limits
 import ./pages { read_page }
-import ./workers
+import ./workers { loads_of }
 
 pub type Stored<V> = contents.Stored<V>
 
@@ -46,6 +46,7 @@ pub type PageSize = pages.PageSize
 pub type TooHeavy = contents.TooHeavy
 pub type Handover<K: Key + Ordered + Copy + Owned> = handovers.Handover<K>
 pub type WorkerError = workers.WorkerError
+pub type WorkerLoad = workers.WorkerLoad
 
 // It's a plain value with no clock or lock of its own. For tasks to share one, put it behind a
 // port.
@@ -394,6 +395,9 @@ pub fn ShardMap.move_shard(edit self, key: K, worker: Worker) fails WorkerError 
 // Returns each range whose worker differs from what it was at the last collection, or else when the
 // map was made. They're in key order, and those that touch and have the same workers are joined.
 pub fn ShardMap.collect_handovers(edit self) -> List<Handover<K>> { @collected.advance(@layout) }
+
+// Returns the workers in number order, each with its count of shards and their total load.
+pub fn ShardMap.workers(self) -> List<WorkerLoad> { loads_of(@layout.workers, @layout.shards) }
 
 pub fn ShardMap.limits(self) -> Limits { @layout.rules.limits }
 

@@ -1,6 +1,8 @@
 // The workers that hold the shards.
 
 import ./directory { Worker }
+import ./layout { Shard }
+import ./limits { Amount, Load }
 
 // Why a call about a worker failed. It has then changed nothing.
 pub type WorkerError = already_added(Worker) | unknown(Worker)
@@ -12,4 +14,23 @@ pub WorkerError is Shown {
       :unknown(worker) => "the map has no worker {worker}"
     }
   }
+}
+
+// How many shards a worker has, and their total load.
+pub data WorkerLoad { worker: Worker, shard_count: Amount = 0, load: Load = Load {} }
+
+// Adds up each worker's shards, and returns the workers in number order.
+internal fn loads_of<K: Key + Ordered + Copy + Owned>(
+  workers: Set<Worker>,
+  shards: [Shard<K>],
+) -> List<WorkerLoad> {
+  var totals = workers.keys().sorted().map(worker => WorkerLoad { worker })
+  for shard in shards {
+    worker = shard.worker else continue
+    edit total = totals[totals.partition_point(other => other.worker < worker)]
+    total.shard_count += 1
+    total.load = total.load.plus(shard.load)
+  }
+
+  totals
 }

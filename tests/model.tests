@@ -3,7 +3,7 @@
 import random
 import shardmap {
   Amount, Bounds, Correction, Directory, Edge, KeyRange, Limits, Load, Reply, Route, Shard,
-  ShardMap, Worker,
+  ShardMap, Worker, WorkerLoad,
 }
 
 const key_count = 12
@@ -205,6 +205,15 @@ fn Model.heir(self, range: KeyRange<Int>, shards: [Shard<Int>]) -> Worker? {
   }
 
   best
+}
+
+fn Model.worker_loads(self, shards: [Shard<Int>]) -> List<WorkerLoad> {
+  @workers.map(worker => {
+    held = shards.filter(shard => shard.worker == worker)
+    var load = Load {}
+    for shard in held { load = load.plus(@load_of(shard.range)) }
+    WorkerLoad { worker, shard_count: held.size, load }
+  })
 }
 
 // Compares the workers in each gap between two edges, whether or not it has a key. Returns each
@@ -471,6 +480,7 @@ fn World.check(self) {
   }
 
   expect @model.is_content_with(shards)
+  expect @map.workers() == @model.worker_loads(shards)
   expect @map.groups()
     == @model.groups.sorted().map(((first, last)) => KeyRange.inclusive(first, last))
   expect @map.size() == @model.values.count(value => value is not none)

@@ -31,6 +31,11 @@ fn placed(map: Table) -> Text {
   map.shards().map(shard => "{shard.range}@{name_of(shard.worker)}").join(" ")
 }
 
+// Each worker, its count of shards and their weight.
+fn weights(map: Table) -> List<(Int, Int, Int)> {
+  map.workers().map(it => (it.worker, it.shard_count, it.load.weight))
+}
+
 fn collect(edit map: Table) -> Text {
   map.collect_handovers().map(it => "{it.range} {name_of(it.from)} to {it.to}").join("; ")
 }
@@ -55,6 +60,14 @@ test "the first worker takes every shard under a new id, and the next one moves 
   before = copy map.shards()
   map.add_worker(2)
   expect map.shards() == before
+}
+
+test "the workers are listed in number order, with their shards and loads" {
+  var map = four_shards()
+  expect weights(map) == []
+  for worker in [5, Int.max_value(), 2] { map.add_worker(worker) }
+  expect weights(map) == [(2, 0, 0), (5, 4, 30), (Int.max_value(), 0, 0)]
+  expect weights(two_workers()) == [(1, 4, 30), (2, 0, 0)]
 }
 
 test "the first worker's shards are one handover, which is collected once" {
