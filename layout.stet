@@ -8,7 +8,8 @@ import ./groups { Groups }
 import ./heirs { inherit }
 import ./keyspace { Edge, KeyRange }
 import ./limits { Limits, Load, Measure }
-import ./workers { WorkerError }
+import ./moves { deal_out }
+import ./workers { WorkerError, loads_of }
 
 // One contiguous range of keys, the load on it, and its worker if the map has any.
 pub data Shard<K: Key + Ordered + Copy + Owned> {
@@ -347,6 +348,19 @@ pub fn Layout.add_worker(edit self, worker: Worker) fails WorkerError {
   }
 
   _ = @workers.add(worker)
+}
+
+internal fn Layout.remove_worker(edit self, worker: Worker) fails WorkerError {
+  if not @workers.has(worker) { fail :unknown(worker) }
+
+  others = loads_of(@workers, @shards).filter(total => total.worker != worker)
+  if others.is_empty() { fail :last(worker) }
+
+  for move in deal_out(worker, @shards, others) {
+    place(edit @shards, edit @version, move.at, move.to)
+  }
+
+  _ = @workers.swap_remove(worker)
 }
 
 pub fn Layout.move_shard(edit self, key: K, worker: Worker) fails WorkerError {

@@ -68,7 +68,7 @@ pub type ShardMap<K: Key + Ordered + Copy + Owned, V: Copy + Owned> {
 
   // Only a shard that's over an upper limit or quiet is replaced, unless a new group spans it or
   // the owner moves it.
-  claim every pub method except [keep_together, add_worker, move_shard] {
+  claim every pub method except [keep_together, add_worker, remove_worker, move_shard] {
     @layout.rules.keep_steady_shards(@shards(), (old self).shards(), @contents)
   }
 
@@ -385,6 +385,12 @@ pub fn ShardMap.set_limits(edit self, limits: Limits) {
 // Adds a worker. The first one takes every shard, and a later one starts with none.
 pub fn ShardMap.add_worker(edit self, worker: Worker) fails WorkerError {
   @layout.add_worker(worker)
+}
+
+// Removes a worker, unless it's the last. Its shards are dealt out, heaviest first, each to the
+// worker that then has the least weight.
+pub fn ShardMap.remove_worker(edit self, worker: Worker) fails WorkerError {
+  @layout.remove_worker(worker)
 }
 
 // Moves the shard that owns the key to a worker, unless it's there already.

@@ -5,19 +5,25 @@ import ./layout { Shard }
 import ./limits { Amount, Load }
 
 // Why a call about a worker failed. It has then changed nothing.
-pub type WorkerError = already_added(Worker) | unknown(Worker)
+pub type WorkerError = already_added(Worker) | unknown(Worker) | last(Worker)
 
 pub WorkerError is Shown {
   fn text(self) -> Text {
     match self {
       :already_added(worker) => "the map already has worker {worker}"
       :unknown(worker) => "the map has no worker {worker}"
+      :last(worker) => "worker {worker} is the last one, so its shards have nowhere to go"
     }
   }
 }
 
 // How many shards a worker has, and their total load.
 pub data WorkerLoad { worker: Worker, shard_count: Amount = 0, load: Load = Load {} }
+
+internal fn WorkerLoad.gain(edit self, shard_load: Load) {
+  @shard_count += 1
+  @load = @load.plus(shard_load)
+}
 
 // Adds up each worker's shards, and returns the workers in number order.
 internal fn loads_of<K: Key + Ordered + Copy + Owned>(
@@ -27,9 +33,8 @@ internal fn loads_of<K: Key + Ordered + Copy + Owned>(
   var totals = workers.keys().sorted().map(worker => WorkerLoad { worker })
   for shard in shards {
     worker = shard.worker else continue
-    edit total = totals[totals.partition_point(other => other.worker < worker)]
-    total.shard_count += 1
-    total.load = total.load.plus(shard.load)
+    at = totals.partition_point(total => total.worker < worker)
+    totals[at].gain(shard.load)
   }
 
   totals

@@ -35,6 +35,7 @@ type Step =
   | limit_weight(SmallAmount, SmallAmount)
   | limit_traffic(SmallAmount, SmallAmount, Bool)
   | add_worker(SmallWorker)
+  | remove_worker(SmallWorker)
   | move_shard(SmallKey, SmallWorker)
   | collect_handovers
 
@@ -216,6 +217,13 @@ fn Model.worker_loads(self, shards: [Shard<Int>]) -> List<WorkerLoad> {
   })
 }
 
+// Of the least loaded workers, takes the first of those with the fewest shards.
+fn Model.receiver(self, shards: [Shard<Int>]) -> WorkerLoad {
+  all = @worker_loads(shards)
+  least = all.filter(one => all.all(other => one.load.weight <= other.load.weight))
+  least.filter(one => least.all(other => one.shard_count <= other.shard_count))[0]
+}
+
 // Compares the workers in each gap between two edges, whether or not it has a key. Returns each
 // handover's start, end, old worker and new worker.
 fn Model.handovers(self, shards: [Shard<Int>]) -> List<(Int, Int, Worker?, Worker?)> {
@@ -394,6 +402,28 @@ fn World.add_worker(edit self, worker: Worker, edit placed: List<Shard<Int>>) {
   for edit shard in placed { shard.worker = shard.worker else worker }
 }
 
+fn World.remove_worker(edit self, worker: Worker, edit placed: List<Shard<Int>>) {
+  if not @model.workers.has(worker) {
+    expect @map.remove_worker(worker) fails :unknown(_)
+    return
+  }
+
+  if @model.workers == [worker] {
+    expect @map.remove_worker(worker) fails :last(_)
+    return
+  }
+
+  @map.remove_worker(worker)
+  @model.workers.retain(other => other != worker)
+  for weight in reverse 0..=@map.weight() {
+    for at in 0..placed.size {
+      if placed[at].worker == worker and placed[at].load.weight == weight {
+        placed[at].worker = @model.receiver(placed).worker
+      }
+    }
+  }
+}
+
 fn World.move_shard(edit self, key: Int, worker: Worker, edit placed: List<Shard<Int>>) {
   if not @model.workers.has(worker) {
     expect @map.move_shard(key, worker) fails :unknown(_)
@@ -438,6 +468,7 @@ fn World.step(edit self, step: Step) {
       @map.set_limits(@model.limits)
     }
     :add_worker(worker) => @add_worker(worker, edit placed)
+    :remove_worker(worker) => @remove_worker(worker, edit placed)
     :move_shard(key, worker) => @move_shard(key, worker, edit placed)
     :collect_handovers => {
       expect @map.collect_handovers()
@@ -548,6 +579,7 @@ test "the map agrees with the model while the owner moves shards between workers
     world.step(match rng.below(10) {
       0..=1 => :add_worker(worker)
       2..=3 => :collect_handovers
+      4 => :remove_worker(worker)
       else => :move_shard(rng.below(key_count), worker)
     })
 

@@ -93,11 +93,13 @@ test "a call that fails says why, and neither it nor a move to the same place ch
   var map = two_workers()
   expect map.add_worker(2) fails :already_added(2)
   expect map.move_shard(10, 3) fails :unknown(3)
+  expect map.remove_worker(3) fails :unknown(3)
   map.move_shard(10, 1)
   expect map.shards() == two_workers().shards() and map.version() == two_workers().version()
 
   expect "{WorkerError.already_added(2)}" == "the map already has worker 2"
   expect "{WorkerError.unknown(3)}" == "the map has no worker 3"
+  expect "{WorkerError.last(1)}" == "worker 1 is the last one, so its shards have nowhere to go"
 }
 
 test "a route to a shard that has moved is refused, even once the shard is back" {
@@ -176,4 +178,30 @@ test "shards that a group joins, and that fit together, go to the worker of the 
   map.set_limits(by_weight(0, 20))
   map.keep_together(10, 20)
   expect placed(map) == "(.., 30)@2 [30, 40)@1 [40, ..)@1"
+}
+
+test "a removed worker's shards are dealt out, and the last worker stays" {
+  var map = two_workers()
+  map.add_worker(3)
+  map.remove_worker(1)
+  expect weights(map) == [(2, 2, 15), (3, 2, 15)]
+  expect collect(edit map) == "(.., 20) 1 to 2; [20, 40) 1 to 3; [40, ..) 1 to 2"
+  expect map.move_shard(10, 1) fails :unknown(1)
+
+  map.remove_worker(2)
+  before = copy map.shards()
+  expect map.remove_worker(3) fails :last(3)
+  expect map.remove_worker(2) fails :unknown(2)
+  expect weights(map) == [(3, 4, 30)] and map.shards() == before
+}
+
+test "a worker that's removed and added again doesn't bring old routes back" {
+  var map = two_workers()
+  kept = map.directory().route(25)
+  map.remove_worker(1)
+  map.add_worker(1)
+  expect weights(map) == [(1, 0, 0), (2, 4, 30)]
+
+  map.remove_worker(2)
+  expect collect(edit map) == "" and map.get(kept, 25) is :refused(_)
 }
