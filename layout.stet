@@ -7,8 +7,8 @@ import ./directory {
 import ./groups { Groups }
 import ./heirs { inherit }
 import ./keyspace { Edge, KeyRange }
-import ./limits { Limits, Load, Measure }
-import ./moves { deal_out }
+import ./limits { Amount, Limits, Load, Measure }
+import ./moves { deal_out, even_out }
 import ./workers { WorkerError, loads_of }
 
 // One contiguous range of keys, the load on it, and its worker if the map has any.
@@ -368,6 +368,12 @@ pub fn Layout.move_shard(edit self, key: K, worker: Worker) fails WorkerError {
 
   at = @find(key)
   if @shards[at].worker != worker { place(edit @shards, edit @version, at, worker) }
+}
+
+internal fn Layout.balance(edit self, max_moves: Amount, measure: Measure) -> Amount {
+  moves = even_out(@shards, loads_of(@workers, @shards), max_moves, measure)
+  for move in moves { place(edit @shards, edit @version, move.at, move.to) }
+  moves.size
 }
 
 // Puts the shard at this position on a worker. Its new id is what gets it into corrections.

@@ -47,12 +47,20 @@ pub data Limits {
   traffic: Bounds? = none,  // In requests per period. With none, requests aren't counted.
 }
 
-internal type Measure = weight | traffic
+pub type Measure = weight | traffic
 
 internal fn Load.amount(self, measure: Measure) -> Amount {
   match measure {
     :weight => @weight
     :traffic => @traffic
+  }
+}
+
+// The amount that balancing goes by. The traffic of two periods may not fit in an Int.
+internal fn Load.to_balance(self, measure: Measure) -> u64 {
+  match measure {
+    :weight => u64(@weight)
+    :traffic => u64(@traffic) + u64(@last_traffic)
   }
 }
 

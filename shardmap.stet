@@ -28,6 +28,7 @@ pub type Amount = limits.Amount
 pub type Bounds = limits.Bounds
 pub type Limits = limits.Limits
 pub type Load = limits.Load
+pub type Measure = limits.Measure
 pub type Address = directory.Address
 pub type Correction<K: Key + Ordered + Copy + Owned> = directory.Correction<K>
 pub type Directory<K: Key + Ordered + Copy + Owned> = directory.Directory<K>
@@ -68,7 +69,7 @@ pub type ShardMap<K: Key + Ordered + Copy + Owned, V: Copy + Owned> {
 
   // Only a shard that's over an upper limit or quiet is replaced, unless a new group spans it or
   // the owner moves it.
-  claim every pub method except [keep_together, add_worker, remove_worker, move_shard] {
+  claim every pub method except [keep_together, add_worker, remove_worker, move_shard, balance] {
     @layout.rules.keep_steady_shards(@shards(), (old self).shards(), @contents)
   }
 
@@ -396,6 +397,12 @@ pub fn ShardMap.remove_worker(edit self, worker: Worker) fails WorkerError {
 // Moves the shard that owns the key to a worker, unless it's there already.
 pub fn ShardMap.move_shard(edit self, key: K, worker: Worker) fails WorkerError {
   @layout.move_shard(key, worker)
+}
+
+// Evens out the workers' weight, or their traffic in this period and the last together. Returns the
+// number of moves that it made, each of which takes a shard to the least loaded worker.
+pub fn ShardMap.balance(edit self, max_moves: Amount, measure: Measure) -> ignorable Amount {
+  @layout.balance(max_moves, measure)
 }
 
 // Returns each range whose worker differs from what it was at the last collection, or else when the

@@ -20,7 +20,7 @@ pub WorkerError is Shown {
 // How many shards a worker has, and their total load.
 pub data WorkerLoad { worker: Worker, shard_count: Amount = 0, load: Load = Load {} }
 
-internal fn WorkerLoad.gain(edit self, shard_load: Load) {
+fn WorkerLoad.gain(edit self, shard_load: Load) {
   @shard_count += 1
   @load = @load.plus(shard_load)
 }

@@ -2,7 +2,7 @@
 
 import random
 import shardmap {
-  Amount, Bounds, Correction, Directory, Edge, KeyRange, Limits, Load, Reply, Route, Shard,
+  Amount, Bounds, Correction, Directory, Edge, KeyRange, Limits, Load, Measure, Reply, Route, Shard,
   ShardMap, Worker, WorkerLoad,
 }
 
@@ -37,6 +37,7 @@ type Step =
   | add_worker(SmallWorker)
   | remove_worker(SmallWorker)
   | move_shard(SmallKey, SmallWorker)
+  | balance(SmallAmount, Measure)
   | collect_handovers
 
 type Model {
@@ -217,11 +218,37 @@ fn Model.worker_loads(self, shards: [Shard<Int>]) -> List<WorkerLoad> {
   })
 }
 
+fn amount(load: Load, measure: Measure) -> Int {
+  if measure is :weight { load.weight } else { load.traffic + load.last_traffic }
+}
+
 // Of the least loaded workers, takes the first of those with the fewest shards.
-fn Model.receiver(self, shards: [Shard<Int>]) -> WorkerLoad {
+fn Model.receiver(self, shards: [Shard<Int>], measure: Measure) -> WorkerLoad {
   all = @worker_loads(shards)
-  least = all.filter(one => all.all(other => one.load.weight <= other.load.weight))
+  least =
+    all.filter(one => all.all(other => amount(one.load, measure) <= amount(other.load, measure)))
   least.filter(one => least.all(other => one.shard_count <= other.shard_count))[0]
+}
+
+// Makes one move of a balancing, by trying every shard. Returns false if none may move.
+fn Model.make_move(self, edit shards: List<Shard<Int>>, measure: Measure) -> Bool {
+  if @workers.is_empty() { return false }
+
+  receiver = @receiver(shards, measure)
+  var choices = List<(Int, Int, Int, Int)>()
+  for giver in @worker_loads(shards) {
+    (high, low) = (amount(giver.load, measure), amount(receiver.load, measure))
+    for at, shard in shards {
+      load = amount(shard.load, measure)
+      if shard.worker == giver.worker and 0 < load < high - low {
+        choices.push((-high, giver.worker, ((high - load) - (low + load)).abs(), at))
+      }
+    }
+  }
+
+  (_, _, _, at) = choices.min() else return false
+  shards[at].worker = receiver.worker
+  true
 }
 
 // Compares the workers in each gap between two edges, whether or not it has a key. Returns each
@@ -418,7 +445,7 @@ fn World.remove_worker(edit self, worker: Worker, edit placed: List<Shard<Int>>)
   for weight in reverse 0..=@map.weight() {
     for at in 0..placed.size {
       if placed[at].worker == worker and placed[at].load.weight == weight {
-        placed[at].worker = @model.receiver(placed).worker
+        placed[at].worker = @model.receiver(placed, :weight).worker
       }
     }
   }
@@ -470,6 +497,11 @@ fn World.step(edit self, step: Step) {
     :add_worker(worker) => @add_worker(worker, edit placed)
     :remove_worker(worker) => @remove_worker(worker, edit placed)
     :move_shard(key, worker) => @move_shard(key, worker, edit placed)
+    :balance(max_moves, measure) => {
+      var moves = 0
+      while moves < max_moves and @model.make_move(edit placed, measure) { moves += 1 }
+      expect @map.balance(max_moves, measure) == moves
+    }
     :collect_handovers => {
       expect @map.collect_handovers()
           .map(it => (place(it.range.start), place(it.range.end), it.from, some(it.to)))
@@ -580,10 +612,28 @@ test "the map agrees with the model while the owner moves shards between workers
       0..=1 => :add_worker(worker)
       2..=3 => :collect_handovers
       4 => :remove_worker(worker)
+      5 => :balance(rng.below(13), Measure.all[rng.below(2)])
       else => :move_shard(rng.below(key_count), worker)
     })
 
     if rng.below(100) == 0 { world.rebuild() }
+  }
+}
+
+// Each key has a shard of its own, and the loads are small, so there are ties of every kind.
+test "balancing and removal agree with the model, however the shards were placed" {
+  var rng = random.new(each(0..20)), world = World.new()
+  world.step(:limit_weight(0, 0))
+  for _ in 0..10 {
+    for worker in 1..=worker_count { world.step(:add_worker(worker)) }
+    (heaviest, used) = (1 + rng.below(12), 1 + rng.below(worker_count))
+    for key in 0..key_count {
+      world.step(:request(0, :applies, key, :put(rng.below(heaviest + 1))))
+      world.step(:move_shard(key, 1 + rng.below(used)))
+    }
+
+    world.step(:balance(rng.below(13), Measure.all[rng.below(2)]))
+    world.step(:remove_worker(1 + rng.below(worker_count)))
   }
 }
 

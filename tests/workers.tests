@@ -205,3 +205,51 @@ test "a worker that's removed and added again doesn't bring old routes back" {
   map.remove_worker(2)
   expect collect(edit map) == "" and map.get(kept, 25) is :refused(_)
 }
+
+test "balancing by weight evens the workers out, and then has nothing to do" {
+  var map = two_workers()
+  expect map.balance(each(10, Int.max_value()), :weight) == 2
+  expect weights(map) == [(1, 2, 15), (2, 2, 15)]
+  expect collect(edit map) == "(.., 20) 1 to 2; [40, ..) 1 to 2"
+
+  version = map.version()
+  expect map.balance(10, :weight) == 0 and map.version() == version
+}
+
+test "balancing makes no more moves than it's allowed, and none without workers" {
+  var map = two_workers(), unplaced = four_shards()
+  expect map.balance(0, :weight) == 0 and collect(edit map) == ""
+  expect map.balance(1, :weight) == 1 and collect(edit map) == "[40, ..) 1 to 2"
+  expect unplaced.balance(10, :weight) == 0
+}
+
+test "balancing by traffic counts this period and the last, and a shard keeps both" {
+  var map = two_workers()
+  map.set_limits(Limits { ..map.limits(), traffic: Bounds { lower: 0, upper: 100 } })
+  for key in [10; 5] { _ = map.get(map.directory().route(key), key) }
+  map.end_period()
+  for key in [20, 20, 20, 30, 30] { _ = map.get(map.directory().route(key), key) }
+
+  expect map.balance(10, :traffic) == 1 and collect(edit map) == "(.., 20) 1 to 2"
+  expect map.shard_of(10).load.last_traffic == 5
+}
+
+test "a worker that has nothing to give doesn't stop a lighter one from giving" {
+  var map = two_workers()
+  map.add_worker(3)
+  put(edit map, 40, weight: 100)
+  map.move_shard(40, 3)
+  expect map.balance(10, :weight) == 1
+  expect map.workers().map(it => it.load.weight) == [13, 8, 100]
+}
+
+test "weights that add up to the largest Int are balanced and dealt out" {
+  var map = two_workers()
+  half = Int.max_value() / 2
+  for (key, weight) in [(10, 0), (20, 0), (30, half), (40, half + 1)] { put(edit map, key, weight) }
+  expect map.balance(10, :weight) == 1
+  expect map.workers().map(it => it.load.weight) == [half + 1, half]
+
+  map.remove_worker(1)
+  expect map.workers().map(it => it.load.weight) == [Int.max_value()]
+}
