@@ -24,6 +24,8 @@ fn use<K: Key + Ordered + Copy + Owned, V: Copy + Owned>(one: K, other: K, value
   generation = Env.args()[0].to_int() else panic("the generation isn't a number")
   var map = ShardMap<K, V>.new(limits, generation)
   map.keep_together(one, other)
+  map.add_worker(Env.args()[1].to_int() else panic("the worker isn't a number"))
+  map.add_worker(2)
   var directory = map.directory()
   _ = directory.send(one, route => map.put(route, one, value, weight: 140))
   _ = directory.send(other, route => map.get(route, other))
@@ -31,6 +33,10 @@ fn use<K: Key + Ordered + Copy + Owned, V: Copy + Owned>(one: K, other: K, value
   _ = map.release(one, other)
   map.set_limits(limits)
   map.end_period()
+  map.move_shard(one, 2)
+  map.balance(10, :weight)
+  map.remove_worker(2)
+  if map.workers().size != 1 or map.collect_handovers().size != 1 { panic("a shard is astray") }
   range = KeyRange<K>.inclusive(one, other)
   directory.send_scan(range, route => map.scan(route, range, 100)).entries.size
 }
@@ -57,11 +63,11 @@ if grep '^Proved' release.log; then
   exit 1
 fi
 
-test "$(out/main 1)" = 6
+test "$(out/main 1 1)" = 6
 
-for generation in 0 -1; do
-  if out/main $generation 2> panic.log || ! grep -q 'Where' panic.log; then
-    echo "a generation of $generation wasn't rejected"
+for arguments in '0 1' '-1 1' '1 0' '1 -1'; do
+  if out/main $arguments 2> panic.log || ! grep -q 'Where' panic.log; then
+    echo "a generation and a worker of $arguments weren't rejected"
     cat panic.log
     exit 1
   fi

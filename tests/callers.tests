@@ -3,7 +3,9 @@
 
 import bytes { Bytes }
 import json { Json }
-import shardmap { Bounds, Directory, KeyRange, Limits, Reply, Route, ShardMap, TooHeavy }
+import shardmap {
+  Bounds, Directory, KeyRange, Limits, Reply, Route, ShardMap, TooHeavy, Worker, WorkerError,
+}
 import sim
 import tasks
 
@@ -13,7 +15,7 @@ const keys_each = 8
 data Put is Json { route: Route, key: Int, value: Int }
 data Answer is Json, Bytes { reply: Reply<Int, Int?> }
 
-shared port Service = Server { put, end_period, rebuild, refusals, entries }
+shared port Service = Server { put, end_period, rebuild, replace_worker, refusals, entries }
 
 type Server { map: ShardMap<Int, Int>, refusal_count: Int = 0 }
 
@@ -22,7 +24,9 @@ fn Server.put(edit self, message: Str) -> Text fails TooHeavy {
   owner = copy @map.shard_of(request.key)
   reply = @map.put(request.route, request.key, request.value, weight: 2)
   expect (reply is :done(_, _))
-    == (request.route.generation == @map.generation() and request.route.shard == owner.id)
+    == (request.route.generation == @map.generation()
+      and request.route.shard == owner.id
+      and request.route.worker == owner.worker)
   if reply is :refused(_) { @refusal_count += 1 }
   json.encode(Answer { reply })
 }
@@ -37,6 +41,13 @@ fn Server.rebuild(edit self) fails TooHeavy {
   })
 
   @map = rebuilt
+}
+
+// Gives a new worker its share, and then removes the oldest if there are three.
+fn Server.replace_worker(edit self, worker: Worker) fails WorkerError {
+  @map.add_worker(worker)
+  @map.balance(3, :weight)
+  if @map.workers() is [oldest, _, _] { @map.remove_worker(oldest.worker) }
 }
 
 fn Server.refusals(self) -> Int { @refusal_count }
@@ -58,8 +69,9 @@ fn put_remotely(edit directory: Directory<Int>, key: Int, value: Int) -> Int? {
   })
 }
 
-test "each write is made exactly once, while the shards split and merge or the map is rebuilt" {
+test "each write is made exactly once, while shards split, merge or move, or the map is rebuilt" {
   is_rebuilt = each(false, true)
+  has_workers = each(false, true)
   limits = Limits { weight: Bounds { lower: 6, upper: 8 }, traffic: Bounds { lower: 2, upper: 3 } }
 
   with Service = Server { map: ShardMap.new(limits, generation: 1) } {
@@ -72,6 +84,7 @@ test "each write is made exactly once, while the shards split and merge or the m
         expect put_remotely(edit directory, key, key) == -1
         if caller == 0 { Service.end_period() }
         if caller == 1 and is_rebuilt { Service.rebuild() }
+        if caller == 2 and has_workers { Service.replace_worker(1 + turn) }
       }
     }))
 
