@@ -3,7 +3,9 @@
 import ./contents { Contents }
 import ./directory { Worker }
 import ./keyspace { KeyRange }
-import ./layout { Shard }
+import ./layout {
+  Shard, are_in_order, are_linked, have_only_moved, have_true_loads, reach_over, true_loads_fit,
+}
 import ./limits { Amount }
 
 // Gives a worker to each shard that has none yet. The earlier shards are those that covered the
@@ -13,6 +15,20 @@ internal fn inherit<K: Key + Ordered + Copy + Owned, V: Copy + Owned>(
   earlier: [Shard<K>],
   contents: Contents<K, V>,
 ) {
+  proved require earlier.size > 0 and are_linked(earlier) and have_true_loads(earlier, contents)
+  proved require every shard in shards {
+    shard.range.start.precedes(shard.range.end) and reach_over(earlier, shard.range)
+  }
+
+  claim have_only_moved(shards, old shards)
+  claim every at, draft in old shards {
+    if draft.worker is none and earlier[0].worker is not none {
+      shards[at].id == draft.id and any holder in earlier { holder.worker == shards[at].worker }
+    } else {
+      shards[at] == draft
+    }
+  }
+
   if earlier[0].worker is none { return }  // The map has no workers.
 
   for edit shard in shards {
@@ -22,16 +38,27 @@ internal fn inherit<K: Key + Ordered + Copy + Owned, V: Copy + Owned>(
 
 // Of the workers that held part of the range, returns the one whose parts weigh the most. A tie
 // goes to the lower number.
-fn heir<K: Key + Ordered + Copy + Owned, V: Copy + Owned>(
+internal fn heir<K: Key + Ordered + Copy + Owned, V: Copy + Owned>(
   range: KeyRange<K>,
   earlier: [Shard<K>],
   contents: Contents<K, V>,
 ) -> Worker? {
+  proved require are_linked(earlier) and have_true_loads(earlier, contents)
+  proved require range.start.precedes(range.end) and reach_over(earlier, range)
+  claim any holder in earlier { holder.range.meets(range) and holder.worker == result }
+
   holders = overlapping(range, earlier)
   if holders.all(holder => holder.worker == holders[0].worker) { return holders[0].worker }
 
   var shares = Map<Worker, Int>()
-  for holder in holders {
+  proof true_loads_fit(holders, contents)
+  for at, holder in holders {
+    invariant shares.is_empty() == (at == 0)
+    invariant every worker, share in shares {
+      0 <= share <= holders[..at].sum(shard => shard.load.weight)
+        and any shard in holders { shard.worker == worker }
+    }
+
     shares.get_or_insert(try holder.worker, 0) += weight_inside(range, holder, contents)
   }
 
@@ -43,8 +70,19 @@ fn overlapping<K: Key + Ordered + Copy + Owned>(
   range: KeyRange<K>,
   shards: [Shard<K>],
 ) -> [Shard<K>] {
-  from = shards.partition_point(shard => not range.start.precedes(shard.range.end))
+  proved require are_linked(shards)
+    and range.start.precedes(range.end)
+    and reach_over(shards, range)
+  claim result.size > 0 and are_linked(result)
+  claim every shard in result { shards.has(shard) and shard.range.meets(range) }
+
+  proof are_in_order(shards)
+  from = shards[1..].partition_point(shard => not range.start.precedes(shard.range.start))
   to = shards.partition_point(shard => shard.range.start.precedes(range.end))
+  prove range.start.precedes(shards[from].range.end)
+  prove every at, shard in shards { shard.range.start.precedes(range.end) == (at < to) }
+  prove from < shards.size and not range.start.precedes(shards[from].range.start)
+  prove from < to
   shards[from..to]
 }
 
@@ -54,7 +92,17 @@ fn weight_inside<K: Key + Ordered + Copy + Owned, V: Copy + Owned>(
   shard: Shard<K>,
   contents: Contents<K, V>,
 ) -> Amount {
+  proved require contents.has_load(shard.range, shard.load) and shard.range.meets(range)
+  proved require range.start.precedes(range.end) and shard.range.start.precedes(shard.range.end)
+  claim result == contents.weight_in(shard.range.overlap(range)) and result <= shard.load.weight
+
   part = shard.range.overlap(range)
+  proof contents.cut_shares_out(
+    KeyRange { start: shard.range.start, end: part.end },
+    part.start,
+    :weight,
+  )
+  proof contents.part_has_less(part, shard.range, :weight)
   contents.amount_below(part.end, shard.range, shard.load, :weight)
     - contents.amount_below(part.start, shard.range, shard.load, :weight)
 }

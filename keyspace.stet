@@ -70,6 +70,11 @@ pub fn KeyRange.is_cut_by(self, edge: Edge<K>) -> Bool {
   @start.precedes(edge) and edge.precedes(@end)
 }
 
+// Whether two ranges that aren't empty have a part in common.
+internal spec fn KeyRange.meets(self, other: KeyRange<K>) -> Bool {
+  @start.precedes(other.end) and other.start.precedes(@end)
+}
+
 // The part that two ranges have in common, which may be empty.
 internal fn KeyRange.overlap(self, other: KeyRange<K>) -> KeyRange<K> {
   KeyRange {

@@ -5,10 +5,10 @@ import ./directory {
   Address, Correction, Generation, Listing, Route, ShardId, Version, Worker, blank,
 }
 import ./groups { Groups }
-import ./heirs { inherit }
+import ./heirs { heir, inherit }
 import ./keyspace { Edge, KeyRange }
 import ./limits { Amount, Limits, Load, Measure }
-import ./moves { deal_out, even_out }
+import ./moves { Move, deal_out, even_out }
 import ./workers { WorkerError, loads_of }
 
 // One contiguous range of keys, the load on it, and its worker if the map has any.
@@ -28,7 +28,6 @@ pub type Layout<K: Key + Ordered + Copy + Owned> {
   pub readonly shards: Shards<K>,  // In key order.
   pub readonly version: Version,   // The newest shard's id.
   pub readonly rules: Rules<K>,
-  pub readonly workers: Set<Worker>,
 }
   // The shards cover the whole key space, with no gaps or overlaps.
   claim cover_all_keys(@shards)
@@ -42,7 +41,10 @@ pub type Layout<K: Key + Ordered + Copy + Owned> {
   // Quiet neighbors are never left apart.
   claim @rules.leave_no_merge_in(@shards)
 
-  // An id stands for one range, now and from now on.
+  // Once there are workers, every shard is on one of them.
+  claim every shard in @shards { @rules.allow_worker_of(shard) }
+
+  // An id stands for one range on one worker, now and from now on.
   claim are_named_well(@shards, @version)
   claim every pub method { follow_on(@shards, @version, old @shards, old @version) }
 
@@ -59,6 +61,16 @@ pub spec fn cover_all_keys<K: Key + Ordered + Copy + Owned>(shards: [Shard<K>]) 
     and shards[shards.size - 1].range.end is :top
 }
 
+// Whether the range is between the first shard's start and the last one's end.
+pub spec fn reach_over<K: Key + Ordered + Copy + Owned>(
+  shards: [Shard<K>],
+  range: KeyRange<K>,
+) -> Bool {
+  shards.size > 0
+    and not range.start.precedes(shards[0].range.start)
+    and not shards[shards.size - 1].range.end.precedes(range.end)
+}
+
 pub spec fn are_named_well<K: Key + Ordered + Copy + Owned>(
   shards: [Shard<K>],
   version: Version,
@@ -70,7 +82,7 @@ pub spec fn are_named_well<K: Key + Ordered + Copy + Owned>(
   }
 }
 
-// Whether each shard has a new id, or else has the id and the range of an earlier one.
+// Whether each shard has a new id, or else has the id, the range and the worker of an earlier one.
 pub spec fn follow_on<K: Key + Ordered + Copy + Owned>(
   shards: [Shard<K>],
   version: Version,
@@ -78,8 +90,9 @@ pub spec fn follow_on<K: Key + Ordered + Copy + Owned>(
   earlier_version: Version,
 ) -> Bool {
   version >= earlier_version and every shard in shards {
-    shard.id > earlier_version
-      or any earlier in earlier_shards { earlier.id == shard.id and earlier.range == shard.range }
+    shard.id > earlier_version or any earlier in earlier_shards {
+      earlier.id == shard.id and earlier.range == shard.range and earlier.worker == shard.worker
+    }
   }
 }
 
@@ -90,8 +103,33 @@ pub spec fn have_true_loads<K: Key + Ordered + Copy + Owned, V: Copy + Owned>(
   every shard in shards { contents.has_load(shard.range, shard.load) }
 }
 
+// Whether all of the loads can be added up without overflow.
+pub spec fn loads_fit<K: Key + Ordered + Copy + Owned>(shards: [Shard<K>]) -> Bool {
+  shards.sum(shard => shard.load.weight) <= Int.max_value()
+    and shards.sum(shard => shard.load.traffic) <= Int.max_value()
+    and shards.sum(shard => shard.load.last_traffic) <= Int.max_value()
+}
+
+// Whether the shards have the same ranges and loads as the earlier ones.
+pub spec fn have_only_moved<K: Key + Ordered + Copy + Owned>(
+  shards: [Shard<K>],
+  earlier: [Shard<K>],
+) -> Bool {
+  shards.size == earlier.size and every at, shard in shards {
+    shard.range == earlier[at].range and shard.load == earlier[at].load
+  }
+}
+
 // What the user has asked of every shard.
-pub data Rules<K: Key + Ordered + Copy + Owned> { limits: Limits, groups: Groups<K> }
+pub data Rules<K: Key + Ordered + Copy + Owned> {
+  limits: Limits,
+  groups: Groups<K>,
+  workers: Set<Worker>,
+}
+
+pub spec fn Rules.allow_worker_of(self, shard: Shard<K>) -> Bool {
+  if shard.worker is some(worker) { @workers.has(worker) } else { @workers.is_empty() }
+}
 
 pub spec fn Rules.allow_edges_of(self, shard: Shard<K>) -> Bool {
   not @groups.are_separated_by(shard.range.start) and not @groups.are_separated_by(shard.range.end)
@@ -139,8 +177,7 @@ pub fn Layout.new(limits: Limits, generation: Generation) -> Layout<K> {
     generation,
     shards: [Shard { id: 1, range: KeyRange.all(), load: Load {} }],
     version: 1,
-    rules: Rules { limits, groups: Groups.new() },
-    workers: Set(),
+    rules: Rules { limits, groups: Groups.new(), workers: Set() },
   }
 }
 
@@ -303,7 +340,8 @@ internal fn Layout.keep_together<K: Key + Ordered + Copy + Owned, V: Copy + Owne
 
   earlier = copy @shards[max(from - 1, 0)..min(to + 2, @shards.size)]
   range = KeyRange { start: @shards[from].range.start, end: @shards[to].range.end }
-  spanning = new_shard(edit @version, range, total_load(@shards, from, to, contents))
+  var spanning = new_shard(edit @version, range, total_load(@shards, from, to, contents))
+  spanning.worker = heir(spanning.range, earlier, contents)
   @shards.replace_range(from, to + 1, [spanning])
   rebalance(edit @shards, edit @version, from, from + 1, @rules, contents, earlier)
 }
@@ -341,39 +379,82 @@ internal fn Layout.release<K: Key + Ordered + Copy + Owned, V: Copy + Owned>(
 
 // The first worker takes every shard.
 pub fn Layout.add_worker(edit self, worker: Worker) fails WorkerError {
-  if @workers.has(worker) { fail :already_added(worker) }
+  claim have_only_moved(@shards, old @shards)
 
-  if @workers.is_empty() {
-    for at in 0..@shards.size { place(edit @shards, edit @version, at, worker) }
+  if @rules.workers.has(worker) { fail :already_added(worker) }
+
+  if @rules.workers.is_empty() {
+    for at in 0..@shards.size {
+      invariant have_only_moved(@shards, old @shards) and are_named_well(@shards, @version)
+      invariant follow_on(@shards, @version, old @shards, old @version)
+      invariant every i in 0..at { @shards[i].worker == worker }
+
+      place(edit @shards, edit @version, at, worker)
+    }
   }
 
-  _ = @workers.add(worker)
+  _ = @rules.workers.add(worker)
 }
 
 internal fn Layout.remove_worker(edit self, worker: Worker) fails WorkerError {
-  if not @workers.has(worker) { fail :unknown(worker) }
+  proved require loads_fit(@shards)
+  claim have_only_moved(@shards, old @shards)
 
-  others = loads_of(@workers, @shards).filter(total => total.worker != worker)
+  if not @rules.workers.has(worker) { fail :unknown(worker) }
+
+  others = loads_of(@rules.workers, @shards).filter(total => total.worker != worker)
   if others.is_empty() { fail :last(worker) }
 
-  for move in deal_out(worker, @shards, others) {
-    place(edit @shards, edit @version, move.at, move.to)
-  }
-
-  _ = @workers.swap_remove(worker)
+  carry_out(edit @shards, edit @version, deal_out(worker, @shards, others))
+  _ = @rules.workers.swap_remove(worker)
 }
 
 pub fn Layout.move_shard(edit self, key: K, worker: Worker) fails WorkerError {
-  if not @workers.has(worker) { fail :unknown(worker) }
+  if not @rules.workers.has(worker) { fail :unknown(worker) }
 
   at = @find(key)
   if @shards[at].worker != worker { place(edit @shards, edit @version, at, worker) }
 }
 
 internal fn Layout.balance(edit self, max_moves: Amount, measure: Measure) -> Amount {
-  moves = even_out(@shards, loads_of(@workers, @shards), max_moves, measure)
-  for move in moves { place(edit @shards, edit @version, move.at, move.to) }
+  proved require loads_fit(@shards)
+  claim have_only_moved(@shards, old @shards)
+
+  moves = even_out(@shards, loads_of(@rules.workers, @shards), max_moves, measure)
+  carry_out(edit @shards, edit @version, moves)
   moves.size
+}
+
+fn carry_out<K: Key + Ordered + Copy + Owned>(
+  edit shards: Shards<K>,
+  edit version: Version,
+  moves: [Move],
+) {
+  proved require are_named_well(shards, version) and every move in moves { move.at < shards.size }
+  claim have_only_moved(shards, old shards)
+  claim are_named_well(shards, version) and follow_on(shards, version, old shards, old version)
+  claim version == old version + moves.size and are_placed_by(shards, moves, old shards)
+
+  for done, move in moves {
+    invariant have_only_moved(shards, old shards)
+    invariant are_named_well(shards, version)
+      and follow_on(shards, version, old shards, old version)
+    invariant version == old version + done and are_placed_by(shards, moves[..done], old shards)
+
+    place(edit shards, edit version, move.at, move.to)
+  }
+}
+
+// Whether each shard is where one of its moves took it, or is as it was if it had none.
+spec fn are_placed_by<K: Key + Ordered + Copy + Owned>(
+  shards: [Shard<K>],
+  moves: [Move],
+  earlier: [Shard<K>],
+) -> Bool {
+  shards.size == earlier.size and every at, shard in shards {
+    (any move in moves { move.at == at and shard.worker == move.to })
+      or (shard == earlier[at] and every move in moves { move.at != at })
+  }
 }
 
 // Puts the shard at this position on a worker. Its new id is what gets it into corrections.
@@ -411,6 +492,18 @@ fn rebalance<K: Key + Ordered + Copy + Owned, V: Copy + Owned>(
   }
 
   proved require are_named_well(shards, version) and have_true_loads(shards, contents)
+  proved require every shard in shards { rules.allow_worker_of(shard) }
+  proved require if earlier is some(holders) {
+    are_linked(holders)
+      and have_true_loads(holders, contents)
+      and (every holder in holders { rules.allow_worker_of(holder) })
+      and reach_over(holders, KeyRange {
+        start: shards[max(from - 1, 0)].range.start,
+        end: shards[min(to, shards.size - 1)].range.end,
+      })
+  }
+
+  claim every shard in shards { rules.allow_worker_of(shard) }
   claim rules.leave_no_merge_in(shards)
   claim every shard in old shards {
     if rules.find_steady(shard.load) { shards.has(shard) }
@@ -437,6 +530,8 @@ fn rebalance<K: Key + Ordered + Copy + Owned, V: Copy + Owned>(
       if rules.find_steady(shards[i].load) { run.shards.has(shards[i]) }
     }
 
+    invariant every shard in run.shards { rules.allow_draft(shard) }
+
     // The two neighbors don't split, so they can't become quiet enough to merge with the next ones.
     invariant if at > low and low < from { run.shards[0].load.is_at_least(shards[low].load) }
     invariant if at > to {
@@ -446,13 +541,33 @@ fn rebalance<K: Key + Ordered + Copy + Owned, V: Copy + Owned>(
     run.add_splitting(shards[at], rules, contents)
   }
 
+  proof are_in_order(run.shards)
+  spec drafts = run.shards
   inherit(edit run.shards, earlier else shards[low..high], contents)
+  prove every at, shard in run.shards { shard.id == drafts[at].id }
+  prove run.obeys(rules)
+  prove are_named_well(run.shards, run.version)
+  prove every shard in run.shards { rules.allow_worker_of(shard) }
+  prove every at, draft in drafts {
+    if rules.allow_worker_of(draft) { run.shards[at] == draft }
+  }
+
+  prove follow_on(run.shards, run.version, shards, version)
+  prove every i in low..high {
+    if rules.find_steady(shards[i].load) { run.shards.has(shards[i]) }
+  }
+
   version = run.version
   shards.replace_range(low, high, take run.shards)
 }
 
 // Neighboring shards that need no splitting or merging, built up from the lowest keys.
 type Run<K: Key + Ordered + Copy + Owned> { shards: List<Shard<K>>, version: Version }
+
+// A run's new shards have no worker until all of their ranges are settled.
+spec fn Rules.allow_draft(self, shard: Shard<K>) -> Bool {
+  shard.worker is none or @allow_worker_of(shard)
+}
 
 spec fn Run.obeys(self, rules: Rules<K>) -> Bool {
   are_linked(@shards)
@@ -496,6 +611,7 @@ fn Run.add_splitting<K: Key + Ordered + Copy + Owned, V: Copy + Owned>(
   proved require @obeys(rules) and @leads_to(shard.range.start)
   proved require shard.range.start.precedes(shard.range.end) and rules.allow_edges_of(shard)
   proved require are_named_well(@shards + [shard], @version)
+  proved require rules.allow_draft(shard) and every draft in @shards { rules.allow_draft(draft) }
   proved require have_true_loads(@shards, contents) and contents.has_load(shard.range, shard.load)
   claim have_true_loads(@shards, contents)
   claim @obeys(rules) and @extends(old self, (old shard).range)
@@ -503,6 +619,7 @@ fn Run.add_splitting<K: Key + Ordered + Copy + Owned, V: Copy + Owned>(
     and follow_on(@shards, @version, old @shards + [old shard], old @version)
   claim if rules.allow_load_of(old shard) { @took_whole(old shard, old self) }
   claim @keeps_steady(old @shards + [old shard], rules)
+  claim every draft in @shards { rules.allow_draft(draft) }
   claim terminates
   decreases cuts_left(shard.range, rules.groups, contents)
 
@@ -560,6 +677,7 @@ fn Run.add_merging<K: Key + Ordered + Copy + Owned, V: Copy + Owned>(
   proved require shard.range.start.precedes(shard.range.end)
   proved require rules.allow_edges_of(shard) and rules.allow_load_of(shard)
   proved require are_named_well(@shards + [shard], @version)
+  proved require rules.allow_draft(shard) and every draft in @shards { rules.allow_draft(draft) }
   proved require have_true_loads(@shards, contents) and contents.has_load(shard.range, shard.load)
   claim have_true_loads(@shards, contents)
   claim @obeys(rules) and @extends(old self, (old shard).range)
@@ -567,6 +685,7 @@ fn Run.add_merging<K: Key + Ordered + Copy + Owned, V: Copy + Owned>(
     and follow_on(@shards, @version, old @shards + [old shard], old @version)
   claim @took_whole(old shard, old self)
   claim @keeps_steady(old @shards + [old shard], rules)
+  claim every draft in @shards { rules.allow_draft(draft) }
 
   last = @shards.size - 1
   if last >= 0 and rules.limits.allow_merging(@shards[last].load, shard.load) {
@@ -706,6 +825,28 @@ pub proof fn are_in_order<K: Key + Ordered + Copy + Owned>(shards: [Shard<K>]) {
   }
 
   if shards.size > 1 { are_in_order(shards[..shards.size - 1]) }
+}
+
+// Neighbors' loads add up to the load on their whole range, which fits in an Int.
+pub proof fn true_loads_fit<K: Key + Ordered + Copy + Owned, V: Copy + Owned>(
+  shards: [Shard<K>],
+  contents: Contents<K, V>,
+) {
+  require shards.size > 0, are_linked(shards), have_true_loads(shards, contents)
+
+  spec last = shards[shards.size - 1].range
+  spec whole = KeyRange { start: shards[0].range.start, end: last.end }
+  claim whole.start.precedes(whole.end)
+  claim shards.sum(shard => shard.load.weight) == contents.weight_in(whole)
+  claim shards.sum(shard => shard.load.traffic) == contents.traffic_in(whole)
+  claim shards.sum(shard => shard.load.last_traffic) == contents.last_traffic_in(whole)
+  claim loads_fit(shards)
+
+  contents.load_fits(whole)
+  if shards.size > 1 {
+    true_loads_fit(shards[..shards.size - 1], contents)
+    contents.loads_add_up(KeyRange { start: whole.start, end: last.start }, last)
+  }
 }
 
 // No two shards have a place in common.

@@ -9,8 +9,8 @@ must terminate
 
 import ./layout { are_in_order, follow_on, never_overlap }
 import ./shardmap {
-  Amount, Correction, Directory, Edge, Generation, KeyRange, Limits, PageSize, Reply, Route,
-  ShardMap, StillRefused, TooHeavy, Version,
+  Amount, Correction, Directory, Edge, Generation, KeyRange, Limits, Measure, PageSize, Reply,
+  Route, ShardMap, StillRefused, TooHeavy, Version, Worker,
 }
 
 // Every key is in one shard, and in no other.
@@ -43,6 +43,17 @@ pub proof fn has_merged<K: Key + Ordered + Copy + Owned>(map: ShardMap<K, Int>) 
   }
 }
 
+// Once there are workers, every shard is on one of them.
+pub proof fn is_placed<K: Key + Ordered + Copy + Owned>(map: ShardMap<K, Int>) {
+  claim every shard in map.shards() {
+    if shard.worker is some(worker) {
+      map.has_worker(worker)
+    } else {
+      every worker: Worker { not map.has_worker(worker) }
+    }
+  }
+}
+
 pub type Request<K: Key + Ordered + Copy + Owned> =
   | put(K, Int, Amount)
   | get(K)
@@ -63,6 +74,11 @@ pub type Change<K: Key + Ordered + Copy + Owned> =
   | release(K, K)
   | set_limits(Limits)
   | ask_for_correction(Int, Version)
+  | add_worker(Worker)
+  | remove_worker(Worker)
+  | move_shard(K, Worker)
+  | balance(Amount, Measure)
+  | collect_handovers
 
 // Makes a request of any kind, and returns its reply without the answer.
 fn ask<K: Key + Ordered + Copy + Owned>(
@@ -79,6 +95,13 @@ fn ask<K: Key + Ordered + Copy + Owned>(
 
   claim if succeeds and result is :refused(_) {
     identical(map, old map) and map.points_to(result, request.start())
+  }
+
+  // A request is served only if its route names the worker that holds its key now.
+  claim if succeeds and result is :done(_, _) {
+    every shard in (old map).shards() {
+      if shard.range.has_start(request.start()) { route.worker == shard.worker }
+    }
   }
 
   // A request from another generation is refused, changes nothing, and is told of every shard.
@@ -134,6 +157,11 @@ fn make<K: Key + Ordered + Copy + Owned>(
     :keep_together(one, other) => map.keep_together(one, other)
     :release(one, other) => _ = map.release(one, other)
     :set_limits(limits) => map.set_limits(limits)
+    :add_worker(worker) => map.add_worker(worker) catch _ {}
+    :remove_worker(worker) => map.remove_worker(worker) catch _ {}
+    :move_shard(key, worker) => map.move_shard(key, worker) catch _ {}
+    :balance(max_moves, measure) => _ = map.balance(max_moves, measure)
+    :collect_handovers => _ = map.collect_handovers()
   }
 
   none
@@ -167,24 +195,33 @@ spec fn is_still_true<K: Key + Ordered + Copy + Owned>(
 }
 
 // A caller learns of a shard, and then anything at all happens to the map. If a write in that
-// shard's name is carried out, then the shard is still there, with the range that the caller knew,
-// and it owns the key.
+// shard's name is carried out, then the shard is still there, with the range and the worker that
+// the caller knew, and it owns the key.
 fn write_late<K: Key + Ordered + Copy + Owned>(
   edit map: ShardMap<K, Int>,
   known_at: Size,
   changes: [Change<K>],
   key: K,
+  named_worker: Worker?,
   is_removal: Bool,
 ) -> Bool {
   proved require known_at < map.shards().size
   claim if result { (old map).shards()[known_at].range.has(key) }
+  claim if result { (old map).shards()[known_at].worker == named_worker }
 
   known = copy map.shards()[known_at]
-  route = Route { generation: map.generation(), version: map.version(), shard: known.id }
+  route = Route {
+    generation: map.generation(),
+    version: map.version(),
+    shard: known.id,
+    worker: named_worker,
+  }
+
+  proof are_in_order(map.shards())
   for change in changes {
     invariant known.id <= map.version()
     invariant every shard in map.shards() {
-      if shard.id == known.id { shard.range == known.range }
+      if shard.id == known.id { shard.range == known.range and shard.worker == known.worker }
     }
 
     _ = make(edit map, change)
@@ -366,7 +403,14 @@ fn send_to_old_map<K: Key + Ordered + Copy + Owned>(
 
 // Makes the calls that no rule above does, so that they're proved for this type of key too.
 fn look_at<K: Key + Ordered + Copy + Owned>(map: ShardMap<K, Int>, key: K) {
-  _ = (map.size(), map.weight(), map.peek(key), map.groups(), map.directory().shards())
+  _ = (
+    map.size(),
+    map.weight(),
+    map.peek(key),
+    map.groups(),
+    map.workers(),
+    map.directory().shards(),
+  )
   map.each_in(KeyRange.half_open(key, key), (_, _, _) => {})
 }
 
@@ -384,6 +428,7 @@ fn use_rules<K: Key + Ordered + Copy + Owned>(
   proof has_one_owner(map, keys[0])                               // Rule 1 of NOTES.md.
   proof is_never_parted(map, keys[0], keys[1], keys[2], keys[3])  // Rule 2.
   proof has_merged(map)                                           // Rule 9.
+  proof is_placed(map)                                            // Rule 13.
 
   look_at(map, keys[0])
   var kept = map.directory(), blank = Directory<K>.new()
@@ -395,7 +440,7 @@ fn use_rules<K: Key + Ordered + Copy + Owned>(
     send_to_old_map(edit map, edit later, :get(keys[0]), 3) catch _ {}
   }
 
-  write_late(edit map, 0, changes, keys[0], true)
+  write_late(edit map, 0, changes, keys[0], none, true)
 }
 
 pub fn with_int_keys(

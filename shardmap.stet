@@ -13,10 +13,12 @@ import ./contents { weight_of }
 import ./directory
 import ./handovers { Snapshot }
 import ./keyspace
-import ./layout { Layout, are_in_order, follow_on, have_true_loads, never_overlap }
+import ./layout {
+  Layout, are_in_order, follow_on, have_only_moved, have_true_loads, never_overlap, true_loads_fit,
+}
 import ./limits
 import ./pages { read_page }
-import ./workers { loads_of }
+import ./workers { are_listed_in, loads_of }
 
 pub type Stored<V> = contents.Stored<V>
 
@@ -62,7 +64,7 @@ pub type ShardMap<K: Key + Ordered + Copy + Owned, V: Copy + Owned> {
   // A map keeps the generation that it was given.
   claim every pub method { @generation() == (old self).generation() }
 
-  // An id never comes to stand for another range.
+  // An id never comes to stand for another range, or another worker.
   claim every pub method {
     follow_on(@shards(), @version(), (old self).shards(), (old self).version())
   }
@@ -84,6 +86,11 @@ pub type ShardMap<K: Key + Ordered + Copy + Owned, V: Copy + Owned> {
 
   // Only requests are traffic, and only the end of a period forgets them.
   claim every pub method except [put, get, remove, scan, end_period] { @has_counted([], old self) }
+
+  // Only the owner adds and removes workers.
+  claim every pub method except [add_worker, remove_worker] {
+    identical(@layout.rules.workers, (old self).layout.rules.workers)
+  }
 
   // The shards are judged by the limits that the user last gave.
   claim every pub method except [set_limits] { @limits() == (old self).limits() }
@@ -112,6 +119,8 @@ pub spec fn ShardMap.has_counted(self, keys: [K], earlier: ShardMap<K, V>) -> Bo
 
 // Whether a group is declared, by its first and last keys.
 pub spec fn ShardMap.has_group(self, group: (K, K)) -> Bool { @layout.rules.groups.has(group) }
+
+pub spec fn ShardMap.has_worker(self, worker: Worker) -> Bool { @layout.rules.workers.has(worker) }
 
 // Returns the shard in which a scan from this edge begins.
 pub spec fn ShardMap.shard_from(self, start: Edge<K>) -> Shard<K> {
@@ -168,6 +177,7 @@ pub fn ShardMap.new(limits: Limits, generation: Generation) -> ShardMap<K, V> {
   claim result.limits() == limits and result.generation() == generation
   claim every key: K { result.stored_at(key) is none }
   claim every group: (K, K) { not result.has_group(group) }
+  claim every worker: Worker { not result.has_worker(worker) }
 
   layout = Layout<K>.new(limits, generation)
   ShardMap { contents: Contents.new(), collected: Snapshot.of(layout), layout }
@@ -385,23 +395,68 @@ pub fn ShardMap.set_limits(edit self, limits: Limits) {
 
 // Adds a worker. The first one takes every shard, and a later one starts with none.
 pub fn ShardMap.add_worker(edit self, worker: Worker) fails WorkerError {
+  spec is_first = (old self).layout.rules.workers.is_empty()
+
+  claim fails == (old self).has_worker(worker)
+  claim if fails { identical(self, old self) }
+  claim every other: Worker {
+    @has_worker(other) == ((old self).has_worker(other) or other == worker)
+  }
+
+  claim have_only_moved(@shards(), (old self).shards())
+  claim if is_first {
+    every shard in @shards() { shard.worker == worker }
+  } else {
+    @shards() == (old self).shards()
+  }
+
   @layout.add_worker(worker)
 }
 
 // Removes a worker, unless it's the last. Its shards are dealt out, heaviest first, each to the
 // worker that then has the least weight.
 pub fn ShardMap.remove_worker(edit self, worker: Worker) fails WorkerError {
+  claim succeeds
+    == ((old self).has_worker(worker)
+      and any other: Worker { other != worker and (old self).has_worker(other) })
+  claim if fails {
+    identical(self, old self)
+  } else {
+    every other: Worker {
+      @has_worker(other) == ((old self).has_worker(other) and other != worker)
+    }
+  }
+
+  claim have_only_moved(@shards(), (old self).shards())
+  claim every at, shard in (old self).shards() {
+    shard.worker == worker or @shards().get(at) == shard
+  }
+
+  proof true_loads_fit(@layout.shards, @contents)
   @layout.remove_worker(worker)
 }
 
 // Moves the shard that owns the key to a worker, unless it's there already.
 pub fn ShardMap.move_shard(edit self, key: K, worker: Worker) fails WorkerError {
+  claim succeeds == (old self).has_worker(worker)
+  claim if succeeds { @shard_of(key).worker == worker }
+  claim if fails or (old self).shard_of(key).worker == worker { identical(self, old self) }
+  claim have_only_moved(@shards(), (old self).shards())
+  claim every at, shard in (old self).shards() {
+    shard.range.has(key) or @shards().get(at) == shard
+  }
+
   @layout.move_shard(key, worker)
 }
 
 // Evens out the workers' weight, or their traffic in this period and the last together. Returns the
 // number of moves that it made, each of which takes a shard to the least loaded worker.
 pub fn ShardMap.balance(edit self, max_moves: Amount, measure: Measure) -> ignorable Amount {
+  // Each move takes one new id.
+  claim result <= max_moves and @version() == (old self).version() + result
+  claim have_only_moved(@shards(), (old self).shards())
+
+  proof true_loads_fit(@layout.shards, @contents)
   @layout.balance(max_moves, measure)
 }
 
@@ -410,7 +465,13 @@ pub fn ShardMap.balance(edit self, max_moves: Amount, measure: Measure) -> ignor
 pub fn ShardMap.collect_handovers(edit self) -> List<Handover<K>> { @collected.advance(@layout) }
 
 // Returns the workers in number order, each with its count of shards and their total load.
-pub fn ShardMap.workers(self) -> List<WorkerLoad> { loads_of(@layout.workers, @layout.shards) }
+pub fn ShardMap.workers(self) -> List<WorkerLoad> {
+  claim are_listed_in(@layout.rules.workers, result)
+  claim every total in result { total.sums_up(@shards()) }
+
+  proof true_loads_fit(@layout.shards, @contents)
+  loads_of(@layout.rules.workers, @layout.shards)
+}
 
 pub fn ShardMap.limits(self) -> Limits { @layout.rules.limits }
 
