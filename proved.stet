@@ -142,6 +142,9 @@ fn make<K: Key + Ordered + Copy + Owned>(
   claim map.generation() == (old map).generation()
   claim follow_on(map.shards(), map.version(), (old map).shards(), (old map).version())
   claim if result is some(correction) { is_still_true(correction, map) }
+  claim change is :collect_handovers or every key: K {
+    every worker: Worker? { map.was_on(key, worker) == (old map).was_on(key, worker) }
+  }
 
   match change {
     :request(route, request) => {
@@ -234,6 +237,44 @@ fn write_late<K: Key + Ordered + Copy + Owned>(
   }
 
   reply is :done(_, _)
+}
+
+// The owner keeps track of a key's files by the handovers alone, while anything at all happens to a
+// new map. After a last collection, they're with the key's true worker.
+fn ship_files<K: Key + Ordered + Copy + Owned>(
+  limits: Limits,
+  generation: Generation,
+  changes: [Change<K>],
+  key: K,
+) -> Bool {
+  claim result
+
+  var map = ShardMap<K, Int>.new(limits, generation), holder: Worker? = none
+  for change in changes {
+    invariant map.was_on(key, holder)
+
+    if change is :collect_handovers {
+      holder = collect_and_ship(edit map, key, holder)
+    } else {
+      _ = make(edit map, change)
+    }
+  }
+
+  holder = collect_and_ship(edit map, key, holder)
+  holder == map.shard_of(key).worker
+}
+
+// Applies one collection, and returns who then has the key's files.
+fn collect_and_ship<K: Key + Ordered + Copy + Owned>(
+  edit map: ShardMap<K, Int>,
+  key: K,
+  holder: Worker?,
+) -> Worker? {
+  proved require map.was_on(key, holder)
+  claim result == map.shard_of(key).worker and map.was_on(key, result)
+
+  handovers = map.collect_handovers()
+  handovers.last_where(handover => handover.range.has(key))?.to else holder
 }
 
 // A correction that the map has given out can reach a caller at any later time, or never, or twice.
@@ -431,6 +472,7 @@ fn use_rules<K: Key + Ordered + Copy + Owned>(
   proof is_placed(map)                                            // Rule 13.
 
   look_at(map, keys[0])
+  _ = ship_files(limits, generation, changes, keys[0])
   var kept = map.directory(), blank = Directory<K>.new()
   _ = catch_up(edit map, edit kept, history, :get(keys[0])) catch _ { return false }
   send_twice(edit map, edit kept, :get(keys[0])) catch _ { return false }

@@ -11,7 +11,7 @@ pub module
 
 import ./contents { weight_of }
 import ./directory
-import ./handovers { Snapshot }
+import ./handovers { Snapshot, are_tidy, tell_of }
 import ./keyspace
 import ./layout {
   Layout, are_in_order, follow_on, have_only_moved, have_true_loads, never_overlap, true_loads_fit,
@@ -60,6 +60,10 @@ pub type ShardMap<K: Key + Ordered + Copy + Owned, V: Copy + Owned> {
 }
   // Each shard's load, which decides its splits and merges, is what its keys really hold and get.
   claim have_true_loads(@layout.shards, @contents)
+
+  // Handovers are reckoned from the last collection. Nothing else adds to what's kept for them.
+  claim @collected.leads_to(@layout)
+  claim every pub method except [collect_handovers] { identical(@collected, old @collected) }
 
   // A map keeps the generation that it was given.
   claim every pub method { @generation() == (old self).generation() }
@@ -122,6 +126,11 @@ pub spec fn ShardMap.has_group(self, group: (K, K)) -> Bool { @layout.rules.grou
 
 pub spec fn ShardMap.has_worker(self, worker: Worker) -> Bool { @layout.rules.workers.has(worker) }
 
+// Whether the key had this worker at the last collection of handovers.
+pub spec fn ShardMap.was_on(self, key: K, worker: Worker?) -> Bool {
+  @collected.has_on(key, worker)
+}
+
 // Returns the shard in which a scan from this edge begins.
 pub spec fn ShardMap.shard_from(self, start: Edge<K>) -> Shard<K> {
   claim result.range.has_start(start)
@@ -178,6 +187,7 @@ pub fn ShardMap.new(limits: Limits, generation: Generation) -> ShardMap<K, V> {
   claim every key: K { result.stored_at(key) is none }
   claim every group: (K, K) { not result.has_group(group) }
   claim every worker: Worker { not result.has_worker(worker) }
+  claim every key: K { result.was_on(key, none) }
 
   layout = Layout<K>.new(limits, generation)
   ShardMap { contents: Contents.new(), collected: Snapshot.of(layout), layout }
@@ -462,7 +472,17 @@ pub fn ShardMap.balance(edit self, max_moves: Amount, measure: Measure) -> ignor
 
 // Returns each range whose worker differs from what it was at the last collection, or else when the
 // map was made. They're in key order, and those that touch and have the same workers are joined.
-pub fn ShardMap.collect_handovers(edit self) -> List<Handover<K>> { @collected.advance(@layout) }
+pub fn ShardMap.collect_handovers(edit self) -> List<Handover<K>> {
+  claim are_tidy(result) and identical(@layout, old @layout)
+  claim every key: K { @was_on(key, @shard_of(key).worker) }
+  claim every key: K {
+    every from: Worker? {
+      if (old self).was_on(key, from) { tell_of(result, key, from, @shard_of(key).worker) }
+    }
+  }
+
+  @collected.advance(@layout)
+}
 
 // Returns the workers in number order, each with its count of shards and their total load.
 pub fn ShardMap.workers(self) -> List<WorkerLoad> {
