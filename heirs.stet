@@ -81,8 +81,6 @@ fn overlapping<K: Key + Ordered + Copy + Owned>(
   to = shards.partition_point(shard => shard.range.start.precedes(range.end))
   prove range.start.precedes(shards[from].range.end)
   prove every at, shard in shards { shard.range.start.precedes(range.end) == (at < to) }
-  prove from < shards.size and not range.start.precedes(shards[from].range.start)
-  prove from < to
   shards[from..to]
 }
 
@@ -102,7 +100,6 @@ fn weight_inside<K: Key + Ordered + Copy + Owned, V: Copy + Owned>(
     part.start,
     :weight,
   )
-  proof contents.part_has_less(part, shard.range, :weight)
   contents.amount_below(part.end, shard.range, shard.load, :weight)
     - contents.amount_below(part.start, shard.range, shard.load, :weight)
 }

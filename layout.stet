@@ -544,6 +544,8 @@ fn rebalance<K: Key + Ordered + Copy + Owned, V: Copy + Owned>(
   proof are_in_order(run.shards)
   spec drafts = run.shards
   inherit(edit run.shards, earlier else shards[low..high], contents)
+
+  // Only the new shards' workers have changed, so all that held of the run still does.
   prove every at, shard in run.shards { shard.id == drafts[at].id }
   prove run.obeys(rules)
   prove are_named_well(run.shards, run.version)
@@ -557,8 +559,12 @@ fn rebalance<K: Key + Ordered + Copy + Owned, V: Copy + Owned>(
     if rules.find_steady(shards[i].load) { run.shards.has(shards[i]) }
   }
 
+  spec redrawn = run.shards
   version = run.version
   shards.replace_range(low, high, take run.shards)
+
+  // This spares the prover a long search.
+  prove every shard in shards { (old shards).has(shard) or redrawn.has(shard) }
 }
 
 // Neighboring shards that need no splitting or merging, built up from the lowest keys.

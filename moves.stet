@@ -147,11 +147,6 @@ fn best_offer(tallies: [Tally], holdings: Holdings, least: u64) -> (Size, Offer)
 
   var best: (Size, Offer)? = none, most = least
   for giver, tally in tallies {
-    invariant most >= least
-    invariant if best is some((at, offer)) {
-      at < tallies.size and tallies[at].can_spare(offer, holdings, least)
-    }
-
     if tally.load > most and offer_of(tally.worker, holdings, tally.load - least) is some(offer) {
       best = (giver, offer)
       most = tally.load

@@ -251,6 +251,7 @@ fn ship_files<K: Key + Ordered + Copy + Owned>(
 
   var map = ShardMap<K, Int>.new(limits, generation), holder: Worker? = none
   for change in changes {
+    // The files are where the key was at the last collection.
     invariant map.was_on(key, holder)
 
     if change is :collect_handovers {
