@@ -243,6 +243,21 @@ test "a worker that has nothing to give doesn't stop a lighter one from giving" 
   expect map.workers().map(it => it.load.weight) == [13, 8, 100]
 }
 
+test "one balancing can move a shard twice" {
+  var map = two_workers()
+  map.add_worker(3)
+  put(edit map, 50, weight: 9)
+  for (key, weight, worker) in [(10, 1, 2), (20, 3, 3), (30, 1, 3), (40, 1, 3), (50, 5, 2)] {
+    put(edit map, key, weight)
+    map.move_shard(key, worker)
+  }
+
+  // The shards of 10 and 20 go to worker 1, which then passes the first on.
+  _ = map.collect_handovers()
+  expect map.balance(10, :weight) == 3
+  expect collect(edit map) == "(.., 20) 2 to 3; [20, 30) 3 to 1"
+}
+
 test "weights that add up to the largest Int are balanced and dealt out" {
   var map = two_workers()
   half = Int.max_value() / 2
