@@ -52,4 +52,3 @@ None.
   the key to another worker, it's still served, and its correction names the new one.
 - Balancing a map that has no workers makes no moves, and doesn't fail.
 - One balancing may move a shard more than once. Each move counts, and gives it a new id.
-- Balancing by traffic goes by the requests that were counted, so it needs a limit on traffic.

@@ -3,7 +3,7 @@
 An ordered map for Stet programs, divided into key ranges called shards. A shard that gets too heavy
 or too busy splits near its midpoint of load, quiet neighbors merge, and keys that you declare
 inseparable stay together. Each caller keeps its own directory of the shards, and a request made with
-an outdated one returns the correction.
+an outdated one returns the correction. The map can also place its shards on workers, and even them out.
 
 Add it with `stet add PATH/TO/shardmap local/shardmap`. It uses no ports.
 
@@ -47,8 +47,9 @@ through a port, with their routes and replies sent as JSON.
 | `scan(route, range, max_entries)` | Answers with a page of entries from one shard, and the range that's left. |
 
 A reply is `:done(answer, correction?)` or `:refused(correction)`. A request is refused, and changes
-nothing, unless its route is from the map's generation and names the shard that owns the key. To handle
-replies yourself, use the directory's `route(key)` and `apply(correction)` in place of `send`.
+nothing, unless its route is from the map's generation and names the shard that owns the key, and that
+shard's worker. To handle replies yourself, use the directory's `route(key)` and `apply(correction)` in
+place of `send`.
 
 | For the map's owner | |
 |-|-|
@@ -56,7 +57,71 @@ replies yourself, use the directory's `route(key)` and `apply(correction)` in pl
 | `end_period()` | Starts a new period of traffic. |
 | `set_limits(limits)` | Changes the limits, and reshapes the shards at once. |
 | `shards()`, `shard_of(key)`, `peek(key)`, `each_in(range, visit)` | Look at shards and entries, without counting as traffic. |
-| `directory()`, `correction_since(generation, version)` | Give a current directory, or the shards that a directory of that generation and version lacks. Within a generation, a shard's id always means the same range, so you can hand out work by it. |
+| `directory()`, `correction_since(generation, version)` | Give a current directory, or the shards that a directory of that generation and version lacks. Within a generation, a shard's id always means one range on one worker. |
+
+## Workers
+
+A worker is a whole number of 1 or more. Shards, listings and routes each have a `worker`, which is none
+until you add the first.
+
+```stet
+import local/shardmap { Bounds, Directory, Limits, ShardMap }
+
+fn main() {
+  limits = Limits { weight: Bounds { lower: 0, upper: 10 } }
+  var map = ShardMap<Int, Text>.new(limits, generation: Clock.now().ms())
+  map.add_worker(1)            // The first worker takes every shard.
+  _ = map.collect_handovers()  // This is (.., ..) from none to 1, so there are no files to ship.
+
+  var directory = Directory<Int>.new()
+  for (key, weight) in [(10, 6), (20, 7), (30, 8), (40, 9)] {
+    _ = directory.send(key, route => map.put(route, key, "a file", weight))
+  }
+
+  map.add_worker(2)  // This moves nothing, until you balance.
+  map.balance(max_moves: 10, measure: :weight)
+
+  // This prints 1 has 15, then 2 has 15.
+  for total in map.workers() { Console.print("{total.worker} has {total.load.weight}") }
+
+  // This prints ship (.., 20) from 1 to 2, then ship [40, ..) from 1 to 2.
+  for handover in map.collect_handovers() {
+    if handover.from is some(from) {
+      Console.print("ship {handover.range} from {from} to {handover.to}")
+    }
+  }
+
+  // This prints asking 1, which is refused and corrected, and then asking 2.
+  _ = directory.send(40, route => {
+    if route.worker is some(worker) { Console.print("asking {worker}") }
+    map.get(route, 40)
+  })
+}
+```
+
+| For the map's owner | |
+|-|-|
+| `add_worker(worker)` | The first takes every shard, and a later one starts with none. |
+| `remove_worker(worker)` | Deals out its shards, heaviest first, each to the worker that then has the least weight. |
+| `move_shard(key, worker)` | Moves the shard that owns the key, unless it's there already. |
+| `balance(max_moves, measure)` | Evens out `:weight`, or `:traffic` in this period and the last together. Answers with the number of moves. |
+| `workers()` | Lists them in number order, each with its `shard_count` and total `load`. |
+| `collect_handovers()` | Lists each `range` whose worker differs from what it was at the last collection, or else when the map was made, with `from` and `to`. Keys that left and came back aren't listed. Nothing piles up if you never call it. |
+
+Adding a worker twice, naming an unknown one and removing the last one change nothing, and fail with a
+`WorkerError`: `:already_added(worker)`, `:unknown(worker)` or `:last(worker)`.
+
+- A shard that **changes worker**, or gets its first, takes a new id. It keeps its range, entries and
+  traffic.
+- **Splits and merges** take no notice of workers. Each new shard then goes to one that held part of its
+  range before the call: the one whose parts now weigh the most. So a plain split moves nothing, but any
+  request that causes a merge may leave you files to ship.
+- **Balancing** happens only when you ask. Each move is to the least loaded worker. A shard may move if
+  its load is above 0, and less than the gap between its worker and that one. The most loaded worker that
+  has such a shard gives the one that leaves the two closest. Traffic is counted only if you limit it.
+- Of equally loaded receivers, in balancing and removal, the one with the fewest shards comes first. Any
+  other **tie** goes to the lower worker number, or the shard with lower keys.
+- A rebuilt map starts with no workers, and knows nothing of where the old one's keys were.
 
 ## Rebuilding a map
 
@@ -96,6 +161,10 @@ counting its splits and four callers' corrections. Some calls do more:
   the midpoint, but steps over a group that makes up most of the shard.
 - A split, a merge or a correction passes once over the list of shards, so choose limits that keep them
   to some tens of thousands. Filling 40,000 shards took 1 s, and 200,000 took 37 s.
+- Listing workers, balancing and removing a worker read every shard, as does collecting handovers if any
+  shard has changed. Each move of a balancing or a removal reads every worker. With 10,000 shards on one
+  of 100 workers, balancing fully took 5 ms, and removing that worker took 1 ms. With 90,000 on one of
+  1,000, they took 0.2 s and 0.1 s.
 - `release` reads the groups that only the released one enclosed. That adds up if thousands are nested
   like rings, and you release them from the outside in: 10,000 took 2 s.
 
@@ -109,7 +178,7 @@ For keys of Int and of Text, with values of Int, after any series of calls:
 - No shard is over an upper limit, unless it's a single key or every cut would separate a group. So no
   merge leaves a shard that qualifies for splitting.
 - No two neighbors that are due to merge are left apart. A shard that's within the upper limits and
-  isn't quiet keeps its id and range through any call but `keep_together`.
+  isn't quiet keeps its id and range through any call but `keep_together`, unless you have it moved.
 - The cut that's chosen for a split leaves as little weight, or traffic, on its fuller side as any cut
   that keeps the groups whole. That a split then uses that cut is only tested.
 - The loads that all this goes by are the true totals of the entries' weights and of the requests. If
@@ -118,8 +187,9 @@ For keys of Int and of Text, with values of Int, after any series of calls:
 
 **Requests**
 - A map keeps the generation that it was given. A request is served exactly when its route has that
-  generation, and names the shard that owns its key or in which its scan starts. Otherwise it changes
-  nothing. A shard's id never comes to mean another range in the same map, however old the route is.
+  generation, and names the shard that owns its key or in which its scan starts, and the worker that
+  holds that shard now. Otherwise it changes nothing. A shard's id never comes to mean another range or
+  another worker in the same map, however old the route is.
 - The one exception is a put that would take the sum of the entries' weights past the largest Int.
   Just those puts fail, and they change nothing. `weight()` is that sum.
 - A put, a get or a removal answers with the value that the key had. A put or a removal changes only
@@ -133,8 +203,9 @@ For keys of Int and of Text, with values of Int, after any series of calls:
   `since`. For a route or an asker from another generation, that's every shard. A put that fails has no
   reply, and so no correction.
 - The reply to one request of any kind brings a directory at least to the version that the map replied
-  at. Unless the shards have changed again, it's then right about every key and every scan. That holds
-  even if other corrections were lost, repeated or out of order, or got in ahead of the reply.
+  at. Unless the shards have changed again, it's then right about the shard and the worker for every key
+  and every scan. That holds even if other corrections were lost, repeated or out of order, or got in
+  ahead of the reply.
 - `send` and `send_scan` need at most one retry, unless the map changes in between.
 - Those last two cover a new directory, one from this map, and one from any earlier generation. They stop
   at one that has taken a correction from a later generation, or from another map with this generation.
@@ -144,29 +215,46 @@ For keys of Int and of Text, with values of Int, after any series of calls:
   neither the map nor the directory.
 - With any directory at all, a write reaches only the shard that owns the key in this map.
 
+**Workers**
+- Once there are workers, every shard is on exactly one current worker. Until then, none has a worker.
+- Applying each collection of handovers in turn gives the true worker of every key. A collection has just
+  the keys whose worker differs, with the right old and new ones. It's in key order, and no two of its
+  ranges could be joined. No other call changes what the map keeps for handovers.
+- Adding, removing and moving fail in just the three cases above, and then change nothing. Nor does
+  moving a shard to where it is.
+- The first worker takes every shard, and a later one moves none. `move_shard` puts the key's shard on
+  the chosen worker and touches no other, and a removal touches only that worker's shards.
+- Balancing makes no more moves than you allow. Neither it nor those calls change a range or a load.
+- `workers()` lists just the current workers, in order, with their true counts and loads.
+
 **Panics and hangs**
 - Every call ends, if the closures that you pass it do.
-- No index, sum or other check in the package's own code can fail, unless the shard ids, or the requests
-  in one period, pass the largest Int. This doesn't cover running out of memory or stack, or Stet's own
-  libraries.
-- `stet add` doesn't use these proofs, so it still reports 1 call of `panic`, 19 unproved guards and 3
-  loops that may not end. Three of the guards are on those counters, and all the rest is ruled out. A
+- No index, sum or other check in the package's own code can fail, unless the shard ids, a worker's count
+  of shards, or the requests in one period, pass the largest Int. This doesn't cover running out of memory
+  or stack, or Stet's own libraries.
+- `stet add` doesn't use these proofs, so it still reports 1 call of `panic`, 41 unproved guards and 3
+  loops that may not end. Seven of the guards are on those counters, and all the rest is ruled out. A
   program that says `must terminate` can't be released with this package.
 
-These are only tested, mostly against a plain model in tests/model.tests that predicts every boundary:
+These are only tested, mostly against a plain model in tests/model.tests that predicts every boundary
+and every worker:
 - Which of several equally good cuts is taken, which neighbor a shard merges with, and that shards
   change only when they must.
+- Which worker gets a shard after a split, a merge or a removal, which moves a balancing makes, and that
+  it goes on while a shard may move.
+- Which `WorkerError` a call fails with.
 - What `size`, `groups`, `each_in` and a directory's `shards` return. So a current directory's routes are
   proved right, but that it lists just the map's shards, and none of an old map's, is only tested.
 - A scan of many pages while the shards change.
 - That `send` returns the first answer that it gets, applies the correction that comes with it, and
   gives up after `max_tries`.
 - Speed. test/scaling.stet checks that catching up, cutting large shards and releasing groups don't take
-  quadratic time.
+  quadratic time. test/many_workers.stet checks that balancing or dealing out 10,000 shards takes two
+  seconds at most.
 - Several tasks that share a map, and sending replies as JSON or bytes.
 - That splits don't nest deeply enough to run out of stack.
 - Other types of keys and values. test/importers.sh releases and runs a program that uses six.
 
 These are checked at run time, when you pass them: that a weight isn't negative, a lower limit isn't
-above its upper one, a generation and a page's size are at least 1, `max_tries` isn't negative, and the
-loads that you give to `Load.plus` add up without overflow.
+above its upper one, a generation, a worker and a page's size are at least 1, `max_tries` and `max_moves`
+aren't negative, and the loads that you give to `Load.plus` add up without overflow.

@@ -1,5 +1,6 @@
 // An ordered map that's divided into key ranges, called shards, which split and merge by weight and
 // traffic. Each caller keeps a Directory of the shards, and replies correct it when it's outdated.
+// The map's owner can have the shards placed on workers, and evened out among them.
 //
 //     limits = Limits { weight: Bounds { lower: 250, upper: 1000 } }
 //     var map = ShardMap<Text, Int>.new(limits, generation: Clock.now().ms())
