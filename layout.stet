@@ -338,11 +338,25 @@ internal fn Layout.keep_together<K: Key + Ordered + Copy + Owned, V: Copy + Owne
   @rules.groups.add(first, last)
   if from >= to { return }
 
+  // The new group concerns only the shards that it spans.
+  prove every at, shard in @shards {
+    from < at <= to or not shard.range.start.is_between(first, last)
+  }
+
+  prove every at, shard in @shards {
+    from <= at < to or not shard.range.end.is_between(first, last)
+  }
+
+  prove every at, shard in @shards { from <= at <= to or @rules.allow_edges_of(shard) }
+  prove every shard in @shards { @rules.allow_load_of(shard) }
+
   earlier = copy @shards[max(from - 1, 0)..min(to + 2, @shards.size)]
   range = KeyRange { start: @shards[from].range.start, end: @shards[to].range.end }
   var spanning = new_shard(edit @version, range, total_load(@shards, from, to, contents))
   spanning.worker = heir(spanning.range, earlier, contents)
+  prove @rules.allow_edges_of(spanning)
   @shards.replace_range(from, to + 1, [spanning])
+  prove every at, shard in @shards { at == from or (old @shards).has(shard) }
   rebalance(edit @shards, edit @version, from, from + 1, @rules, contents, earlier)
 }
 
