@@ -1,7 +1,11 @@
 # Notes
 
 ## Open questions
-None.
+- What should happen when a fixed boundary and an inseparable group clash? The ticket for fixed
+  boundaries doesn't say, and a shard can't begin inside a group (rule 2). For now the group wins,
+  whichever came first. Fixing a boundary that would separate a group fails, and changes nothing.
+  Declaring a group across fixed boundaries unfixes them, and answers with their keys. Would you rather
+  have that declaration fail?
 
 ## Rules that must always hold
 1. Every possible key belongs to exactly one shard: there are no gaps and no overlaps.
@@ -13,7 +17,8 @@ None.
 6. Splitting and merging never lose, repeat or change an entry.
 7. No shard stays over an upper limit if it could be split.
 8. A shard splits as near to its midpoint of load as its keys and groups allow.
-9. Quiet neighbors that fit together are merged. No others are, unless I declare a group across them.
+9. Quiet neighbors that fit together are merged, unless the boundary between them is fixed. No others
+   are, unless I declare a group across them.
 10. A scan returns each entry of its range once, in key order.
 11. A request whose route is from another generation changes nothing.
 12. No correction, however late or repeated, sets my directory back.
@@ -24,6 +29,8 @@ None.
 16. Within a generation, a shard's id always means one range on one worker.
 17. A shard that a split or a merge makes goes to a worker that held part of its range.
 18. Never collecting the handovers doesn't make memory grow.
+19. A shard begins at every key that the map lists as a fixed boundary.
+20. Fixing and unfixing never lose, repeat or change an entry.
 
 ## Other rules
 - A request from an outdated directory of the map's generation is carried out if it reached the right
@@ -52,3 +59,6 @@ None.
   the key to another worker, it's still served, and its correction names the new one.
 - Balancing a map that has no workers makes no moves, and doesn't fail.
 - One balancing may move a shard more than once. Each move counts, and gives it a new id.
+- A boundary can be fixed at a group's first key, since that separates nothing.
+- Releasing a group doesn't bring back the fixed boundaries that it unfixed.
+- A shard (1, ..) doesn't begin at 2. So fixing 2 cuts it, and leaves an empty (1, 2) unless that merges.
