@@ -2,21 +2,7 @@
 
 import shardmap { Bounds, KeyRange, Limits, Route, ShardMap, Worker, WorkerError }
 import ./links { Link }
-
-type Table = ShardMap<Int, Int>
-
-fn by_weight(lower: Int, upper: Int) -> Limits { Limits { weight: Bounds { lower, upper } } }
-
-fn put(edit map: Table, key: Int, weight: Int) {
-  expect map.put(map.directory().route(key), key, key, weight) is :done(_, _)
-}
-
-// Its shards are (.., 20), [20, 30), [30, 40) and [40, ..).
-fn four_shards() -> Table {
-  var map = Table.new(by_weight(0, 10), generation: 1)
-  for (key, weight) in [(10, 6), (20, 7), (30, 8), (40, 9)] { put(edit map, key, weight) }
-  map
-}
+import ./tables { Table, by_weight, collect, four_shards, placed, put }
 
 // Worker 1 has the four shards, and worker 2 has none.
 fn two_workers() -> Table {
@@ -27,21 +13,9 @@ fn two_workers() -> Table {
   map
 }
 
-fn placed(map: Table) -> Text {
-  map.shards().map(shard => "{shard.range}@{name_of(shard.worker)}").join(" ")
-}
-
 // Each worker, its count of shards and their weight.
 fn weights(map: Table) -> List<(Int, Int, Int)> {
   map.workers().map(it => (it.worker, it.shard_count, it.load.weight))
-}
-
-fn collect(edit map: Table) -> Text {
-  map.collect_handovers().map(it => "{it.range} {name_of(it.from)} to {it.to}").join("; ")
-}
-
-fn name_of(worker: Worker?) -> Text {
-  if worker is some(number) { "{number}" } else { "none" }
 }
 
 test "a worker's number is 1 or more" {
