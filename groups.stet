@@ -68,6 +68,14 @@ spec fn are_apart<K: Key + Ordered + Copy + Owned>(blocks: SortedMap<K, K>) -> B
   }
 }
 
+pub data SeparatesGroup {}
+
+pub SeparatesGroup is Shown {
+  fn text(self) -> Text {
+    "a boundary there would separate keys that are declared inseparable"
+  }
+}
+
 pub fn Groups.new() -> Groups<K> {
   Groups {
     declared: SortedMap.new(),

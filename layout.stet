@@ -4,7 +4,7 @@ import ./contents { Contents }
 import ./directory {
   Address, Correction, Generation, Listing, Route, ShardId, Version, Worker, blank,
 }
-import ./groups { Groups }
+import ./groups { Groups, SeparatesGroup }
 import ./heirs { heir, inherit }
 import ./keyspace { Edge, KeyRange }
 import ./limits { Amount, Limits, Load, Measure }
@@ -38,7 +38,7 @@ pub type Layout<K: Key + Ordered + Copy + Owned> {
   // Neither a merge nor anything else leaves a shard that qualifies for splitting.
   claim every shard in @shards { @rules.allow_load_of(shard) }
 
-  // Quiet neighbors are never left apart.
+  // Quiet neighbors are never left apart, except by a fixed boundary.
   claim @rules.leave_no_merge_in(@shards)
 
   // Once there are workers, every shard is on one of them.
@@ -124,8 +124,11 @@ pub spec fn have_only_moved<K: Key + Ordered + Copy + Owned>(
 pub data Rules<K: Key + Ordered + Copy + Owned> {
   limits: Limits,
   groups: Groups<K>,
+  fixed: Set<K>,  // The keys at which a shard has to begin.
   workers: Set<Worker>,
 }
+
+fn Rules.have_fixed(self, edge: Edge<K>) -> Bool { edge is :before(key) and @fixed.has(key) }
 
 pub spec fn Rules.allow_worker_of(self, shard: Shard<K>) -> Bool {
   if shard.worker is some(worker) { @workers.has(worker) } else { @workers.is_empty() }
@@ -139,10 +142,12 @@ pub spec fn Rules.allow_load_of(self, shard: Shard<K>) -> Bool {
   @limits.are_met_by(shard.load) or @groups.forbid_cutting(shard.range)
 }
 
+spec fn Rules.call_for_merging(self, lower: Shard<K>, upper: Shard<K>) -> Bool {
+  @limits.call_for_merging(lower.load, upper.load) and not @have_fixed(upper.range.start)
+}
+
 pub spec fn Rules.leave_no_merge_in(self, shards: [Shard<K>]) -> Bool {
-  every at in 1..shards.size {
-    not @limits.call_for_merging(shards[at - 1].load, shards[at].load)
-  }
+  every at in 1..shards.size { not @call_for_merging(shards[at - 1], shards[at]) }
 }
 
 // Whether a shard is within the upper limits but isn't quiet, so that it has no reason to change.
@@ -172,12 +177,18 @@ fn Rules.reason_to_split(self, shard: Shard<K>) -> Measure? {
   if @groups.is_unit(shard.range) { none } else { measure }
 }
 
+fn Rules.allow_merging(self, lower: Shard<K>, upper: Shard<K>) -> Bool {
+  claim result == @call_for_merging(lower, upper)
+
+  @limits.allow_merging(lower.load, upper.load) and not @have_fixed(upper.range.start)
+}
+
 pub fn Layout.new(limits: Limits, generation: Generation) -> Layout<K> {
   Layout {
     generation,
     shards: [Shard { id: 1, range: KeyRange.all(), load: Load {} }],
     version: 1,
-    rules: Rules { limits, groups: Groups.new(), workers: Set() },
+    rules: Rules { limits, groups: Groups.new(), fixed: Set(), workers: Set() },
   }
 }
 
@@ -275,10 +286,9 @@ internal fn Layout.set_load<K: Key + Ordered + Copy + Owned, V: Copy + Owned>(
 
   @shards[at].load = load
 
-  limits = @rules.limits
   if @rules.reason_to_split(@shards[at]) is not none
-      or (at > 0 and limits.allow_merging(@shards[at - 1].load, load))
-      or (at + 1 < @shards.size and limits.allow_merging(load, @shards[at + 1].load)) {
+      or (at > 0 and @rules.allow_merging(@shards[at - 1], @shards[at]))
+      or (at + 1 < @shards.size and @rules.allow_merging(@shards[at], @shards[at + 1])) {
     rebalance(edit @shards, edit @version, at, at + 1, @rules, contents)
   }
 }
@@ -318,13 +328,13 @@ internal fn Layout.set_limits<K: Key + Ordered + Copy + Owned, V: Copy + Owned>(
 }
 
 // The shards that the group spans are joined and cut afresh in one step, so nobody sees a joined
-// shard that qualifies for splitting.
+// shard that qualifies for splitting. Returns the keys of the boundaries that this unfixes.
 internal fn Layout.keep_together<K: Key + Ordered + Copy + Owned, V: Copy + Owned>(
   edit self,
   first: K,
   last: K,
   contents: Contents<K, V>,
-) {
+) -> List<K> {
   proved require first <= last
   proved require have_true_loads(@shards, contents)
   claim have_true_loads(@shards, contents)
@@ -336,7 +346,9 @@ internal fn Layout.keep_together<K: Key + Ordered + Copy + Owned, V: Copy + Owne
   to = @find(last)
   proof are_in_order(@shards)
   @rules.groups.add(first, last)
-  if from >= to { return }
+  if from >= to { return [] }
+
+  unfixed = unfix_starts(edit @rules.fixed, @shards[from + 1..to + 1])
 
   // The new group concerns only the shards that it spans.
   prove every at, shard in @shards {
@@ -358,6 +370,21 @@ internal fn Layout.keep_together<K: Key + Ordered + Copy + Owned, V: Copy + Owne
   @shards.replace_range(from, to + 1, [spanning])
   prove every at, shard in @shards { at == from or (old @shards).has(shard) }
   rebalance(edit @shards, edit @version, from, from + 1, @rules, contents, earlier)
+  unfixed
+}
+
+// Unfixes the boundaries at which these shards begin, and returns the keys of those that were
+// fixed.
+fn unfix_starts<K: Key + Ordered + Copy + Owned>(
+  edit fixed: Set<K>,
+  shards: [Shard<K>],
+) -> List<K> {
+  var unfixed = List<K>()
+  for shard in shards {
+    if shard.range.start is :before(key) and fixed.swap_remove(key) { unfixed.push(key) }
+  }
+
+  unfixed
 }
 
 internal fn Layout.release<K: Key + Ordered + Copy + Owned, V: Copy + Owned>(
@@ -389,6 +416,31 @@ internal fn Layout.release<K: Key + Ordered + Copy + Owned, V: Copy + Owned>(
 
   rebalance(edit @shards, edit @version, at, at + 1, @rules, contents)
   true
+}
+
+internal fn Layout.fix_boundary<K: Key + Ordered + Copy + Owned, V: Copy + Owned>(
+  edit self,
+  key: K,
+  contents: Contents<K, V>,
+) fails SeparatesGroup {
+  proved require have_true_loads(@shards, contents)
+  claim have_true_loads(@shards, contents)
+
+  cut = Edge<K>.before(key)
+  if @rules.groups.unit_around(key).start != cut { fail SeparatesGroup {} }
+
+  @rules.fixed.add(key)
+  at = @find(key)
+  whole = @shards[at]
+  if whole.range.start == cut { return }
+
+  (below, above) = contents.loads_beside(cut, whole.range, whole.load)
+  var lower = new_shard(edit @version, KeyRange { start: whole.range.start, end: cut }, below)
+  var upper = new_shard(edit @version, KeyRange { start: cut, end: whole.range.end }, above)
+  lower.worker = whole.worker
+  upper.worker = whole.worker
+  @shards.replace_range(at, at + 1, [lower, upper])
+  rebalance(edit @shards, edit @version, at, at + 2, @rules, contents)
 }
 
 // The first worker takes every shard.
@@ -502,7 +554,7 @@ fn rebalance<K: Key + Ordered + Copy + Owned, V: Copy + Owned>(
   proved require every shard in shards { rules.allow_edges_of(shard) }
   proved require every at, shard in shards { from <= at < to or rules.allow_load_of(shard) }
   proved require every at in 1..shards.size {
-    from <= at <= to or not rules.limits.call_for_merging(shards[at - 1].load, shards[at].load)
+    from <= at <= to or not rules.call_for_merging(shards[at - 1], shards[at])
   }
 
   proved require are_named_well(shards, version) and have_true_loads(shards, contents)
@@ -708,7 +760,7 @@ fn Run.add_merging<K: Key + Ordered + Copy + Owned, V: Copy + Owned>(
   claim every draft in @shards { rules.allow_draft(draft) }
 
   last = @shards.size - 1
-  if last >= 0 and rules.limits.allow_merging(@shards[last].load, shard.load) {
+  if last >= 0 and rules.allow_merging(@shards[last], shard) {
     proof contents.loads_add_up(@shards[last].range, shard.range)
     proof contents.load_fits(KeyRange { start: @shards[last].range.start, end: shard.range.end })
     @version += 1

@@ -36,10 +36,11 @@ pub proof fn is_never_parted<K: Key + Ordered + Copy + Owned>(
   }
 }
 
-// However a map came about, no two neighbors are still waiting to merge.
+// However a map came about, only a fixed boundary keeps apart two neighbors that are due to merge.
 pub proof fn has_merged<K: Key + Ordered + Copy + Owned>(map: ShardMap<K, Int>) {
   claim every at in 1..map.shards().size {
     not map.limits().call_for_merging(map.shards()[at - 1].load, map.shards()[at].load)
+      or (map.shards()[at].range.start is :before(key) and map.is_fixed(key))
   }
 }
 

@@ -1,6 +1,6 @@
 // An ordered map that's divided into key ranges, called shards, which split and merge by weight and
 // traffic. Each caller keeps a Directory of the shards, and replies correct it when it's outdated.
-// The map's owner can have the shards placed on workers, and evened out among them.
+// The map's owner can fix boundaries, and have the shards placed on workers and evened out.
 //
 //     limits = Limits { weight: Bounds { lower: 250, upper: 1000 } }
 //     var map = ShardMap<Text, Int>.new(limits, generation: Clock.now().ms())
@@ -12,6 +12,7 @@ pub module
 
 import ./contents { weight_of }
 import ./directory
+import ./groups
 import ./handovers { Snapshot, are_tidy, tell_of }
 import ./keyspace
 import ./layout {
@@ -48,6 +49,7 @@ pub type Entry<K: Key + Ordered + Copy + Owned, V: Copy + Owned> = pages.Entry<K
 pub type Page<K: Key + Ordered + Copy + Owned, V: Copy + Owned> = pages.Page<K, V>
 pub type PageSize = pages.PageSize
 pub type TooHeavy = contents.TooHeavy
+pub type SeparatesGroup = groups.SeparatesGroup
 pub type Handover<K: Key + Ordered + Copy + Owned> = handovers.Handover<K>
 pub type WorkerError = workers.WorkerError
 pub type WorkerLoad = workers.WorkerLoad
@@ -75,8 +77,15 @@ pub type ShardMap<K: Key + Ordered + Copy + Owned, V: Copy + Owned> {
   }
 
   // Only a shard that's over an upper limit or quiet is replaced, unless a new group spans it or
-  // the owner moves it.
-  claim every pub method except [keep_together, add_worker, remove_worker, move_shard, balance] {
+  // the owner cuts or moves it.
+  claim every pub method except [
+    keep_together,
+    fix_boundary,
+    add_worker,
+    remove_worker,
+    move_shard,
+    balance,
+  ] {
     @layout.rules.keep_steady_shards(@shards(), (old self).shards(), @contents)
   }
 
@@ -124,6 +133,8 @@ pub spec fn ShardMap.has_counted(self, keys: [K], earlier: ShardMap<K, V>) -> Bo
 
 // Whether a group is declared, by its first and last keys.
 pub spec fn ShardMap.has_group(self, group: (K, K)) -> Bool { @layout.rules.groups.has(group) }
+
+pub spec fn ShardMap.is_fixed(self, key: K) -> Bool { @layout.rules.fixed.has(key) }
 
 pub spec fn ShardMap.has_worker(self, worker: Worker) -> Bool { @layout.rules.workers.has(worker) }
 
@@ -370,8 +381,9 @@ pub fn ShardMap.end_period(edit self) {
 
 // Declares two keys inseparable, along with every key between them, whether or not they have
 // entries. If they're in several shards, those are redrawn at once. Declaring a group twice changes
-// nothing.
-pub fn ShardMap.keep_together(edit self, one: K, other: K) {
+// nothing. Any fixed boundaries that would separate it are unfixed, and it returns their keys in
+// order.
+pub fn ShardMap.keep_together(edit self, one: K, other: K) -> ignorable List<K> {
   claim every group: (K, K) {
     @has_group(group) == ((old self).has_group(group) or group == in_order(one, other))
   }
@@ -395,6 +407,12 @@ fn in_order<K: Key + Ordered + Copy + Owned>(one: K, other: K) -> (K, K) {
   claim result.0 <= result.1 and (result == (one, other) or result == (other, one))
 
   if one <= other { (one, other) } else { (other, one) }
+}
+
+// Has a shard begin at the key, whether or not it has an entry, and stops merges across that
+// boundary. It fails, and changes nothing, if that would separate a group.
+pub fn ShardMap.fix_boundary(edit self, key: K) fails SeparatesGroup {
+  @layout.fix_boundary(key, @contents)
 }
 
 // Changes the limits, and splits and merges to suit them.
@@ -498,6 +516,9 @@ pub fn ShardMap.limits(self) -> Limits { @layout.rules.limits }
 
 // Returns the groups that are declared, in key order.
 pub fn ShardMap.groups(self) -> List<KeyRange<K>> { @layout.rules.groups.ranges() }
+
+// Returns the keys of the fixed boundaries, in key order.
+pub fn ShardMap.fixed_boundaries(self) -> List<K> { @layout.rules.fixed.keys().sorted() }
 
 pub fn ShardMap.size(self) -> Int { @contents.stored.size }
 

@@ -3,7 +3,7 @@
 import random
 import shardmap {
   Amount, Bounds, Correction, Directory, Edge, KeyRange, Limits, Load, Measure, Reply, Route, Shard,
-  ShardMap, Worker, WorkerLoad,
+  SeparatesGroup, ShardMap, Worker, WorkerLoad,
 }
 
 const key_count = 12
@@ -32,6 +32,7 @@ type Step =
   | end_period
   | keep_together(SmallKey, SmallKey)
   | release(u8)
+  | fix_boundary(SmallKey)
   | limit_weight(SmallAmount, SmallAmount)
   | limit_traffic(SmallAmount, SmallAmount, Bool)
   | add_worker(SmallWorker)
@@ -45,6 +46,7 @@ type Model {
   values: [Int?; key_count] = [none; key_count],
   loads: [Load; key_count] = [Load {}; key_count],
   groups: List<(Int, Int)> = [],
+  fixed: List<Int> = [],             // In key order.
   workers: List<Worker> = [],        // In number order.
   collected: List<Shard<Int>> = [],  // The shards at the last collection of handovers.
 }
@@ -105,6 +107,8 @@ fn Model.must_split(self, range: KeyRange<Int>) -> Bool {
 }
 
 fn Model.must_merge(self, lower: KeyRange<Int>, upper: KeyRange<Int>) -> Bool {
+  if @fixed.any(key => place(upper.start) == 4 * key + 1) { return false }
+
   a = @load_of(lower)
   b = @load_of(upper)
   var tests: List<(Int, Int, Bounds)> = [(a.weight, b.weight, @limits.weight)]
@@ -122,7 +126,7 @@ fn Model.is_content_with(self, shards: [Shard<Int>]) -> Bool {
     if at > 0 and @must_merge(shards[at - 1].range, shard.range) { return false }
   }
 
-  true
+  @fixed.all(key => shards.any(shard => shard.range.start == :before(key)))
 }
 
 // Tries every cut, and takes the one that leaves the least on its fuller side. Ties go as NOTES.md
@@ -163,11 +167,19 @@ fn Model.split(self, range: KeyRange<Int>) -> List<KeyRange<Int>> {
 }
 
 // Returns the ranges that these shards have to become. It drops the boundaries that part a group,
-// makes every split, and then makes the lowest merge that's due until none is.
+// cuts at the fixed ones, makes every split, and then makes the lowest merge that's due until none
+// is.
 fn Model.reshape(self, shards: [Shard<Int>]) -> List<KeyRange<Int>> {
   var ranges = List<KeyRange<Int>>(), start = Edge<Int>.bottom
   for shard in shards {
     if @separates(place(shard.range.end)) { continue }
+    for key in @fixed {
+      if place(start) < 4 * key + 1 < place(shard.range.end) {
+        ranges.append(@split(KeyRange { start, end: :before(key) }))
+        start = :before(key)
+      }
+    }
+
     ranges.append(@split(KeyRange { start, end: shard.range.end }))
     start = shard.range.end
   }
@@ -418,6 +430,17 @@ fn World.call(edit self, caller: Caller, habit: Habit, key: SmallKey, request: R
   }
 }
 
+fn World.fix_boundary(edit self, key: Int) {
+  if @model.separates(4 * key + 1) {
+    expect @map.fix_boundary(key) fails SeparatesGroup {}
+    return
+  }
+
+  @map.fix_boundary(key)
+  @model.fixed.push_unique(key)
+  @model.fixed.sort()
+}
+
 fn World.add_worker(edit self, worker: Worker, edit placed: List<Shard<Int>>) {
   if @model.workers.has(worker) {
     expect @map.add_worker(worker) fails :already_added(_)
@@ -478,13 +501,16 @@ fn World.step(edit self, step: Step) {
       }
     }
     :keep_together(a, b) => {
-      @map.keep_together(a, b)
       @model.groups.push_unique((min(a, b), max(a, b)))
+      unfixed = @model.fixed.filter(key => @model.separates(4 * key + 1))
+      expect @map.keep_together(a, b) == unfixed
+      @model.fixed.retain(key => not unfixed.has(key))
     }
     :release(pick) => if not @model.groups.is_empty() {
       (first, last) = @model.groups.remove(Int(pick) % @model.groups.size)
       expect @map.release(first, last)
     }
+    :fix_boundary(key) => @fix_boundary(key)
     :limit_weight(a, b) => {
       @model.limits.weight = Bounds { lower: min(a, b), upper: max(a, b) }
       @map.set_limits(@model.limits)
@@ -546,6 +572,7 @@ fn World.check(self) {
   expect @map.workers() == @model.worker_loads(shards)
   expect @map.groups()
     == @model.groups.sorted().map(((first, last)) => KeyRange.inclusive(first, last))
+  expect @map.fixed_boundaries() == @model.fixed
   expect @map.size() == @model.values.count(value => value is not none)
   expect @map.weight() == @model.loads.sum(load => load.weight)
   for key, value in @model.values {
@@ -614,6 +641,24 @@ test "the map agrees with the model while the owner moves shards between workers
       4 => :remove_worker(worker)
       5 => :balance(rng.below(13), Measure.all[rng.below(2)])
       else => :move_shard(rng.below(key_count), worker)
+    })
+
+    if rng.below(100) == 0 { world.rebuild() }
+  }
+}
+
+test "the map agrees with the model while the owner fixes boundaries among groups and workers" {
+  var rng = random.new(each(0..20)), world = World.new()
+  for _ in 0..150 {
+    world.take_random_steps(rng.below(4), edit rng)
+    (key, worker) = (rng.below(key_count), 1 + rng.below(worker_count))
+    world.step(match rng.below(16) {
+      0 => :add_worker(worker)
+      1 => :collect_handovers
+      2..=4 => :move_shard(key, worker)
+      5 => :keep_together(key, rng.below(key_count))
+      6..=7 => :release(u8(key))
+      else => :fix_boundary(key)
     })
 
     if rng.below(100) == 0 { world.rebuild() }
