@@ -443,6 +443,22 @@ internal fn Layout.fix_boundary<K: Key + Ordered + Copy + Owned, V: Copy + Owned
   rebalance(edit @shards, edit @version, at, at + 2, @rules, contents)
 }
 
+internal fn Layout.unfix_boundary<K: Key + Ordered + Copy + Owned, V: Copy + Owned>(
+  edit self,
+  key: K,
+  contents: Contents<K, V>,
+) -> Bool {
+  proved require have_true_loads(@shards, contents)
+  claim have_true_loads(@shards, contents)
+  claim @rules.keep_steady_shards(@shards, old @shards, contents)
+
+  at = @find(key)
+  if not @rules.fixed.swap_remove(key) { return false }
+
+  rebalance(edit @shards, edit @version, at, at + 1, @rules, contents)
+  true
+}
+
 // The first worker takes every shard.
 pub fn Layout.add_worker(edit self, worker: Worker) fails WorkerError {
   claim have_only_moved(@shards, old @shards)

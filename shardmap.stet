@@ -415,6 +415,10 @@ pub fn ShardMap.fix_boundary(edit self, key: K) fails SeparatesGroup {
   @layout.fix_boundary(key, @contents)
 }
 
+// Makes a fixed boundary an ordinary one, so its two shards merge if they're due to. Returns false
+// if it wasn't fixed.
+pub fn ShardMap.unfix_boundary(edit self, key: K) -> Bool { @layout.unfix_boundary(key, @contents) }
+
 // Changes the limits, and splits and merges to suit them.
 pub fn ShardMap.set_limits(edit self, limits: Limits) {
   claim @limits() == limits

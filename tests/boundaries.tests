@@ -31,6 +31,11 @@ test "an empty map is cut at its fixed boundaries, and stays so while they're fi
   map.end_period()
   map.end_period()
   expect map.version() == version and map.fixed_boundaries() == [100, 200]
+
+  expect map.unfix_boundary(100)
+  expect weighed(map) == "(.., 200)=0 [200, ..)=0"
+  expect not map.unfix_boundary(100)
+  expect map.fixed_boundaries() == [200]
 }
 
 test "a map that's divided and placed first is loaded with no handovers" {
@@ -66,6 +71,23 @@ test "fixing a boundary that's already there changes no shard, but stops a merge
 
   map.set_limits(by_weight(9, 20))
   expect weighed(map) == "(.., 20)=6 [20, 40)=15 [40, ..)=9"
+
+  (version, before) = (map.version(), copy map.shards())
+  expect not map.unfix_boundary(40)
+  expect map.unfix_boundary(20)
+  expect map.version() == version and map.shards() == before
+}
+
+test "unfixing merges two shards that are due to, on the worker of the heavier" {
+  var map = four_shards()
+  set_apart(edit map, 20)
+  map.fix_boundary(20)
+  map.set_limits(by_weight(7, 20))
+  expect map.shards().size == 4
+
+  expect map.unfix_boundary(20)
+  expect placed(map) == "(.., 30)@2 [30, 40)@1 [40, ..)@1"
+  expect collect(edit map) == "(.., 20) 1 to 2"
 }
 
 test "a part that's quiet merges with its other neighbor, and may change worker" {

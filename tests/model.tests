@@ -33,6 +33,7 @@ type Step =
   | keep_together(SmallKey, SmallKey)
   | release(u8)
   | fix_boundary(SmallKey)
+  | unfix_boundary(SmallKey)
   | limit_weight(SmallAmount, SmallAmount)
   | limit_traffic(SmallAmount, SmallAmount, Bool)
   | add_worker(SmallWorker)
@@ -511,6 +512,10 @@ fn World.step(edit self, step: Step) {
       expect @map.release(first, last)
     }
     :fix_boundary(key) => @fix_boundary(key)
+    :unfix_boundary(key) => {
+      expect @map.unfix_boundary(key) == @model.fixed.has(key)
+      @model.fixed.retain(other => other != key)
+    }
     :limit_weight(a, b) => {
       @model.limits.weight = Bounds { lower: min(a, b), upper: max(a, b) }
       @map.set_limits(@model.limits)
@@ -658,6 +663,7 @@ test "the map agrees with the model while the owner fixes boundaries among group
       2..=4 => :move_shard(key, worker)
       5 => :keep_together(key, rng.below(key_count))
       6..=7 => :release(u8(key))
+      8..=11 => :unfix_boundary(key)
       else => :fix_boundary(key)
     })
 
