@@ -23,7 +23,10 @@ fn use<K: Key + Ordered + Copy + Owned, V: Copy + Owned>(one: K, other: K, value
   limits = Limits { weight: Bounds { lower: 30, upper: 100 } }
   generation = Env.args()[0].to_int() else panic("the generation isn't a number")
   var map = ShardMap<K, V>.new(limits, generation)
+  map.fix_boundary(one)
+  map.fix_boundary(other)
   map.keep_together(one, other)
+  if map.fixed_boundaries().size != 1 or not map.unfix_boundary(one) { panic("a boundary is astray") }
   map.add_worker(Env.args()[1].to_int() else panic("the worker isn't a number"))
   map.add_worker(2)
   var directory = map.directory()

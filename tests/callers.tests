@@ -4,7 +4,8 @@
 import bytes { Bytes }
 import json { Json }
 import shardmap {
-  Bounds, Directory, KeyRange, Limits, Reply, Route, ShardMap, TooHeavy, Worker, WorkerError,
+  Bounds, Directory, KeyRange, Limits, Reply, Route, SeparatesGroup, ShardMap, TooHeavy, Worker,
+  WorkerError,
 }
 import sim
 import tasks
@@ -15,7 +16,15 @@ const keys_each = 8
 data Put is Json { route: Route, key: Int, value: Int }
 data Answer is Json, Bytes { reply: Reply<Int, Int?> }
 
-shared port Service = Server { put, end_period, rebuild, replace_worker, refusals, entries }
+shared port Service = Server {
+  put,
+  end_period,
+  rebuild,
+  replace_worker,
+  shift_boundary,
+  refusals,
+  entries,
+}
 
 type Server { map: ShardMap<Int, Int>, refusal_count: Int = 0 }
 
@@ -27,6 +36,7 @@ fn Server.put(edit self, message: Str) -> Text fails TooHeavy {
     == (request.route.generation == @map.generation()
       and request.route.shard == owner.id
       and request.route.worker == owner.worker)
+  expect @map.fixed_boundaries().all(key => @map.shard_of(key).range.start == :before(key))
   if reply is :refused(_) { @refusal_count += 1 }
   json.encode(Answer { reply })
 }
@@ -48,6 +58,12 @@ fn Server.replace_worker(edit self, worker: Worker) fails WorkerError {
   @map.add_worker(worker)
   @map.balance(3, :weight)
   if @map.workers() is [oldest, _, _] { @map.remove_worker(oldest.worker) }
+}
+
+// Fixes a boundary, and then unfixes the lowest if there are three.
+fn Server.shift_boundary(edit self, key: Int) fails SeparatesGroup {
+  @map.fix_boundary(key)
+  if @map.fixed_boundaries() is [lowest, _, _] { expect @map.unfix_boundary(lowest) }
 }
 
 fn Server.refusals(self) -> Int { @refusal_count }
@@ -72,6 +88,7 @@ fn put_remotely(edit directory: Directory<Int>, key: Int, value: Int) -> Int? {
 test "each write is made exactly once, while shards split, merge or move, or the map is rebuilt" {
   is_rebuilt = each(false, true)
   has_workers = each(false, true)
+  has_fixed_boundaries = each(false, true)
   limits = Limits { weight: Bounds { lower: 6, upper: 8 }, traffic: Bounds { lower: 2, upper: 3 } }
 
   with Service = Server { map: ShardMap.new(limits, generation: 1) } {
@@ -85,6 +102,7 @@ test "each write is made exactly once, while shards split, merge or move, or the
         if caller == 0 { Service.end_period() }
         if caller == 1 and is_rebuilt { Service.rebuild() }
         if caller == 2 and has_workers { Service.replace_worker(1 + turn) }
+        if caller == 3 and has_fixed_boundaries { Service.shift_boundary(key + 2) }
       }
     }))
 
