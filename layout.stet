@@ -32,7 +32,7 @@ pub type Layout<K: Key + Ordered + Copy + Owned> {
   // The shards cover the whole key space, with no gaps or overlaps.
   claim cover_all_keys(@shards)
 
-  // No boundary separates a group.
+  // No boundary separates a group, and no shard reaches across a fixed boundary.
   claim every shard in @shards { @rules.allow_edges_of(shard) }
 
   // Neither a merge nor anything else leaves a shard that qualifies for splitting.
@@ -135,7 +135,9 @@ pub spec fn Rules.allow_worker_of(self, shard: Shard<K>) -> Bool {
 }
 
 pub spec fn Rules.allow_edges_of(self, shard: Shard<K>) -> Bool {
-  not @groups.are_separated_by(shard.range.start) and not @groups.are_separated_by(shard.range.end)
+  not @groups.are_separated_by(shard.range.start)
+    and not @groups.are_separated_by(shard.range.end)
+    and every key in @fixed { not shard.range.is_cut_by(:before(key)) }
 }
 
 pub spec fn Rules.allow_load_of(self, shard: Shard<K>) -> Bool {
@@ -342,13 +344,34 @@ internal fn Layout.keep_together<K: Key + Ordered + Copy + Owned, V: Copy + Owne
     @rules.groups.has(group) == ((old self).rules.groups.has(group) or group == (first, last))
   }
 
+  claim every key: K {
+    result.has(key) == ((old self).rules.fixed.has(key) and first < key <= last)
+  }
+
+  claim every key: K {
+    @rules.fixed.has(key) == ((old self).rules.fixed.has(key) and not result.has(key))
+  }
+
   from = @find(first)
   to = @find(last)
   proof are_in_order(@shards)
+
+  // The fixed boundaries in the group's way are just those between the shards that it spans.
+  prove every key in @rules.fixed {
+    (first < key <= last)
+      == any shard in @shards[from + 1..to + 1] { shard.range.start == :before(key) }
+  } by {
+    prove @shards[@find(key)].range.start == :before(key)
+    prove (first < key <= last) == (from < @find(key) <= to)
+  }
+
   @rules.groups.add(first, last)
   if from >= to { return [] }
 
   unfixed = unfix_starts(edit @rules.fixed, @shards[from + 1..to + 1])
+  prove every key: K {
+    unfixed.has(key) == ((old self).rules.fixed.has(key) and first < key <= last)
+  }
 
   // The new group concerns only the shards that it spans.
   prove every at, shard in @shards {
@@ -361,11 +384,20 @@ internal fn Layout.keep_together<K: Key + Ordered + Copy + Owned, V: Copy + Owne
 
   prove every at, shard in @shards { from <= at <= to or @rules.allow_edges_of(shard) }
   prove every shard in @shards { @rules.allow_load_of(shard) }
+  prove every at in 1..@shards.size {
+    from < at <= to or not @rules.call_for_merging(@shards[at - 1], @shards[at])
+  }
 
   earlier = copy @shards[max(from - 1, 0)..min(to + 2, @shards.size)]
   range = KeyRange { start: @shards[from].range.start, end: @shards[to].range.end }
   var spanning = new_shard(edit @version, range, total_load(@shards, from, to, contents))
   spanning.worker = heir(spanning.range, earlier, contents)
+  prove every key in @rules.fixed { not spanning.range.is_cut_by(:before(key)) } by {
+    prove (old self).rules.fixed.has(key) and (key <= first or last < key)
+    prove not @shards[from].range.is_cut_by(:before(key))
+    prove not @shards[to].range.is_cut_by(:before(key))
+  }
+
   prove @rules.allow_edges_of(spanning)
   @shards.replace_range(from, to + 1, [spanning])
   prove every at, shard in @shards { at == from or (old @shards).has(shard) }
@@ -373,14 +405,31 @@ internal fn Layout.keep_together<K: Key + Ordered + Copy + Owned, V: Copy + Owne
   unfixed
 }
 
-// Unfixes the boundaries at which these shards begin, and returns the keys of those that were
-// fixed.
+// Unfixes the boundaries where these shards begin, and returns the keys of those that were fixed.
 fn unfix_starts<K: Key + Ordered + Copy + Owned>(
   edit fixed: Set<K>,
   shards: [Shard<K>],
 ) -> List<K> {
+  claim every key: K {
+    fixed.has(key) == ((old fixed).has(key) and not result.has(key))
+  }
+
+  claim every key: K {
+    result.has(key)
+      == ((old fixed).has(key) and any shard in shards { shard.range.start == :before(key) })
+  }
+
   var unfixed = List<K>()
-  for shard in shards {
+  for done, shard in shards {
+    invariant every key: K {
+      fixed.has(key) == ((old fixed).has(key) and not unfixed.has(key))
+    }
+
+    invariant every key: K {
+      unfixed.has(key)
+        == ((old fixed).has(key) and any at in 0..done { shards[at].range.start == :before(key) })
+    }
+
     if shard.range.start is :before(key) and fixed.swap_remove(key) { unfixed.push(key) }
   }
 
@@ -425,12 +474,17 @@ internal fn Layout.fix_boundary<K: Key + Ordered + Copy + Owned, V: Copy + Owned
 ) fails SeparatesGroup {
   proved require have_true_loads(@shards, contents)
   claim have_true_loads(@shards, contents)
+  claim fails == (old self).rules.groups.are_separated_by(:before(key))
+  claim every shard in old @shards {
+    if @rules.find_steady(shard.load) and not shard.range.has(key) { @shards.has(shard) }
+  }
 
   cut = Edge<K>.before(key)
   if @rules.groups.unit_around(key).start != cut { fail SeparatesGroup {} }
 
-  @rules.fixed.add(key)
   at = @find(key)
+  proof are_in_order(@shards)
+  @rules.fixed.add(key)
   whole = @shards[at]
   if whole.range.start == cut { return }
 
@@ -439,6 +493,8 @@ internal fn Layout.fix_boundary<K: Key + Ordered + Copy + Owned, V: Copy + Owned
   var upper = new_shard(edit @version, KeyRange { start: cut, end: whole.range.end }, above)
   lower.worker = whole.worker
   upper.worker = whole.worker
+  prove every other, shard in @shards { other == at or @rules.allow_edges_of(shard) }
+  prove @rules.allow_edges_of(lower) and @rules.allow_edges_of(upper)
   @shards.replace_range(at, at + 1, [lower, upper])
   rebalance(edit @shards, edit @version, at, at + 2, @rules, contents)
 }

@@ -55,6 +55,11 @@ pub proof fn is_placed<K: Key + Ordered + Copy + Owned>(map: ShardMap<K, Int>) {
   }
 }
 
+// A shard begins at every key that the map lists as a fixed boundary.
+pub proof fn keeps_boundaries<K: Key + Ordered + Copy + Owned>(map: ShardMap<K, Int>, key: K) {
+  claim if map.fixed_boundaries().has(key) { map.shard_of(key).range.start == :before(key) }
+}
+
 pub type Request<K: Key + Ordered + Copy + Owned> =
   | put(K, Int, Amount)
   | get(K)
@@ -73,6 +78,8 @@ pub type Change<K: Key + Ordered + Copy + Owned> =
   | end_period
   | keep_together(K, K)
   | release(K, K)
+  | fix_boundary(K)
+  | unfix_boundary(K)
   | set_limits(Limits)
   | ask_for_correction(Int, Version)
   | add_worker(Worker)
@@ -160,6 +167,8 @@ fn make<K: Key + Ordered + Copy + Owned>(
     :end_period => map.end_period()
     :keep_together(one, other) => map.keep_together(one, other)
     :release(one, other) => _ = map.release(one, other)
+    :fix_boundary(key) => map.fix_boundary(key) catch _ {}
+    :unfix_boundary(key) => _ = map.unfix_boundary(key)
     :set_limits(limits) => map.set_limits(limits)
     :add_worker(worker) => map.add_worker(worker) catch _ {}
     :remove_worker(worker) => map.remove_worker(worker) catch _ {}
@@ -451,6 +460,7 @@ fn look_at<K: Key + Ordered + Copy + Owned>(map: ShardMap<K, Int>, key: K) {
     map.weight(),
     map.peek(key),
     map.groups(),
+    map.fixed_boundaries(),
     map.workers(),
     map.directory().shards(),
   )
@@ -472,6 +482,7 @@ fn use_rules<K: Key + Ordered + Copy + Owned>(
   proof is_never_parted(map, keys[0], keys[1], keys[2], keys[3])  // Rule 2.
   proof has_merged(map)                                           // Rule 9.
   proof is_placed(map)                                            // Rule 13.
+  proof keeps_boundaries(map, keys[0])                            // Rule 19.
 
   look_at(map, keys[0])
   _ = ship_files(limits, generation, changes, keys[0])

@@ -98,6 +98,11 @@ pub type ShardMap<K: Key + Ordered + Copy + Owned, V: Copy + Owned> {
     identical(@layout.rules.groups, (old self).layout.rules.groups)
   }
 
+  // A boundary stays fixed until the owner unfixes it, or declares a group across it.
+  claim every pub method except [fix_boundary, unfix_boundary, keep_together] {
+    identical(@layout.rules.fixed, (old self).layout.rules.fixed)
+  }
+
   // Only requests are traffic, and only the end of a period forgets them.
   claim every pub method except [put, get, remove, scan, end_period] { @has_counted([], old self) }
 
@@ -198,6 +203,7 @@ pub fn ShardMap.new(limits: Limits, generation: Generation) -> ShardMap<K, V> {
   claim result.limits() == limits and result.generation() == generation
   claim every key: K { result.stored_at(key) is none }
   claim every group: (K, K) { not result.has_group(group) }
+  claim every key: K { not result.is_fixed(key) }
   claim every worker: Worker { not result.has_worker(worker) }
   claim every key: K { result.was_on(key, none) }
 
@@ -388,6 +394,14 @@ pub fn ShardMap.keep_together(edit self, one: K, other: K) -> ignorable List<K> 
     @has_group(group) == ((old self).has_group(group) or group == in_order(one, other))
   }
 
+  claim every key: K {
+    result.has(key) == ((old self).is_fixed(key) and (one < key <= other or other < key <= one))
+  }
+
+  claim every key: K {
+    @is_fixed(key) == ((old self).is_fixed(key) and not result.has(key))
+  }
+
   (first, last) = in_order(one, other)
   @layout.keep_together(first, last, @contents)
 }
@@ -412,12 +426,37 @@ fn in_order<K: Key + Ordered + Copy + Owned>(one: K, other: K) -> (K, K) {
 // Has a shard begin at the key, whether or not it has an entry, and stops merges across that
 // boundary. It fails, and changes nothing, if that would separate a group.
 pub fn ShardMap.fix_boundary(edit self, key: K) fails SeparatesGroup {
+  claim fails == any group: (K, K) { (old self).has_group(group) and group.0 < key <= group.1 }
+  claim if fails or (old self).is_fixed(key) { identical(self, old self) }
+  claim if succeeds {
+    every other: K {
+      @is_fixed(other) == ((old self).is_fixed(other) or other == key)
+    }
+  }
+
+  claim if (old self).shard_of(key).range.start == :before(key) {
+    @shards() == (old self).shards() and @version() == (old self).version()
+  }
+
+  // No other shard is replaced if it's within the upper limits and isn't quiet.
+  claim every shard in (old self).shards() {
+    if @layout.rules.find_steady(shard.load) and not shard.range.has(key) { @shards().has(shard) }
+  }
+
   @layout.fix_boundary(key, @contents)
 }
 
 // Makes a fixed boundary an ordinary one, so its two shards merge if they're due to. Returns false
 // if it wasn't fixed.
-pub fn ShardMap.unfix_boundary(edit self, key: K) -> Bool { @layout.unfix_boundary(key, @contents) }
+pub fn ShardMap.unfix_boundary(edit self, key: K) -> Bool {
+  claim result == (old self).is_fixed(key)
+  claim result or identical(self, old self)
+  claim every other: K {
+    @is_fixed(other) == ((old self).is_fixed(other) and other != key)
+  }
+
+  @layout.unfix_boundary(key, @contents)
+}
 
 // Changes the limits, and splits and merges to suit them.
 pub fn ShardMap.set_limits(edit self, limits: Limits) {
@@ -522,7 +561,12 @@ pub fn ShardMap.limits(self) -> Limits { @layout.rules.limits }
 pub fn ShardMap.groups(self) -> List<KeyRange<K>> { @layout.rules.groups.ranges() }
 
 // Returns the keys of the fixed boundaries, in key order.
-pub fn ShardMap.fixed_boundaries(self) -> List<K> { @layout.rules.fixed.keys().sorted() }
+pub fn ShardMap.fixed_boundaries(self) -> List<K> {
+  claim every key: K { result.has(key) == @is_fixed(key) }
+  claim every at in 1..result.size { result[at - 1] < result[at] }
+
+  @layout.rules.fixed.keys().sorted()
+}
 
 pub fn ShardMap.size(self) -> Int { @contents.stored.size }
 
