@@ -392,6 +392,8 @@ internal fn Layout.keep_together<K: Key + Ordered + Copy + Owned, V: Copy + Owne
   range = KeyRange { start: @shards[from].range.start, end: @shards[to].range.end }
   var spanning = new_shard(edit @version, range, total_load(@shards, from, to, contents))
   spanning.worker = heir(spanning.range, earlier, contents)
+
+  // A boundary that's still fixed is outside the group, and wasn't inside the shard at either end.
   prove every key in @rules.fixed { not spanning.range.is_cut_by(:before(key)) } by {
     prove (old self).rules.fixed.has(key) and (key <= first or last < key)
     prove not @shards[from].range.is_cut_by(:before(key))
@@ -420,16 +422,7 @@ fn unfix_starts<K: Key + Ordered + Copy + Owned>(
   }
 
   var unfixed = List<K>()
-  for done, shard in shards {
-    invariant every key: K {
-      fixed.has(key) == ((old fixed).has(key) and not unfixed.has(key))
-    }
-
-    invariant every key: K {
-      unfixed.has(key)
-        == ((old fixed).has(key) and any at in 0..done { shards[at].range.start == :before(key) })
-    }
-
+  for shard in shards {
     if shard.range.start is :before(key) and fixed.swap_remove(key) { unfixed.push(key) }
   }
 
@@ -493,6 +486,8 @@ internal fn Layout.fix_boundary<K: Key + Ordered + Copy + Owned, V: Copy + Owned
   var upper = new_shard(edit @version, KeyRange { start: cut, end: whole.range.end }, above)
   lower.worker = whole.worker
   upper.worker = whole.worker
+
+  // Only the shard that's being replaced reaches across the new boundary.
   prove every other, shard in @shards { other == at or @rules.allow_edges_of(shard) }
   prove @rules.allow_edges_of(lower) and @rules.allow_edges_of(upper)
   @shards.replace_range(at, at + 1, [lower, upper])
