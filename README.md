@@ -3,7 +3,8 @@
 An ordered map for Stet programs, divided into key ranges called shards. A shard that gets too heavy
 or too busy splits near its midpoint of load, quiet neighbors merge, and keys that you declare
 inseparable stay together. Each caller keeps its own directory of the shards, and a request made with
-an outdated one returns the correction. The map can also place its shards on workers, and even them out.
+an outdated one returns the correction. You can also fix boundaries at keys of your choice, and have the
+map place its shards on workers and even them out.
 
 Add it with `stet add PATH/TO/shardmap local/shardmap`. It uses no ports.
 
@@ -53,7 +54,7 @@ place of `send`.
 
 | For the map's owner | |
 |-|-|
-| `keep_together(a, b)`, `release(a, b)` | Declare that two keys, and all between them, are inseparable, or take that back. |
+| `keep_together(a, b)`, `release(a, b)` | Declare that two keys, and all between them, are inseparable, or take that back. A new group unfixes any [fixed boundaries](#fixed-boundaries) in its way. |
 | `end_period()` | Starts a new period of traffic. |
 | `set_limits(limits)` | Changes the limits, and reshapes the shards at once. |
 | `shards()`, `shard_of(key)`, `peek(key)`, `each_in(range, visit)` | Look at shards and entries, without counting as traffic. |
@@ -123,6 +124,51 @@ Adding a worker twice, naming an unknown one and removing the last one change no
   other **tie** goes to the lower worker number, or the shard with lower keys.
 - A rebuilt map starts with no workers, and knows nothing of where the old one's keys were.
 
+## Fixed boundaries
+
+Keys that are loaded in ascending order all land in the last shard, so most have to be shipped to another
+worker later. If you know your key ranges, divide the empty map and place the pieces first.
+
+```stet
+import local/shardmap { Bounds, Limits, ShardMap }
+
+fn main() {
+  limits = Limits { weight: Bounds { lower: 50, upper: 200 } }
+  var map = ShardMap<Int, Text>.new(limits, generation: Clock.now().ms())
+  for worker in 1..=8 { map.add_worker(worker) }
+
+  // Worker 1 keeps the lowest keys. Place the rest yourself, since `balance` moves no empty shard.
+  for worker in 2..=8 {
+    first_key = (worker - 1) * 6250
+    map.fix_boundary(first_key)
+    map.move_shard(first_key, worker)
+  }
+
+  _ = map.collect_handovers()  // The map is empty, so there are no files to ship.
+
+  var directory = map.directory()
+  for key in 0..50_000 { _ = directory.send(key, route => map.put(route, key, "a file")) }
+
+  // This prints 1 has 6250, and so on up to 8 has 6250, and then 0 handovers.
+  for total in map.workers() { Console.print("{total.worker} has {total.load.weight}") }
+  Console.print("{map.collect_handovers().size} handovers")
+}
+```
+
+| For the map's owner | |
+|-|-|
+| `fix_boundary(key)` | Has a shard begin at the key, whether or not it has an entry. Fixing it again changes nothing. |
+| `unfix_boundary(key)` | Makes it an ordinary boundary, whose two shards merge at once if they're due to. Answers whether it was fixed. |
+| `fixed_boundaries()` | Lists their keys in order. A new or rebuilt map has none. |
+
+- If no shard begins at the key yet, its shard is **cut at once**, however light it is. Each part has the
+  load of its own keys, and merges with its other neighbor if they're due to. So fixing, like unfixing,
+  may leave you files to ship. None of these calls is traffic.
+- **A group outranks a fixed boundary.** If a boundary would separate a group, `fix_boundary` changes
+  nothing and fails with `SeparatesGroup`. If you declare a group across fixed boundaries,
+  `keep_together` unfixes them and answers with their keys in order, so that you can fix them again after
+  a `release`.
+
 ## Rebuilding a map
 
 Callers can keep their directories when a map is rebuilt. `ShardMap.new` takes the map's **generation**,
@@ -146,7 +192,8 @@ a count of restarts, or the time if your clock never goes back. Routes and corre
   One key or one group that's over a limit by itself gets a shard of its own.
 - Two neighbors **merge** as soon as both are at or under the lower limits, if together they're within
   the upper ones. For traffic, that has to be true of both this period and the last. Keep a lower
-  limit under half of the upper, so that a small change seldom undoes a split.
+  limit under half of the upper, so that a small change seldom undoes a split. They never merge across a
+  fixed boundary.
 - **Traffic** is counted only if you limit it, as in `traffic: Bounds { lower: 50, upper: 500 }`. Then
   call `end_period()` at a steady pace. Until you do, the counts grow, and so do the shards' number and
   the memory for each key that was asked for.
@@ -161,6 +208,9 @@ counting its splits and four callers' corrections. Some calls do more:
   the midpoint, but steps over a group that makes up most of the shard.
 - A split, a merge or a correction passes once over the list of shards, so choose limits that keep them
   to some tens of thousands. Filling 40,000 shards took 1 s, and 200,000 took 37 s.
+- Fixing a boundary costs as much as a split, and unfixing one as much as a merge. Fixing 10,000 in an
+  empty map took 1 ms in ascending order, and 21 ms in descending. For 90,000 that was 15 ms and 3 s.
+  `fixed_boundaries` sorts them at each call.
 - Listing workers, balancing and removing a worker read every shard, as does collecting handovers if any
   shard has changed. Each move of a balancing or a removal reads every worker. With 10,000 shards on one
   of 100 workers, balancing fully took 5 ms, and removing that worker took 1 ms. With 90,000 on one of
@@ -177,8 +227,9 @@ For keys of Int and of Text, with values of Int, after any series of calls:
 - The keys of a declared group are all in one shard, until the group is released.
 - No shard is over an upper limit, unless it's a single key or every cut would separate a group. So no
   merge leaves a shard that qualifies for splitting.
-- No two neighbors that are due to merge are left apart. A shard that's within the upper limits and
-  isn't quiet keeps its id and range through any call but `keep_together`, unless you have it moved.
+- No two neighbors that are due to merge are left apart, except by a fixed boundary. A shard that's within
+  the upper limits and isn't quiet keeps its id and range through any call but `keep_together`, unless you
+  have it moved or fix a boundary inside it.
 - The cut that's chosen for a split leaves as little weight, or traffic, on its fuller side as any cut
   that keeps the groups whole. That a split then uses that cut is only tested.
 - The loads that all this goes by are the true totals of the entries' weights and of the requests. If
@@ -227,6 +278,15 @@ For keys of Int and of Text, with values of Int, after any series of calls:
 - Balancing makes no more moves than you allow. Neither it nor those calls change a range or a load.
 - `workers()` lists just the current workers, in order, with their true counts and loads.
 
+**Fixed boundaries**
+- A shard begins at every key that `fixed_boundaries()` lists.
+- That lists just the keys that you've fixed and that haven't been unfixed since, each once and in order.
+  Only `unfix_boundary` unfixes one, or a new group that it would separate, and each answers truly.
+- Fixing and unfixing change no entry, and aren't traffic.
+- Fixing fails just when the boundary would separate a group, and then changes nothing. Nor does fixing a
+  boundary twice, or unfixing one that isn't fixed.
+- Fixing a boundary where a shard already begins leaves the shards and the version as they are.
+
 **Panics and hangs**
 - Every call ends, if the closures that you pass it do.
 - No index, sum or other check in the package's own code can fail, unless the shard ids, a worker's count
@@ -242,7 +302,7 @@ and every worker:
   change only when they must.
 - Which worker gets a shard after a split, a merge or a removal, which moves a balancing makes, and that
   it goes on while a shard may move.
-- Which `WorkerError` a call fails with.
+- Which `WorkerError` a call fails with, and the order of the keys that `keep_together` answers with.
 - What `size`, `groups`, `each_in` and a directory's `shards` return. So a current directory's routes are
   proved right, but that it lists just the map's shards, and none of an old map's, is only tested.
 - A scan of many pages while the shards change.
@@ -250,7 +310,8 @@ and every worker:
   gives up after `max_tries`.
 - Speed. test/scaling.stet checks that catching up, cutting large shards and releasing groups don't take
   quadratic time. test/many_workers.stet checks that balancing or dealing out 10,000 shards takes two
-  seconds at most.
+  seconds at most. test/many_boundaries.stet checks the same of fixing 10,000 boundaries, and that requests
+  keep their pace afterward.
 - Several tasks that share a map, and sending replies as JSON or bytes.
 - That splits don't nest deeply enough to run out of stack.
 - Other types of keys and values. test/importers.sh releases and runs a program that uses six.
