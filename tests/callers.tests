@@ -85,10 +85,9 @@ fn put_remotely(edit directory: Directory<Int>, key: Int, value: Int) -> Int? {
   })
 }
 
-test "each write is made exactly once, while shards split, merge or move, or the map is rebuilt" {
+fn write_at_once(has_fixed_boundaries: Bool) {
   is_rebuilt = each(false, true)
   has_workers = each(false, true)
-  has_fixed_boundaries = each(false, true)
   limits = Limits { weight: Bounds { lower: 6, upper: 8 }, traffic: Bounds { lower: 2, upper: 3 } }
 
   with Service = Server { map: ShardMap.new(limits, generation: 1) } {
@@ -109,6 +108,14 @@ test "each write is made exactly once, while shards split, merge or move, or the
     expect Service.entries() == List.filled_by(caller_count * keys_each, key => (key, key))
     expect Service.refusals() > caller_count
   }
+}
+
+test "each write is made exactly once, while shards split, merge or move, or the map is rebuilt" {
+  write_at_once(has_fixed_boundaries: false)
+}
+
+test "each write is still made exactly once, while boundaries are fixed and unfixed too" {
+  write_at_once(has_fixed_boundaries: true)
 }
 
 test "a reply reads back from bytes too" {
