@@ -227,9 +227,9 @@ For keys of Int and of Text, with values of Int, after any series of calls:
 - The keys of a declared group are all in one shard, until the group is released.
 - No shard is over an upper limit, unless it's a single key or every cut would separate a group. So no
   merge leaves a shard that qualifies for splitting.
-- No two neighbors that are due to merge are left apart, except by a fixed boundary. A shard that's within
-  the upper limits and isn't quiet keeps its id and range through any call but `keep_together`, unless you
-  have it moved or fix a boundary inside it.
+- No two neighbors that are due to merge are left apart, except by a fixed boundary.
+- A shard that stays above a lower limit and within the upper ones keeps its id, range and worker, unless
+  you declare a group, have it moved or fix a boundary inside it.
 - The cut that's chosen for a split leaves as little weight, or traffic, on its fuller side as any cut
   that keeps the groups whole. That a split then uses that cut is only tested.
 - The loads that all this goes by are the true totals of the entries' weights and of the requests. If
@@ -237,54 +237,62 @@ For keys of Int and of Text, with values of Int, after any series of calls:
   returns, and nothing else counts.
 
 **Requests**
-- A map keeps the generation that it was given. A request is served exactly when its route has that
-  generation, and names the shard that owns its key or in which its scan starts, and the worker that
-  holds that shard now. Otherwise it changes nothing. A shard's id never comes to mean another range or
-  another worker in the same map, however old the route is.
-- The one exception is a put that would take the sum of the entries' weights past the largest Int.
-  Just those puts fail, and they change nothing. `weight()` is that sum.
+- A map keeps the generation that it was given. Within a map, a shard's id never comes to mean another
+  range or another worker.
+- A request is served exactly when its route has the map's generation, and names the right shard and the
+  worker that holds it now. The right shard is the one that owns the key, or in which the scan starts. Any
+  other request changes nothing.
+- The one exception is a put that would take `weight()`, the sum of the entries' weights, past the largest
+  Int. Just those puts fail. They change nothing, and have no reply or correction.
 - A put, a get or a removal answers with the value that the key had. A put or a removal changes only
   its own key, and nothing else changes an entry.
 - A page has just the entries of the range that come before its `rest`, each once and in key order.
   The `rest` is all that's left of the range, and is shorter than it. There's a `rest` only if the
   page is full or its shard has ended.
 
-**Directories**
-- Every reply to an outdated route has a correction, which lists just the shards that are newer than its
-  `since`. For a route or an asker from another generation, that's every shard. A put that fails has no
-  reply, and so no correction.
-- The reply to one request of any kind brings a directory at least to the version that the map replied
-  at. Unless the shards have changed again, it's then right about the shard and the worker for every key
-  and every scan. That holds even if other corrections were lost, repeated or out of order, or got in
-  ahead of the reply.
-- `send` and `send_scan` need at most one retry, unless the map changes in between.
-- Those last two cover a new directory, one from this map, and one from any earlier generation. They stop
-  at one that has taken a correction from a later generation, or from another map with this generation.
-- No correction takes any directory to an earlier generation, or to an older version of its own. One that
-  `apply` returns false for changes nothing. Only one whose `since` is 0 moves it to a later generation.
+**Any directory**
+- A write reaches only the shard that owns the key in this map.
+- No correction takes a directory to an earlier generation, or to an older version of its own. If `apply`
+  returns false, it has changed nothing. Only a correction whose `since` is 0 moves a directory to a later
+  generation.
+- A correction lists just the shards that are newer than its `since`. For a caller from another
+  generation, that's every shard.
 - With a directory from a later generation, `send` and `send_scan` fail with `StillRefused`, and change
   neither the map nor the directory.
-- With any directory at all, a write reaches only the shard that owns the key in this map.
+
+**Catching up**
+
+These hold for a new directory, one from this map, and one from any earlier generation. They don't hold for
+one that has taken a correction from a later generation, or from another map with the same generation,
+such as a copy of this map that has changed separately.
+- Every reply to an outdated route has a correction.
+- Applying the reply to one request of any kind brings the directory at least to the version that the map
+  replied at. Unless the shards have changed again, it's then right about the shard and the worker for
+  every key and every scan. That holds even if other corrections were lost, repeated or out of order, or
+  got in ahead of the reply.
+- `send` and `send_scan` need at most one retry, unless the map changes in between.
 
 **Workers**
 - Once there are workers, every shard is on exactly one current worker. Until then, none has a worker.
 - Applying each collection of handovers in turn gives the true worker of every key. A collection has just
   the keys whose worker differs, with the right old and new ones. It's in key order, and no two of its
-  ranges could be joined. No other call changes what the map keeps for handovers.
-- Adding, removing and moving fail in just the three cases above, and then change nothing. Nor does
-  moving a shard to where it is.
+  ranges could be joined. What the map keeps for handovers doesn't grow between collections.
+- Adding a worker twice, naming an unknown one and removing the last one fail, and change nothing. No
+  other call about workers fails. Moving a shard to where it already is changes nothing.
 - The first worker takes every shard, and a later one moves none. `move_shard` puts the key's shard on
   the chosen worker and touches no other, and a removal touches only that worker's shards.
-- Balancing makes no more moves than you allow. Neither it nor those calls change a range or a load.
+- Balancing makes no more moves than you allow. That it evens anything out is only tested.
+- No call about workers changes a shard's range or load.
 - `workers()` lists just the current workers, in order, with their true counts and loads.
 
 **Fixed boundaries**
 - A shard begins at every key that `fixed_boundaries()` lists.
-- That lists just the keys that you've fixed and that haven't been unfixed since, each once and in order.
-  Only `unfix_boundary` unfixes one, or a new group that it would separate, and each answers truly.
+- The list has just the keys that you've fixed and that haven't been unfixed since, each once and in order.
+- A boundary stays fixed until you unfix it, or declare a group across it. `unfix_boundary` answers
+  whether it was fixed, and `keep_together` answers with just the keys that it unfixed.
 - Fixing and unfixing change no entry, and aren't traffic.
-- Fixing fails just when the boundary would separate a group, and then changes nothing. Nor does fixing a
-  boundary twice, or unfixing one that isn't fixed.
+- Fixing fails just when the boundary would separate a group, and then changes nothing.
+- Fixing a boundary again, or unfixing one that isn't fixed, changes nothing.
 - Fixing a boundary where a shard already begins leaves the shards and the version as they are.
 
 **Panics and hangs**
@@ -293,15 +301,18 @@ For keys of Int and of Text, with values of Int, after any series of calls:
   of shards, or the requests in one period, pass the largest Int. This doesn't cover running out of memory
   or stack, or Stet's own libraries.
 - `stet add` doesn't use these proofs, so it still reports 1 call of `panic`, 41 unproved guards and 3
-  loops that may not end. Seven of the guards are on those counters, and all the rest is ruled out. A
-  program that says `must terminate` can't be released with this package.
+  loops that may not end. All are ruled out, but for the guards on those counters and on the stack. A
+  program that says `must terminate` or `must not panic` can't be released with this package.
 
-These are only tested, mostly against a plain model in tests/model.tests that predicts every boundary
-and every worker:
+**Only tested**
+
+Most of these are tested against a plain model in tests/model.tests that predicts every boundary and every
+worker.
 - Which of several equally good cuts is taken, which neighbor a shard merges with, and that shards
   change only when they must.
 - Which worker gets a shard after a split, a merge or a removal, which moves a balancing makes, and that
-  it goes on while a shard may move.
+  it goes on while a shard may move. That includes a plain split moving nothing, and the pieces of a
+  divided map staying on the workers that you chose.
 - Which `WorkerError` a call fails with, and the order of the keys that `keep_together` answers with.
 - What `size`, `groups`, `each_in` and a directory's `shards` return. So a current directory's routes are
   proved right, but that it lists just the map's shards, and none of an old map's, is only tested.
@@ -311,11 +322,16 @@ and every worker:
 - Speed. test/scaling.stet checks that catching up, cutting large shards and releasing groups don't take
   quadratic time. test/many_workers.stet checks that balancing or dealing out 10,000 shards takes two
   seconds at most. test/many_boundaries.stet checks the same of fixing 10,000 boundaries, and that requests
-  keep their pace afterward.
+  keep their pace afterward. They miss one case that is quadratic: repeated splits just above many light
+  entries, which can take minutes at two million keys. REVIEWS.md has examples.
 - Several tasks that share a map, and sending replies as JSON or bytes.
 - That splits don't nest deeply enough to run out of stack.
 - Other types of keys and values. test/importers.sh releases and runs a program that uses six.
 
-These are checked at run time, when you pass them: that a weight isn't negative, a lower limit isn't
-above its upper one, a generation, a worker and a page's size are at least 1, `max_tries` and `max_moves`
-aren't negative, and the loads that you give to `Load.plus` add up without overflow.
+**Checked at run time**
+
+Your program panics if it passes any of these, so test the numbers that come from outside it first:
+- A negative weight, limit, `max_tries` or `max_moves`.
+- A generation, a worker or a page size below 1.
+- A lower limit that's above its upper one.
+- Loads whose sum would overflow in `Load.plus`.
