@@ -51,3 +51,63 @@ README.md or NOTES.md allows each of these, but they could hurt a user.
    worker with more entries?
 5. **Balancing by traffic does nothing if traffic was never limited.** It answers 0, just as it does when
    the workers are even. Should it fail?
+
+## 2027-01-08, a second review, at 47d08a2
+
+The code is the same as above, so I looked elsewhere. I found two more bugs, both about the speed of
+groups. I saw no wrong answer, lost entry or panic.
+
+From a program that imports the package, I tried:
+- 800,000 random calls, on keys of Int, u64, i128, Bool, bytes, lists of Text, tuples and records. I
+  checked the worker after each split, merge, removal and balancing against a model written from the
+  ticket for workers, since those are only tested.
+- In the same runs, scans and `each_in` over empty and reversed ranges, pages sent as JSON and as bytes,
+  `size`, and a corrected directory's `shards`.
+- The demo, weights that double 62 times, removing a worker from a divided empty map, and balancing from
+  uneven starts. With 10,000 shards on 100 workers, that took 31 ms at most.
+- Timing groups on a map that's already loaded, groups inside another, emptying a map, lowering its limits,
+  a hot key that moves, and hundreds of callers.
+
+Both bugs have Int keys, entries of weight 1 that were put in ascending order, and no workers or limit on
+traffic.
+
+### Bug: trimming a group from the top takes quadratic time if it has small groups inside
+
+1. With weight limits of 50 and 200, put keys 0 to 199,999.
+2. Declare each pair inseparable: (0, 1), (2, 3) and so on. Then declare (0, 199999).
+3. Give up the top pair, by `keep_together(0, last - 2)` and then `release(0, last)`. Repeat that until
+   the large group has four keys.
+
+Steps 2 and 3 took **257 s**, and 58 s with half as many keys. Giving up the bottom pair each time instead
+took 0.14 s, and the two directions should take about as long.
+
+The groups are never nested more than three deep, and there are fewer than 4,000 shards, so neither of
+NOTES.md's exceptions applies. README.md says that `release` reads the groups that only the released one
+enclosed, which here is one pair for each call.
+
+### Bug: growing a group over the entries of large shards takes minutes
+
+1. With weight limits of 125,000 and 500,000, put keys 0 to 999,999.
+2. Call `keep_together(0, key)` for each key, in ascending order.
+
+Step 2 took **368 s**, and 80 s with half the keys and half the limits. It should take seconds at most, as
+there are only a few shards, and nothing is released. The same calls took 0.02 s in descending order, and
+0.4 s if each came just before its key's put, as in test/scaling.stet.
+
+The groups needn't be nested. With 300,000 keys and limits of 12,500 and 50,000, a chain of
+`keep_together(key - 1, key)` took 5.4 s, just as the calls above did. Unlike the first review's bug, this
+one needs no light entries, and the slow calls aren't puts.
+
+### For the owner to decide
+
+README.md allows both of these, but they could hurt a user. They carry on the list above.
+
+6. **A load can starve a slower caller whose key it never touches.** With weight limits of 50 and 200 and
+   one worker, one caller puts keys 0, 1, 2 and so on. Another `send`s a put of 1,000,000,000, and 250 of
+   the first one's puts arrive while each try is on its way. It fails with `StillRefused` after 100 tries,
+   since the last shard has always split again, though every route named the right worker. Should such a
+   request be served, or should README.md warn of this?
+7. **Many callers make requests much slower while the map grows.** With the same limits and 3,000,000
+   keys, put 1,000,000 more in ascending order, which ends with 40,000 shards. That took 0.5 s from one
+   directory, and 39 s from 500 that took turns. README.md says that a correction passes over the list of
+   shards, but its 2 µs for a request was measured with four callers. Should hundreds be fast too?
