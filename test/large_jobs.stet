@@ -1,0 +1,76 @@
+// Runs large jobs at full size, and checks the outcome of each, and that it ends in time. An
+// argument picks the jobs whose titles have it.
+
+import shardmap { Bounds, Directory, Limits, ShardMap }
+
+type Job { map: ShardMap<Int, Int>, caller: Directory<Int>, deadline: MonotonicTime }
+
+type OutOfTime {}
+
+// A job that stalls is stopped, since it could take minutes.
+fn Job.check_time(self) {
+  if Clock.monotonic() > @deadline { fail OutOfTime {} }
+}
+
+fn Job.put(edit self, key: Int, weight: Int = 1) {
+  _ = @caller.send(key, route => @map.put(route, key, key, weight))
+  if key % 1024 == 0 { @check_time() }
+}
+
+fn Job.weights(self) -> List<Int> { @map.shards().map(shard => shard.load.weight) }
+
+fn check(is_right: Bool) {
+  if not is_right { panic("the map gave a wrong result") }
+}
+
+// A key is marked as finished by putting it again with weight 0.
+fn Job.keep_a_queue(edit self) {
+  for first in 0..2_000_000 by 250 {
+    for key in first..first + 250 { @put(key) }
+    for key in first..first + 250 { @put(key, weight: 0) }
+  }
+
+  check(@map.size() == 2_000_000 and @weights() == [0])
+}
+
+fn Job.weigh_down(edit self) {
+  for key in 0..1_000_000 { @put(key, weight: 0) }
+  for key in reverse 0..1_000_000 { @put(key) }
+  check(@weights() == [100] + List.filled(9900, 101))
+}
+
+fn Job.weigh_down_in_bytes(edit self) {
+  @map.set_limits(Limits { weight: Bounds { lower: 16_000_000, upper: 64_000_000 } })
+  for key in 0..1_000_000 { @put(key, weight: 16) }
+  for key in reverse 0..1_000_000 { @put(key, weight: 300_000) }
+  check(@weights().size == 9345 and @weights().sum() == 300_000_000_000)
+}
+
+// Does the work on a new map, and returns whether it ended in time.
+fn run<E>(title: Str, time_limit: Duration, work: fn(edit Job) fails E) -> Bool {
+  if Env.args().first() is some(word) and not title.contains("{word}") { return true }
+
+  map = ShardMap<Int, Int>.new(Limits { weight: Bounds { lower: 50, upper: 200 } }, generation: 1)
+  start = Clock.monotonic()
+  var job = Job { caller: map.directory(), map, deadline: start + time_limit }
+  {
+    work(edit job)
+    job.check_time()
+  } catch _ {
+    Log.line("{title}: not done in {time_limit}")
+    return false
+  }
+
+  Console.print("{title}: {(Clock.monotonic() - start).ms()} ms")
+  true
+}
+
+fn main() -> u8 {
+  passes = [
+    run("keep a queue", 5s, Job.keep_a_queue),
+    run("weigh light entries down", 5s, Job.weigh_down),
+    run("weigh light entries down, in bytes", 5s, Job.weigh_down_in_bytes),
+  ]
+
+  if passes.has(false) { 1 } else { 0 }
+}
