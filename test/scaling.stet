@@ -1,6 +1,7 @@
 // Checks that a job takes time in step with its size. One large run is compared with many small
 // ones that add up to as much work, so the machine's speed doesn't matter.
 
+import random
 import shardmap { Bounds, Directory, KeyRange, Limits, Route, ShardMap }
 
 type Table = ShardMap<Int, Int>
@@ -32,7 +33,8 @@ fn time_of<E>(work: fn() fails E) -> Duration fails E {
 fn up_to(upper: Int) -> Limits { Limits { weight: Bounds { lower: upper / 4, upper } } }
 
 fn route_to(map: Table, key: Int) -> Route {
-  Route { generation: map.generation(), version: map.version(), shard: map.shard_of(key).id }
+  shard = map.shard_of(key)
+  Route { generation: 1, version: map.version(), shard: shard.id, worker: shard.worker }
 }
 
 fn put(edit map: Table, key: Int, weight: Int = 1) {
@@ -151,6 +153,41 @@ fn scan_all(count: Int) -> Duration {
   )
 }
 
+const draw_count = 12
+
+// Returns a map of the keys 0..count. The seed decides what they weigh, how many a shard holds,
+// and whether there are workers or requests to count. Maps of one seed differ only in scale.
+fn drawn_map(count: Int, seed: Int) -> Table {
+  var rng = random.new(seed)
+  weight = [0, 1, 16][seed % 3]
+  var limits = up_to(max(weight, 1) * [100, count / 8, count / 2, 4 * count][seed % 4])
+  if rng.below(2) == 0 {
+    limits.traffic = Bounds { lower: count / 8, upper: count / 2 }
+  }
+
+  var map = Table.new(limits, generation: 1)
+  for key in 0..count { put(edit map, key, weight) }
+  if rng.below(2) == 0 { map.end_period() }
+  for worker in 1..=rng.below(4) { map.add_worker(worker) }
+  map.balance(count, :weight)
+  map
+}
+
+// Puts each key with a weight that makes shards split. In every other draw, each batch is then
+// marked as finished by a weight of 0, so that they merge again.
+fn reweigh(keys: [Int], seed: Int) -> Duration {
+  var map = drawn_map(keys.size, seed / 2)
+  heavy = map.limits().weight.upper / 50
+  time_of(
+    () => for batch in keys.chunks(64) {
+      for key in batch { put(edit map, key, heavy) }
+      if seed % 2 == 0 {
+        for key in batch { put(edit map, key, weight: 0) }
+      }
+    }
+  )
+}
+
 fn main() -> u8 {
   var passes = List<Bool>()
   for change in Change.all {
@@ -164,6 +201,11 @@ fn main() -> u8 {
     for overlap in Overlap.all {
       title = "release {overlap} {order}"
       passes.push(scales(title, 1 << 14, count => release_all(order.keys(count), overlap)))
+    }
+
+    for seed in 0..2 * draw_count {
+      title = "reweigh {order}, draw {seed}"
+      passes.push(scales(title, 1 << 17, count => reweigh(order.keys(count), seed)))
     }
   }
 
