@@ -17,6 +17,11 @@ fn Job.put(edit self, key: Int, weight: Int = 1) {
   if key % 1024 == 0 { @check_time() }
 }
 
+fn Job.keep_together(edit self, first: Int, last: Int) {
+  @map.keep_together(first, last)
+  @check_time()
+}
+
 fn Job.weights(self) -> List<Int> { @map.shards().map(shard => shard.load.weight) }
 
 fn check(is_right: Bool) {
@@ -46,6 +51,20 @@ fn Job.weigh_down_in_bytes(edit self) {
   check(@weights().size == 9345 and @weights().sum() == 300_000_000_000)
 }
 
+// Declares each key inseparable from the first, or else from the one before it.
+fn Job.grow_over_large_shards(edit self, is_chain: Bool) {
+  @map.set_limits(Limits { weight: Bounds { lower: 125_000, upper: 500_000 } })
+  for key in 0..1_000_000 { @put(key) }
+  if is_chain {
+    for key in 1..1_000_000 { @keep_together(key - 1, key) }
+  } else {
+    for key in 0..1_000_000 { @keep_together(0, key) }
+  }
+
+  check(@map.shards().map(shard => "{shard.range}") == ["(.., 0)", "[0, 999999]", "(999999, ..)"])
+  check(@weights() == [0, 1_000_000, 0])
+}
+
 // Does the work on a new map, and returns whether it ended in time.
 fn run<E>(title: Str, time_limit: Duration, work: fn(edit Job) fails E) -> Bool {
   if Env.args().first() is some(word) and not title.contains("{word}") { return true }
@@ -70,6 +89,8 @@ fn main() -> u8 {
     run("keep a queue", 5s, Job.keep_a_queue),
     run("weigh light entries down", 5s, Job.weigh_down),
     run("weigh light entries down, in bytes", 5s, Job.weigh_down_in_bytes),
+    run("grow a group over large shards", 5s, (edit job) => job.grow_over_large_shards(false)),
+    run("grow a chain over large shards", 5s, (edit job) => job.grow_over_large_shards(true)),
   ]
 
   if passes.has(false) { 1 } else { 0 }
