@@ -188,6 +188,17 @@ fn reweigh(keys: [Int], seed: Int) -> Duration {
   )
 }
 
+// Declares each key of a loaded map inseparable from the first, or in every other draw from its
+// neighbor.
+fn join_loaded(keys: [Int], seed: Int) -> Duration {
+  var map = drawn_map(keys.size, seed / 2)
+  time_of(
+    () => for key in keys {
+      map.keep_together(if seed % 2 == 0 { keys[0] } else { key + 1 }, key)
+    }
+  )
+}
+
 fn main() -> u8 {
   var passes = List<Bool>()
   for change in Change.all {
@@ -204,8 +215,9 @@ fn main() -> u8 {
     }
 
     for seed in 0..2 * draw_count {
-      title = "reweigh {order}, draw {seed}"
-      passes.push(scales(title, 1 << 17, count => reweigh(order.keys(count), seed)))
+      title = "{order}, draw {seed}"
+      passes.push(scales("reweigh {title}", 1 << 17, count => reweigh(order.keys(count), seed)))
+      passes.push(scales("join {title}", 1 << 15, count => join_loaded(order.keys(count), seed)))
     }
   }
 
