@@ -5,33 +5,36 @@ type SmallKey = Int where 0 <= it <= 9
 // Adds up a range's load the slow way.
 fn Contents.load_in(self, range: KeyRange<K>) -> Load {
   Load {
-    weight: @stored.iter()
-      .map((key, stored) => if range.has(key) { stored.weight } else { 0 })
-      .sum(),
-    traffic: @traffic.iter().map((key, count) => if range.has(key) { count } else { 0 }).sum(),
-    last_traffic: @last_traffic.iter()
-      .map((key, count) => if range.has(key) { count } else { 0 })
-      .sum(),
+    weight: sum_in(@stored, range),
+    traffic: sum_in(@traffic, range),
+    last_traffic: sum_in(@last_traffic, range),
   }
+}
+
+fn sum_in<K: Key + Ordered + Copy + Owned, V: Copy + Owned>(
+  map: WeightedMap<K, V>,
+  range: KeyRange<K>,
+) -> Int {
+  map.items.iter().map((key, stored) => if range.has(key) { stored.weight } else { 0 }).sum()
 }
 
 test "the total weight follows puts and removals" {
   var contents = Contents<Text, Int>.new()
   expect contents.put("a", 1, 10) is none and contents.put("b", 2, 5) is none
   expect contents.put("a", 3, 7) == Stored { value: 1, weight: 10 }
-  expect contents.weight == 12
+  expect contents.stored.weight() == 12
   expect contents.remove("b") == Stored { value: 2, weight: 5 } and contents.remove("b") is none
-  expect contents.weight == 7
+  expect contents.stored.weight() == 7
 }
 
 test "a put that would overflow the total is refused, and one that just fits isn't" {
   var contents = Contents<Int, Int>.new()
   _ = contents.put(1, 0, Int.max_value() - 1)
   expect contents.put(2, 0, 2) fails TooHeavy {}
-  expect not contents.stored.has(2)
+  expect not contents.stored.items.has(2)
 
   _ = contents.put(1, 0, Int.max_value())
-  expect contents.weight == Int.max_value()
+  expect contents.stored.weight() == Int.max_value()
 }
 
 test "requests are remembered for one more period" {

@@ -6,7 +6,6 @@ import ./keyspace { KeyRange }
 import ./layout {
   Shard, are_in_order, are_linked, have_only_moved, have_true_loads, reach_over, true_loads_fit,
 }
-import ./limits { Amount }
 
 // Gives a worker to each shard that has none yet. The earlier shards are those that covered the
 // same keys before the call, with the loads that they'd have now.
@@ -59,7 +58,9 @@ internal fn heir<K: Key + Ordered + Copy + Owned, V: Copy + Owned>(
         and any shard in holders { shard.worker == worker }
     }
 
-    shares.get_or_insert(try holder.worker, 0) += weight_inside(range, holder, contents)
+    part = holder.range.overlap(range)
+    proof contents.part_has_less(part, holder.range, :weight)
+    shares.get_or_insert(try holder.worker, 0) += contents.amount_of(part, :weight)
   }
 
   shares.entry_list().min_by(share => (-share.value, share.key))?.key
@@ -82,24 +83,4 @@ fn overlapping<K: Key + Ordered + Copy + Owned>(
   prove range.start.precedes(shards[from].range.end)
   prove every at, shard in shards { shard.range.start.precedes(range.end) == (at < to) }
   shards[from..to]
-}
-
-// Returns how much of a shard's weight is in a range that overlaps it.
-fn weight_inside<K: Key + Ordered + Copy + Owned, V: Copy + Owned>(
-  range: KeyRange<K>,
-  shard: Shard<K>,
-  contents: Contents<K, V>,
-) -> Amount {
-  proved require contents.has_load(shard.range, shard.load) and shard.range.meets(range)
-  proved require range.start.precedes(range.end) and shard.range.start.precedes(shard.range.end)
-  claim result == contents.weight_in(shard.range.overlap(range)) and result <= shard.load.weight
-
-  part = shard.range.overlap(range)
-  proof contents.cut_shares_out(
-    KeyRange { start: shard.range.start, end: part.end },
-    part.start,
-    :weight,
-  )
-  contents.amount_below(part.end, shard.range, shard.load, :weight)
-    - contents.amount_below(part.start, shard.range, shard.load, :weight)
 }

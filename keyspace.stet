@@ -70,8 +70,12 @@ pub fn KeyRange.is_cut_by(self, edge: Edge<K>) -> Bool {
   @start.precedes(edge) and edge.precedes(@end)
 }
 
+internal fn KeyRange.covers(self, part: KeyRange<K>) -> Bool {
+  not part.start.precedes(@start) and not @end.precedes(part.end)
+}
+
 // Whether two ranges that aren't empty have a part in common.
-internal spec fn KeyRange.meets(self, other: KeyRange<K>) -> Bool {
+internal fn KeyRange.meets(self, other: KeyRange<K>) -> Bool {
   @start.precedes(other.end) and other.start.precedes(@end)
 }
 

@@ -858,53 +858,25 @@ fn best_cut<K: Key + Ordered + Copy + Owned, V: Copy + Owned>(
   }
 
   range = shard.range
-  middle = groups.unit_around(middle_key(shard, measure, groups, contents))
+  key = contents.key_past(shard.load.amount(measure) / 2, range, measure)
+  middle = groups.unit_around(key)
+  proof contents.part_has_less(
+    KeyRange { start: range.start, end: middle.start },
+    KeyRange { start: range.start, end: :before(key) },
+    measure,
+  )
+  proof contents.part_has_less(
+    KeyRange { start: range.start, end: :after(key) },
+    KeyRange { start: range.start, end: middle.end },
+    measure,
+  )
   proof contents.cuts_worsen_outward(range, middle, measure)
   if middle.start == range.start { return middle.end }
   if middle.end == range.end { return middle.start }
 
-  below = contents.amount_below(middle.start, range, shard.load, measure)
-  above = shard.load.amount(measure) - contents.amount_below(middle.end, range, shard.load, measure)
+  below = contents.amount_of(KeyRange { start: range.start, end: middle.start }, measure)
+  above = contents.amount_of(KeyRange { start: middle.end, end: range.end }, measure)
   if below >= above { middle.start } else { middle.end }
-}
-
-// Returns the key at the shard's midpoint, or one in the same block. A walk straight there could
-// read half of a huge block, so it goes in strides that double, and steps over the block where each
-// ends.
-fn middle_key<K: Key + Ordered + Copy + Owned, V: Copy + Owned>(
-  shard: Shard<K>,
-  measure: Measure,
-  groups: Groups<K>,
-  contents: Contents<K, V>,
-) -> K {
-  proved require not groups.are_separated_by(shard.range.end)
-  proved require contents.has_load(shard.range, shard.load) and shard.load.amount(measure) > 0
-  claim shard.range.has(result) and contents.keys().has(result)
-  claim contents.has_midpoint_in(groups.unit_around(result), shard.range, measure)
-
-  range = shard.range
-  half = shard.load.amount(measure) / 2
-  var mark = 0
-  loop {
-    invariant 0 <= mark <= half
-    decreases half - mark
-
-    key = contents.key_past(mark, range, measure)
-    unit = groups.unit_around(key)
-    passed = contents.amount_below(unit.end, range, shard.load, measure)
-    proof contents.part_has_less(
-      KeyRange { start: range.start, end: unit.start },
-      KeyRange { start: range.start, end: :before(key) },
-      measure,
-    )
-    proof contents.part_has_less(
-      KeyRange { start: range.start, end: :after(key) },
-      KeyRange { start: range.start, end: unit.end },
-      measure,
-    )
-    if passed > half { return key }
-    mark = min(2 * passed, half)
-  }
 }
 
 // Adds up the loads of the shards at from..=to.

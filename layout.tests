@@ -14,7 +14,7 @@ fn layout_of(weights: [Int], spans: [(Int, Int)] = []) -> Layout<Int> {
   contents = contents_of(weights)
   var layout = Layout<Int>.new(small, generation: 1)
   for (first, last) in spans { layout.rules.groups.add(first, last) }
-  layout.set_load(0, Load { weight: contents.weight }, contents)
+  layout.set_load(0, Load { weight: contents.stored.weight() }, contents)
   layout
 }
 

@@ -10,8 +10,9 @@
 
 pub module
 
-import ./contents { weight_of }
+import ./contents
 import ./directory
+import ./entries { weight_of }
 import ./groups
 import ./handovers { Snapshot, are_tidy, tell_of }
 import ./keyspace
@@ -22,7 +23,7 @@ import ./limits
 import ./pages { read_page }
 import ./workers { are_listed_in, loads_of }
 
-pub type Stored<V> = contents.Stored<V>
+pub type Stored<V> = entries.Stored<V>
 
 pub type Contents<K, V> = contents.Contents<K, V>
 
@@ -268,7 +269,7 @@ pub fn ShardMap.get(edit self, route: Route, key: K) -> Reply<K, V?> {
   if @layout.redirection(route, at) is some(correction) { return :refused(correction) }
 
   record_request(edit @layout, edit @contents, at, key, 0)
-  :done(@contents.stored.get(key)?.value, @correction_since(route.generation, route.version))
+  :done(@contents.stored.items.get(key)?.value, @correction_since(route.generation, route.version))
 }
 
 // Removes an entry, and answers with its value.
@@ -568,12 +569,12 @@ pub fn ShardMap.fixed_boundaries(self) -> List<K> {
   @layout.rules.fixed.keys().sorted()
 }
 
-pub fn ShardMap.size(self) -> Int { @contents.stored.size }
+pub fn ShardMap.size(self) -> Int { @contents.stored.items.size }
 
 pub fn ShardMap.weight(self) -> Amount {
   claim result == @total_weight()
 
-  @contents.weight
+  @contents.stored.weight()
 }
 
 pub fn ShardMap.generation(self) -> Generation { @layout.generation }
@@ -589,7 +590,7 @@ pub fn ShardMap.shard_of(self, key: K) -> read Shard<K> { @layout.shards[@layout
 pub fn ShardMap.peek(self, key: K) -> read V? {
   claim identical(result, @stored_at(key)?.0)
 
-  (try @contents.stored.get(key)).value
+  (try @contents.stored.items.get(key)).value
 }
 
 // Calls visit with each key, value and weight in the range, in key order, until a call fails.
