@@ -3,13 +3,18 @@
 
 import shardmap { Bounds, Directory, Limits, ShardMap }
 
-type Job { map: ShardMap<Int, Int>, caller: Directory<Int>, deadline: MonotonicTime }
+type Job {
+  map: ShardMap<Int, Int>,
+  caller: Directory<Int>,
+  start: MonotonicTime,
+  time_limit: Duration,
+}
 
 type OutOfTime {}
 
 // A job that stalls is stopped, since it could take minutes.
 fn Job.check_time(self) {
-  if Clock.monotonic() > @deadline { fail OutOfTime {} }
+  if Clock.monotonic() - @start > @time_limit { fail OutOfTime {} }
 }
 
 fn Job.put(edit self, key: Int, weight: Int = 1) {
@@ -51,6 +56,20 @@ fn Job.weigh_down_in_bytes(edit self) {
   check(@weights().size == 9345 and @weights().sum() == 300_000_000_000)
 }
 
+// The callers take turns, so each lacks the few shards that the others have just made.
+fn Job.grow_by_turns(edit self, caller_count: Int) {
+  for key in 0..3_000_000 { @put(key) }
+  var callers = List.filled(caller_count, @map.directory())
+
+  @start = Clock.monotonic()
+  for key in 3_000_000..4_000_000 {
+    _ = callers[key % caller_count].send(key, route => @map.put(route, key, key))
+    @check_time()
+  }
+
+  check(@weights() == List.filled(39_998, 100) + [200])
+}
+
 // Declares each key inseparable from the first, or else from the one before it.
 fn Job.grow_over_large_shards(edit self, is_chain: Bool) {
   @map.set_limits(Limits { weight: Bounds { lower: 125_000, upper: 500_000 } })
@@ -70,8 +89,7 @@ fn run<E>(title: Str, time_limit: Duration, work: fn(edit Job) fails E) -> Bool 
   if Env.args().first() is some(word) and not title.contains("{word}") { return true }
 
   map = ShardMap<Int, Int>.new(Limits { weight: Bounds { lower: 50, upper: 200 } }, generation: 1)
-  start = Clock.monotonic()
-  var job = Job { caller: map.directory(), map, deadline: start + time_limit }
+  var job = Job { caller: map.directory(), map, start: Clock.monotonic(), time_limit }
   {
     work(edit job)
     job.check_time()
@@ -80,7 +98,7 @@ fn run<E>(title: Str, time_limit: Duration, work: fn(edit Job) fails E) -> Bool 
     return false
   }
 
-  Console.print("{title}: {(Clock.monotonic() - start).ms()} ms")
+  Console.print("{title}: {(Clock.monotonic() - job.start).ms()} ms")
   true
 }
 
@@ -89,6 +107,8 @@ fn main() -> u8 {
     run("keep a queue", 5s, Job.keep_a_queue),
     run("weigh light entries down", 5s, Job.weigh_down),
     run("weigh light entries down, in bytes", 5s, Job.weigh_down_in_bytes),
+    run("50 callers take turns", 10s, (edit job) => job.grow_by_turns(50)),
+    run("500 callers take turns", 10s, (edit job) => job.grow_by_turns(500)),
     run("grow a group over large shards", 5s, (edit job) => job.grow_over_large_shards(false)),
     run("grow a chain over large shards", 5s, (edit job) => job.grow_over_large_shards(true)),
   ]
