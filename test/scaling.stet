@@ -67,16 +67,19 @@ fn catch_up(count: Int, change: Change) -> Duration {
   elapsed
 }
 
-type Order = ascending | descending | inward | outward
+type Order = ascending | descending | inward | outward | shuffled
 
 // Returns the keys 0..count in this order.
 fn Order.keys(self, count: Int) -> List<Int> {
-  keys = List.filled_by(count, turn => match self {
-    :ascending | :descending => turn
+  var keys = List.filled_by(count, turn => match self {
+    :ascending | :descending | :shuffled => turn
     :inward | :outward => if turn % 2 == 0 { turn / 2 } else { count - 1 - turn / 2 }
   })
 
-  if self is :descending | :outward { keys.reversed() } else { keys }
+  var rng = random.new(1)
+  if self is :shuffled { rng.shuffle(edit keys) }
+  if self is :descending | :outward { keys.reverse() }
+  keys
 }
 
 // Each new entry is declared inseparable from the first.
@@ -199,6 +202,31 @@ fn join_loaded(keys: [Int], seed: Int) -> Duration {
   )
 }
 
+// What happens to one shard or two.
+type SmallChange = split | merge | move
+
+// Each key starts with a shard of its own, which is changed in turn. This times only the
+// corrections of a caller who follows, since the owner's share is the same for any number of them.
+fn keep_up(keys: [Int], change: SmallChange) -> Duration {
+  var map = filled(keys.size, up_to(1))
+  for worker in [1, 2] { map.add_worker(worker) }
+  var caller = map.directory(), elapsed = 0ms
+  for key in keys {
+    match change {
+      :split => put(edit map, key, weight: 2)
+      :merge => put(edit map, key, weight: 0)
+      :move => map.move_shard(key, 2)
+    }
+
+    elapsed += time_of(() => if map.correction_since(1, caller.version) is some(news) {
+      caller.apply(news)
+    })
+  }
+
+  if caller.shards() != map.directory().shards() { panic("the caller didn't keep up") }
+  elapsed
+}
+
 fn main() -> u8 {
   var passes = List<Bool>()
   for change in Change.all {
@@ -212,6 +240,11 @@ fn main() -> u8 {
     for overlap in Overlap.all {
       title = "release {overlap} {order}"
       passes.push(scales(title, 1 << 14, count => release_all(order.keys(count), overlap)))
+    }
+
+    for change in SmallChange.all {
+      title = "keep up with each {change} {order}"
+      passes.push(scales(title, 1 << 15, count => keep_up(order.keys(count), change)))
     }
 
     for seed in 0..2 * draw_count {
