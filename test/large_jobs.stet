@@ -84,6 +84,13 @@ fn Job.grow_over_large_shards(edit self, is_chain: Bool) {
   check(@weights() == [0, 1_000_000, 0])
 }
 
+fn Job.grow_over_many_shards(edit self) {
+  @map.set_limits(Limits { weight: Bounds { lower: 5, upper: 20 } })
+  for key in 0..500_000 { @put(key) }
+  for key in 0..500_000 { @keep_together(0, key) }
+  check(@weights() == [0, 500_000, 0])
+}
+
 // Does the work on a new map, and returns whether it ended in time.
 fn run<E>(title: Str, time_limit: Duration, work: fn(edit Job) fails E) -> Bool {
   if Env.args().first() is some(word) and not title.contains("{word}") { return true }
@@ -111,6 +118,7 @@ fn main() -> u8 {
     run("500 callers take turns", 10s, (edit job) => job.grow_by_turns(500)),
     run("grow a group over large shards", 5s, (edit job) => job.grow_over_large_shards(false)),
     run("grow a chain over large shards", 5s, (edit job) => job.grow_over_large_shards(true)),
+    run("grow a group over many shards", 5s, Job.grow_over_many_shards),
   ]
 
   if passes.has(false) { 1 } else { 0 }
