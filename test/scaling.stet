@@ -1,5 +1,6 @@
 // Checks that a job takes time in step with its size. One large run is compared with many small
-// ones that add up to as much work, so the machine's speed doesn't matter.
+// ones that add up to as much work, so the machine's speed doesn't matter. An argument picks the
+// jobs whose titles have it.
 
 import random
 import shardmap { Bounds, Directory, KeyRange, Limits, Route, ShardMap }
@@ -12,6 +13,8 @@ const max_slowdown = 16  // This leaves room for a logarithm, caches and fresh m
 // Runs the job, which returns how long it took for a size. Only three slow tries in a row count,
 // since the machine may be busy.
 fn scales<E>(title: Str, size: Int, job: fn(Int) -> Duration fails E) -> Bool fails E {
+  if Env.args().first() is some(word) and not title.contains("{word}") { return true }
+
   for _ in 0..3 {
     var small = 0ms
     for _ in 0..scale { small += job(size / scale) }
@@ -202,6 +205,21 @@ fn join_loaded(keys: [Int], seed: Int) -> Duration {
   )
 }
 
+// A group in the middle of many shards takes in these keys, and then gives them back.
+fn stretch_among_many(keys: [Int]) -> Duration {
+  var map = filled(keys.size, up_to(400))
+  for key in -keys.size..2 * keys.size {
+    if not (0 <= key < keys.size) { map.fix_boundary(key) }
+  }
+
+  time_of(() => {
+    for key in keys { map.keep_together(keys[0], key) }
+    for key in reverse keys {
+      if not map.release(keys[0], key) { panic("a group was forgotten") }
+    }
+  })
+}
+
 // What happens to one shard or two.
 type SmallChange = split | merge | move
 
@@ -241,6 +259,10 @@ fn main() -> u8 {
       title = "release {overlap} {order}"
       passes.push(scales(title, 1 << 14, count => release_all(order.keys(count), overlap)))
     }
+
+    passes.push(
+      scales("stretch a group {order}", 1 << 15, count => stretch_among_many(order.keys(count)))
+    )
 
     for change in SmallChange.all {
       title = "keep up with each {change} {order}"
