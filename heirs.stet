@@ -37,7 +37,7 @@ internal fn inherit<K: Key + Ordered + Copy + Owned, V: Copy + Owned>(
 
 // Of the workers that held part of the range, returns the one whose parts weigh the most. A tie
 // goes to the lower number.
-internal fn heir<K: Key + Ordered + Copy + Owned, V: Copy + Owned>(
+fn heir<K: Key + Ordered + Copy + Owned, V: Copy + Owned>(
   range: KeyRange<K>,
   earlier: [Shard<K>],
   contents: Contents<K, V>,

@@ -5,7 +5,7 @@ import ./directory {
   Address, Correction, Generation, Listing, Route, ShardId, Version, Worker, blank,
 }
 import ./groups { Groups, SeparatesGroup }
-import ./heirs { heir, inherit }
+import ./heirs { inherit }
 import ./keyspace { Edge, KeyRange }
 import ./limits { Amount, Limits, Load, Measure }
 import ./moves { Move, deal_out, even_out }
@@ -388,10 +388,8 @@ internal fn Layout.keep_together<K: Key + Ordered + Copy + Owned, V: Copy + Owne
     from < at <= to or not @rules.call_for_merging(@shards[at - 1], @shards[at])
   }
 
-  earlier = copy @shards[max(from - 1, 0)..min(to + 2, @shards.size)]
   range = KeyRange { start: @shards[from].range.start, end: @shards[to].range.end }
-  var spanning = new_shard(edit @version, range, total_load(@shards, from, to, contents))
-  spanning.worker = heir(spanning.range, earlier, contents)
+  spanning = new_shard(edit @version, range, total_load(@shards, from, to, contents))
 
   // A boundary that's still fixed is outside the group, and wasn't inside the shard at either end.
   prove every key in @rules.fixed { not spanning.range.is_cut_by(:before(key)) } by {
@@ -401,9 +399,7 @@ internal fn Layout.keep_together<K: Key + Ordered + Copy + Owned, V: Copy + Owne
   }
 
   prove @rules.allow_edges_of(spanning)
-  @shards.replace_range(from, to + 1, [spanning])
-  prove every at, shard in @shards { at == from or (old @shards).has(shard) }
-  rebalance(edit @shards, edit @version, from, from + 1, @rules, contents, earlier)
+  rebalance(edit @shards, edit @version, from, to + 1, @rules, contents, [spanning])
   unfixed
 }
 
@@ -482,16 +478,13 @@ internal fn Layout.fix_boundary<K: Key + Ordered + Copy + Owned, V: Copy + Owned
   if whole.range.start == cut { return }
 
   (below, above) = contents.loads_beside(cut, whole.range, whole.load)
-  var lower = new_shard(edit @version, KeyRange { start: whole.range.start, end: cut }, below)
-  var upper = new_shard(edit @version, KeyRange { start: cut, end: whole.range.end }, above)
-  lower.worker = whole.worker
-  upper.worker = whole.worker
+  lower = new_shard(edit @version, KeyRange { start: whole.range.start, end: cut }, below)
+  upper = new_shard(edit @version, KeyRange { start: cut, end: whole.range.end }, above)
 
   // Only the shard that's being replaced reaches across the new boundary.
   prove every other, shard in @shards { other == at or @rules.allow_edges_of(shard) }
   prove @rules.allow_edges_of(lower) and @rules.allow_edges_of(upper)
-  @shards.replace_range(at, at + 1, [lower, upper])
-  rebalance(edit @shards, edit @version, at, at + 2, @rules, contents)
+  rebalance(edit @shards, edit @version, at, at + 1, @rules, contents, [lower, upper])
 }
 
 internal fn Layout.unfix_boundary<K: Key + Ordered + Copy + Owned, V: Copy + Owned>(
@@ -606,7 +599,8 @@ fn place<K: Key + Ordered + Copy + Owned>(
 
 // Splits and merges the shards at from..to, and their two neighbors, until none of them needs it.
 // Those that are left as they were keep their ids, and new ones go to workers that held their keys.
-// So if the caller has already replaced some of these shards, it passes them all as they were.
+// Any drafts first take the place of those at from..to. It's all one edit of the list, since the
+// shards above have to be shifted each time that its size changes.
 fn rebalance<K: Key + Ordered + Copy + Owned, V: Copy + Owned>(
   edit shards: Shards<K>,
   edit version: Version,
@@ -614,82 +608,73 @@ fn rebalance<K: Key + Ordered + Copy + Owned, V: Copy + Owned>(
   to: Size,
   rules: Rules<K>,
   contents: Contents<K, V>,
-  earlier: [Shard<K>]? = none,
+  drafts: [Shard<K>] = [],
 ) {
   require from < to <= shards.size
   proved require cover_all_keys(shards)
-  proved require every shard in shards { rules.allow_edges_of(shard) }
+  proved require every at, shard in shards {
+    (from <= at < to and drafts.size > 0) or rules.allow_edges_of(shard)
+  }
+
   proved require every at, shard in shards { from <= at < to or rules.allow_load_of(shard) }
   proved require every at in 1..shards.size {
     from <= at <= to or not rules.call_for_merging(shards[at - 1], shards[at])
   }
 
-  proved require are_named_well(shards, version) and have_true_loads(shards, contents)
+  proved require are_named_well(shards, version - drafts.size) and have_true_loads(shards, contents)
   proved require every shard in shards { rules.allow_worker_of(shard) }
-  proved require if earlier is some(holders) {
-    are_linked(holders)
-      and have_true_loads(holders, contents)
-      and (every holder in holders { rules.allow_worker_of(holder) })
-      and reach_over(holders, KeyRange {
-        start: shards[max(from - 1, 0)].range.start,
-        end: shards[min(to, shards.size - 1)].range.end,
-      })
+  proved require drafts.size == 0 or have_same_keys(drafts, shards[from..to])
+  proved require are_linked(drafts) and have_true_loads(drafts, contents)
+  proved require every at, draft in drafts {
+    draft.id == version - drafts.size + at + 1
+      and draft.worker is none
+      and rules.allow_edges_of(draft)
   }
 
   claim every shard in shards { rules.allow_worker_of(shard) }
   claim rules.leave_no_merge_in(shards)
-  claim every shard in old shards {
-    if rules.find_steady(shard.load) { shards.has(shard) }
+  claim every at, shard in old shards {
+    if rules.find_steady(shard.load) { (from <= at < to and drafts.size > 0) or shards.has(shard) }
   }
 
   claim have_true_loads(shards, contents)
-  claim are_named_well(shards, version) and follow_on(shards, version, old shards, old version)
+  claim are_named_well(shards, version)
+    and follow_on(shards, version, old shards, old version - drafts.size)
   claim cover_all_keys(shards)
   claim every shard in shards { rules.allow_edges_of(shard) and rules.allow_load_of(shard) }
 
   low = max(from - 1, 0)
   high = min(to + 1, shards.size)
-  var run = Run<K> { shards: [], version }
-  for at in low..high {
-    invariant run.obeys(rules) and (run.shards.size == 0) == (at == low)
-    invariant are_named_well(run.shards, run.version)
-      and follow_on(run.shards, run.version, shards, version)
-    invariant if at > low {
-      run.shards[0].range.start == shards[low].range.start
-        and run.leads_to(shards[at - 1].range.end)
-    }
-
-    invariant every i in low..at {
-      if rules.find_steady(shards[i].load) { run.shards.has(shards[i]) }
-    }
-
-    invariant every shard in run.shards { rules.allow_draft(shard) }
-
-    // The two neighbors don't split, so they can't become quiet enough to merge with the next ones.
-    invariant if at > low and low < from { run.shards[0].load.is_at_least(shards[low].load) }
-    invariant if at > to {
-      run.shards[run.shards.size - 1].load.is_at_least(shards[to].load)
-    }
-
-    run.add_splitting(shards[at], rules, contents)
+  window = shards[low..from]
+    + (if drafts.is_empty() { shards[from..to] } else { drafts })
+    + shards[to..high]
+  prove are_linked(window) and have_same_keys(window, shards[low..high])
+  prove every shard in window { shards[low..high].has(shard) or drafts.has(shard) }
+  prove every i in low..high {
+    (from <= i < to and drafts.size > 0) or window.has(shards[i])
   }
 
+  var run = Run.of(window, version, rules, contents)
+  prove follow_on(run.shards, run.version, shards[low..high], version - drafts.size)
+
   proof are_in_order(run.shards)
-  spec drafts = run.shards
-  inherit(edit run.shards, earlier else shards[low..high], contents)
+  spec unplaced = run.shards
+  inherit(edit run.shards, shards[low..high], contents)
 
   // Only the new shards' workers have changed, so all that held of the run still does.
-  prove every at, shard in run.shards { shard.id == drafts[at].id }
+  prove every at, shard in run.shards { shard.id == unplaced[at].id }
   prove run.obeys(rules)
   prove are_named_well(run.shards, run.version)
   prove every shard in run.shards { rules.allow_worker_of(shard) }
-  prove every at, draft in drafts {
+  prove every at, draft in unplaced {
     if rules.allow_worker_of(draft) { run.shards[at] == draft }
   }
 
-  prove follow_on(run.shards, run.version, shards, version)
+  prove follow_on(run.shards, run.version, shards[low..high], version - drafts.size)
   prove every i in low..high {
-    if rules.find_steady(shards[i].load) { run.shards.has(shards[i]) }
+    if rules.find_steady(shards[i].load) {
+      (from <= i < to and drafts.size > 0) or run.shards.has(shards[i])
+    }
   }
 
   spec redrawn = run.shards
@@ -698,6 +683,17 @@ fn rebalance<K: Key + Ordered + Copy + Owned, V: Copy + Owned>(
 
   // This spares the prover a long search.
   prove every shard in shards { (old shards).has(shard) or redrawn.has(shard) }
+}
+
+// Whether two rows of neighbors start and end at the same places.
+spec fn have_same_keys<K: Key + Ordered + Copy + Owned>(
+  shards: [Shard<K>],
+  others: [Shard<K>],
+) -> Bool {
+  shards.size > 0
+    and others.size > 0
+    and shards[0].range.start == others[0].range.start
+    and shards[shards.size - 1].range.end == others[others.size - 1].range.end
 }
 
 // Neighboring shards that need no splitting or merging, built up from the lowest keys.
@@ -738,6 +734,56 @@ spec fn Run.keeps_steady(self, earlier_shards: [Shard<K>], rules: Rules<K>) -> B
   every shard in earlier_shards {
     if rules.find_steady(shard.load) { @shards.has(shard) }
   }
+}
+
+// Splits and merges these neighbors until none of them needs it.
+fn Run.of<K: Key + Ordered + Copy + Owned, V: Copy + Owned>(
+  shards: [Shard<K>],
+  version: Version,
+  rules: Rules<K>,
+  contents: Contents<K, V>,
+) -> Run<K> {
+  proved require shards.size > 0 and are_linked(shards)
+  proved require are_named_well(shards, version) and have_true_loads(shards, contents)
+  proved require every shard in shards { rules.allow_edges_of(shard) and rules.allow_draft(shard) }
+  claim result.obeys(rules) and have_same_keys(result.shards, shards)
+  claim are_named_well(result.shards, result.version)
+    and follow_on(result.shards, result.version, shards, version)
+  claim result.keeps_steady(shards, rules) and have_true_loads(result.shards, contents)
+  claim every shard in result.shards { rules.allow_draft(shard) }
+
+  // If one at either end doesn't split, it can't become quiet enough to merge with the next beyond.
+  claim if rules.allow_load_of(shards[0]) { result.shards[0].load.is_at_least(shards[0].load) }
+  claim if rules.allow_load_of(shards[shards.size - 1]) {
+    result.shards[result.shards.size - 1].load.is_at_least(shards[shards.size - 1].load)
+  }
+
+  var run = Run<K> { shards: [], version }
+  for at in 0..shards.size {
+    invariant run.obeys(rules) and (run.shards.size == 0) == (at == 0)
+    invariant are_named_well(run.shards, run.version)
+      and follow_on(run.shards, run.version, shards, version)
+    invariant if at > 0 {
+      run.shards[0].range.start == shards[0].range.start and run.leads_to(shards[at - 1].range.end)
+    }
+
+    invariant every i in 0..at {
+      if rules.find_steady(shards[i].load) { run.shards.has(shards[i]) }
+    }
+
+    invariant every shard in run.shards { rules.allow_draft(shard) }
+    invariant if at > 0 and rules.allow_load_of(shards[0]) {
+      run.shards[0].load.is_at_least(shards[0].load)
+    }
+
+    invariant if at > 0 and rules.allow_load_of(shards[at - 1]) {
+      run.shards[run.shards.size - 1].load.is_at_least(shards[at - 1].load)
+    }
+
+    run.add_splitting(shards[at], rules, contents)
+  }
+
+  run
 }
 
 // Adds a shard, in as many parts as it needs.

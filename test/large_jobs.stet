@@ -85,10 +85,9 @@ fn Job.grow_over_large_shards(edit self, is_chain: Bool) {
 }
 
 fn Job.grow_over_many_shards(edit self) {
-  @map.set_limits(Limits { weight: Bounds { lower: 5, upper: 20 } })
-  for key in 0..500_000 { @put(key) }
-  for key in 0..500_000 { @keep_together(0, key) }
-  check(@weights() == [0, 500_000, 0])
+  for key in 0..1_000_000 { @put(key) }
+  for key in 0..1_000_000 { @keep_together(0, key) }
+  check(@weights() == [0, 1_000_000, 0])
 }
 
 // Does the work on a new map, and returns whether it ended in time.
