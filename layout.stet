@@ -9,6 +9,7 @@ import ./heirs { inherit }
 import ./keyspace { Edge, KeyRange }
 import ./limits { Amount, Limits, Load, Measure }
 import ./moves { Move, deal_out, even_out }
+import ./roster { Roster, is_among }
 import ./workers { WorkerError, loads_of }
 
 // One contiguous range of keys, the load on it, and its worker if the map has any.
@@ -21,6 +22,10 @@ pub data Shard<K: Key + Ordered + Copy + Owned> {
 
 pub spec fn Shard.address(self) -> Address { Address { shard: @id, worker: @worker } }
 
+internal fn Shard.listing(self) -> Listing<K> {
+  Listing { id: @id, range: @range, worker: @worker }
+}
+
 type Shards<K: Key + Ordered + Copy + Owned> = List<Shard<K>> where it.size > 0
 
 pub type Layout<K: Key + Ordered + Copy + Owned> {
@@ -28,6 +33,7 @@ pub type Layout<K: Key + Ordered + Copy + Owned> {
   pub readonly shards: Shards<K>,  // In key order.
   pub readonly version: Version,   // The newest shard's id.
   pub readonly rules: Rules<K>,
+  roster: Roster<K>,
 }
   // The shards cover the whole key space, with no gaps or overlaps.
   claim cover_all_keys(@shards)
@@ -43,6 +49,9 @@ pub type Layout<K: Key + Ordered + Copy + Owned> {
 
   // Once there are workers, every shard is on one of them.
   claim every shard in @shards { @rules.allow_worker_of(shard) }
+
+  // Corrections are made from the roster, which is never out of date.
+  claim @roster.lists(@shards)
 
   // An id stands for one range on one worker, now and from now on.
   claim are_named_well(@shards, @version)
@@ -186,9 +195,11 @@ fn Rules.allow_merging(self, lower: Shard<K>, upper: Shard<K>) -> Bool {
 }
 
 pub fn Layout.new(limits: Limits, generation: Generation) -> Layout<K> {
+  whole = Shard<K> { id: 1, range: KeyRange.all(), load: Load {} }
   Layout {
     generation,
-    shards: [Shard { id: 1, range: KeyRange.all(), load: Load {} }],
+    roster: Roster.of(whole),
+    shards: [whole],
     version: 1,
     rules: Rules { limits, groups: Groups.new(), fixed: Set(), workers: Set() },
   }
@@ -240,13 +251,11 @@ pub fn Layout.correction_since(self, version: Version) -> Correction<K> {
   claim result.since == if blank <= version <= @version { version } else { blank }
 
   since = if blank <= version <= @version { version } else { blank }
-  shards = @shards.filter_map(shard => {
-    if shard.id > since {
-      Listing { id: shard.id, range: shard.range, worker: shard.worker }
-    } else {
-      none
-    }
-  })
+  shards = if since == blank {
+    @shards.map(shard => shard.listing())
+  } else {
+    @roster.newer_than(since)
+  }
 
   Correction { generation: @generation, since, version: @version, shards }
 }
@@ -291,7 +300,7 @@ internal fn Layout.set_load<K: Key + Ordered + Copy + Owned, V: Copy + Owned>(
   if @rules.reason_to_split(@shards[at]) is not none
       or (at > 0 and @rules.allow_merging(@shards[at - 1], @shards[at]))
       or (at + 1 < @shards.size and @rules.allow_merging(@shards[at], @shards[at + 1])) {
-    rebalance(edit @shards, edit @version, at, at + 1, @rules, contents)
+    rebalance(edit @shards, edit @version, edit @roster, at, at + 1, @rules, contents)
   }
 }
 
@@ -313,7 +322,7 @@ internal fn Layout.end_period<K: Key + Ordered + Copy + Owned, V: Copy + Owned>(
     shard.load = Load { weight: shard.load.weight, last_traffic: shard.load.traffic }
   }
 
-  rebalance(edit @shards, edit @version, 0, @shards.size, @rules, contents)
+  rebalance(edit @shards, edit @version, edit @roster, 0, @shards.size, @rules, contents)
 }
 
 internal fn Layout.set_limits<K: Key + Ordered + Copy + Owned, V: Copy + Owned>(
@@ -326,7 +335,7 @@ internal fn Layout.set_limits<K: Key + Ordered + Copy + Owned, V: Copy + Owned>(
   claim @rules.keep_steady_shards(@shards, old @shards, contents)
 
   @rules.limits = limits
-  rebalance(edit @shards, edit @version, 0, @shards.size, @rules, contents)
+  rebalance(edit @shards, edit @version, edit @roster, 0, @shards.size, @rules, contents)
 }
 
 // The shards that the group spans are joined and cut afresh in one step, so nobody sees a joined
@@ -399,7 +408,7 @@ internal fn Layout.keep_together<K: Key + Ordered + Copy + Owned, V: Copy + Owne
   }
 
   prove @rules.allow_edges_of(spanning)
-  rebalance(edit @shards, edit @version, from, to + 1, @rules, contents, [spanning])
+  rebalance(edit @shards, edit @version, edit @roster, from, to + 1, @rules, contents, [spanning])
   unfixed
 }
 
@@ -452,7 +461,7 @@ internal fn Layout.release<K: Key + Ordered + Copy + Owned, V: Copy + Owned>(
     }
   }
 
-  rebalance(edit @shards, edit @version, at, at + 1, @rules, contents)
+  rebalance(edit @shards, edit @version, edit @roster, at, at + 1, @rules, contents)
   true
 }
 
@@ -484,7 +493,7 @@ internal fn Layout.fix_boundary<K: Key + Ordered + Copy + Owned, V: Copy + Owned
   // Only the shard that's being replaced reaches across the new boundary.
   prove every other, shard in @shards { other == at or @rules.allow_edges_of(shard) }
   prove @rules.allow_edges_of(lower) and @rules.allow_edges_of(upper)
-  rebalance(edit @shards, edit @version, at, at + 1, @rules, contents, [lower, upper])
+  rebalance(edit @shards, edit @version, edit @roster, at, at + 1, @rules, contents, [lower, upper])
 }
 
 internal fn Layout.unfix_boundary<K: Key + Ordered + Copy + Owned, V: Copy + Owned>(
@@ -499,7 +508,7 @@ internal fn Layout.unfix_boundary<K: Key + Ordered + Copy + Owned, V: Copy + Own
   at = @find(key)
   if not @rules.fixed.swap_remove(key) { return false }
 
-  rebalance(edit @shards, edit @version, at, at + 1, @rules, contents)
+  rebalance(edit @shards, edit @version, edit @roster, at, at + 1, @rules, contents)
   true
 }
 
@@ -514,8 +523,9 @@ pub fn Layout.add_worker(edit self, worker: Worker) fails WorkerError {
       invariant have_only_moved(@shards, old @shards) and are_named_well(@shards, @version)
       invariant follow_on(@shards, @version, old @shards, old @version)
       invariant every i in 0..at { @shards[i].worker == worker }
+      invariant @roster.lists(@shards)
 
-      place(edit @shards, edit @version, at, worker)
+      place(edit @shards, edit @version, edit @roster, at, worker)
     }
   }
 
@@ -531,7 +541,7 @@ internal fn Layout.remove_worker(edit self, worker: Worker) fails WorkerError {
   others = loads_of(@rules.workers, @shards).filter(total => total.worker != worker)
   if others.is_empty() { fail :last(worker) }
 
-  carry_out(edit @shards, edit @version, deal_out(worker, @shards, others))
+  carry_out(edit @shards, edit @version, edit @roster, deal_out(worker, @shards, others))
   _ = @rules.workers.swap_remove(worker)
 }
 
@@ -539,7 +549,7 @@ pub fn Layout.move_shard(edit self, key: K, worker: Worker) fails WorkerError {
   if not @rules.workers.has(worker) { fail :unknown(worker) }
 
   at = @find(key)
-  if @shards[at].worker != worker { place(edit @shards, edit @version, at, worker) }
+  if @shards[at].worker != worker { place(edit @shards, edit @version, edit @roster, at, worker) }
 }
 
 internal fn Layout.balance(edit self, max_moves: Amount, measure: Measure) -> Amount {
@@ -547,27 +557,30 @@ internal fn Layout.balance(edit self, max_moves: Amount, measure: Measure) -> Am
   claim have_only_moved(@shards, old @shards)
 
   moves = even_out(@shards, loads_of(@rules.workers, @shards), max_moves, measure)
-  carry_out(edit @shards, edit @version, moves)
+  carry_out(edit @shards, edit @version, edit @roster, moves)
   moves.size
 }
 
 fn carry_out<K: Key + Ordered + Copy + Owned>(
   edit shards: Shards<K>,
   edit version: Version,
+  edit roster: Roster<K>,
   moves: [Move],
 ) {
   proved require are_named_well(shards, version) and every move in moves { move.at < shards.size }
+  proved require are_linked(shards) and roster.lists(shards)
+  claim roster.lists(shards)
   claim have_only_moved(shards, old shards)
   claim are_named_well(shards, version) and follow_on(shards, version, old shards, old version)
   claim version == old version + moves.size and are_placed_by(shards, moves, old shards)
 
   for done, move in moves {
-    invariant have_only_moved(shards, old shards)
+    invariant have_only_moved(shards, old shards) and roster.lists(shards)
     invariant are_named_well(shards, version)
       and follow_on(shards, version, old shards, old version)
     invariant version == old version + done and are_placed_by(shards, moves[..done], old shards)
 
-    place(edit shards, edit version, move.at, move.to)
+    place(edit shards, edit version, edit roster, move.at, move.to)
   }
 }
 
@@ -587,14 +600,20 @@ spec fn are_placed_by<K: Key + Ordered + Copy + Owned>(
 fn place<K: Key + Ordered + Copy + Owned>(
   edit shards: Shards<K>,
   edit version: Version,
+  edit roster: Roster<K>,
   at: Size,
   worker: Worker,
 ) {
   require at < shards.size
+  proved require are_linked(shards) and are_named_well(shards, version) and roster.lists(shards)
+  claim roster.lists(shards)
 
+  proof ids_differ(shards, version)
+  roster.remove(shards[at].id)
   version += 1
   shards[at].id = version
   shards[at].worker = worker
+  roster.add(shards[at])
 }
 
 // Splits and merges the shards at from..to, and their two neighbors, until none of them needs it.
@@ -604,6 +623,7 @@ fn place<K: Key + Ordered + Copy + Owned>(
 fn rebalance<K: Key + Ordered + Copy + Owned, V: Copy + Owned>(
   edit shards: Shards<K>,
   edit version: Version,
+  edit roster: Roster<K>,
   from: Size,
   to: Size,
   rules: Rules<K>,
@@ -623,6 +643,7 @@ fn rebalance<K: Key + Ordered + Copy + Owned, V: Copy + Owned>(
 
   proved require are_named_well(shards, version - drafts.size) and have_true_loads(shards, contents)
   proved require every shard in shards { rules.allow_worker_of(shard) }
+  proved require roster.lists(shards)
   proved require drafts.size == 0 or have_same_keys(drafts, shards[from..to])
   proved require are_linked(drafts) and have_true_loads(drafts, contents)
   proved require every at, draft in drafts {
@@ -640,6 +661,7 @@ fn rebalance<K: Key + Ordered + Copy + Owned, V: Copy + Owned>(
   claim have_true_loads(shards, contents)
   claim are_named_well(shards, version)
     and follow_on(shards, version, old shards, old version - drafts.size)
+  claim roster.lists(shards)
   claim cover_all_keys(shards)
   claim every shard in shards { rules.allow_edges_of(shard) and rules.allow_load_of(shard) }
 
@@ -657,32 +679,69 @@ fn rebalance<K: Key + Ordered + Copy + Owned, V: Copy + Owned>(
   var run = Run.of(window, version, rules, contents)
   prove follow_on(run.shards, run.version, shards[low..high], version - drafts.size)
 
-  proof are_in_order(run.shards)
-  spec unplaced = run.shards
-  inherit(edit run.shards, shards[low..high], contents)
-
-  // Only the new shards' workers have changed, so all that held of the run still does.
-  prove every at, shard in run.shards { shard.id == unplaced[at].id }
-  prove run.obeys(rules)
-  prove are_named_well(run.shards, run.version)
-  prove every shard in run.shards { rules.allow_worker_of(shard) }
-  prove every at, draft in unplaced {
-    if rules.allow_worker_of(draft) { run.shards[at] == draft }
-  }
-
-  prove follow_on(run.shards, run.version, shards[low..high], version - drafts.size)
   prove every i in low..high {
     if rules.find_steady(shards[i].load) {
       (from <= i < to and drafts.size > 0) or run.shards.has(shards[i])
     }
   }
 
+  run.inherit(shards[low..high], proof_only(version - drafts.size), proof_only(rules), contents)
+  prove every i in low..high {
+    if rules.find_steady(shards[i].load) {
+      (from <= i < to and drafts.size > 0) or run.shards.has(shards[i])
+    }
+  }
+
+  prove low == 0 or not rules.call_for_merging(shards[low - 1], run.shards[0])
+  prove high == shards.size
+    or not rules.call_for_merging(run.shards[run.shards.size - 1], shards[high])
+  prove every shard in run.shards {
+    every other in shards {
+      if other.id == shard.id { other.range == shard.range }
+    }
+  }
+
+  proof ids_differ(run.shards, run.version)
   spec redrawn = run.shards
+  splice(edit shards, edit roster, low, high, take run.shards, version - drafts.size)
   version = run.version
-  shards.replace_range(low, high, take run.shards)
 
   // This spares the prover a long search.
   prove every shard in shards { (old shards).has(shard) or redrawn.has(shard) }
+  prove every at, shard in shards {
+    low <= at < low + redrawn.size or (rules.allow_edges_of(shard) and rules.allow_load_of(shard))
+  }
+}
+
+// Replaces the shards at low..high, in both the list and the roster.
+fn splice<K: Key + Ordered + Copy + Owned>(
+  edit shards: Shards<K>,
+  edit roster: Roster<K>,
+  low: Size,
+  high: Size,
+  take redrawn: Shards<K>,
+  version: Version,
+) {
+  require low <= high <= shards.size
+  proved require are_linked(shards) and are_named_well(shards, version) and roster.lists(shards)
+  proved require have_own_ids(redrawn)
+  proved require every shard in redrawn { shard.id > version or is_among(shard.listing(), shards) }
+  claim roster.lists(shards)
+  claim shards == (old shards)[..low] + old redrawn + (old shards)[high..]
+
+  proof ids_differ(shards, version)
+  prove every at, shard in shards {
+    is_among(shard.listing(), shards[low..high]) == (low <= at < high)
+  }
+
+  roster.replace(shards[low..high], redrawn, version)
+  prove every at, shard in shards { low <= at < high or roster.has(shard.listing()) }
+  shards.replace_range(low, high, redrawn)
+  prove every at, shard in old redrawn { shards[low + at] == shard }
+  prove every at in 0..low { shards[at] == (old shards)[at] }
+  prove every at in high..(old shards).size {
+    shards[at - high + low + (old redrawn).size] == (old shards)[at]
+  }
 }
 
 // Whether two rows of neighbors start and end at the same places.
@@ -784,6 +843,37 @@ fn Run.of<K: Key + Ordered + Copy + Owned, V: Copy + Owned>(
   }
 
   run
+}
+
+// Gives each new shard a worker. Nothing else changes, so all that held of the run still does.
+fn Run.inherit<K: Key + Ordered + Copy + Owned, V: Copy + Owned>(
+  edit self,
+  earlier: [Shard<K>],
+  earlier_version: ProofOnly<Version>,
+  rules: ProofOnly<Rules<K>>,
+  contents: Contents<K, V>,
+) {
+  proved require @obeys(rules) and are_named_well(@shards, @version)
+  proved require every shard in @shards { rules.allow_draft(shard) }
+  proved require follow_on(@shards, @version, earlier, earlier_version)
+  proved require are_linked(earlier) and have_same_keys(@shards, earlier)
+  proved require have_true_loads(earlier, contents)
+    and every holder in earlier { rules.allow_worker_of(holder) }
+  claim @obeys(rules)
+    and are_named_well(@shards, @version)
+    and have_only_moved(@shards, old @shards)
+  claim every shard in @shards { rules.allow_worker_of(shard) }
+  claim follow_on(@shards, @version, earlier, earlier_version)
+  claim every shard in old @shards {
+    if rules.allow_worker_of(shard) { @shards.has(shard) }
+  }
+
+  proof are_in_order(@shards)
+  inherit(edit @shards, earlier, contents)
+  prove every at, shard in @shards { shard.id == (old @shards)[at].id }
+  prove every at, shard in old @shards {
+    if rules.allow_worker_of(shard) { @shards[at] == shard }
+  }
 }
 
 // Adds a shard, in as many parts as it needs.
@@ -982,6 +1072,21 @@ pub proof fn are_in_order<K: Key + Ordered + Copy + Owned>(shards: [Shard<K>]) {
   }
 
   if shards.size > 1 { are_in_order(shards[..shards.size - 1]) }
+}
+
+spec fn have_own_ids<K: Key + Ordered + Copy + Owned>(shards: [Shard<K>]) -> Bool {
+  every i, one in shards {
+    every j, other in shards {
+      if one.id == other.id { i == j }
+    }
+  }
+}
+
+proof fn ids_differ<K: Key + Ordered + Copy + Owned>(shards: [Shard<K>], version: Version) {
+  require are_linked(shards), are_named_well(shards, version)
+  claim have_own_ids(shards)
+
+  are_in_order(shards)
 }
 
 // Neighbors' loads add up to the load on their whole range, which fits in an Int.

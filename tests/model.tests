@@ -417,6 +417,10 @@ fn World.call(edit self, caller: Caller, habit: Habit, key: SmallKey, request: R
   expect is_served or not was_current
   expect (correction is none) == (is_ours and route.version == @map.version())
 
+  if correction is some(news) {
+    expect news.shards == @map.directory().shards().filter(listing => listing.id > news.since)
+  }
+
   match habit {
     :applies | :is_overtaken => {
       if habit is :is_overtaken {
