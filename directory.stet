@@ -1,5 +1,6 @@
 // A caller's copy of which shard owns which keys, and the messages that keep it up to date.
 
+import sorted { SortedMap, has_entry }
 import ./keyspace { Edge, KeyRange }
 
 // A map's identity, which its owner gives it. A rebuilt map has a higher one.
@@ -65,19 +66,31 @@ pub StillRefused is Shown {
   }
 }
 
-// A shard runs from its start to the next one's, so there can be no gap or overlap.
-type Start<K: Key + Ordered + Copy + Owned> { edge: Edge<K>, address: Address }
+// An edge beside a key, in a form that sorts: the key, and whether the edge is after it.
+type Cut<K: Key + Ordered + Copy + Owned> = (K, Bool)
 
-// The first is at the bottom, so a search has only the others to look at.
-type Starts<K: Key + Ordered + Copy + Owned> = List<Start<K>> where it.size > 0
+fn edge_of<K: Key + Ordered + Copy + Owned>(cut: Cut<K>) -> Edge<K> {
+  if cut.1 { :after(cut.0) } else { :before(cut.0) }
+}
+
+fn cut_of<K: Key + Ordered + Copy + Owned>(edge: Edge<K>) -> Cut<K>? {
+  match edge {
+    :before(key) => (key, false)
+    :after(key) => (key, true)
+    :bottom | :top => none
+  }
+}
+
+// A shard runs from its start to the next one's, so there can be no gap or overlap. With a list,
+// every caller would have to shift the starts above each split or merge.
+type Starts<K: Key + Ordered + Copy + Owned> { lowest: Address, others: SortedMap<Cut<K>, Address> }
+  claim @others.is_valid()
 
 pub type Directory<K: Key + Ordered + Copy + Owned> {
   pub readonly generation: Int,
   pub readonly version: Version,
   starts: Starts<K>,
 }
-  claim rise_from_bottom(@starts)
-
   // Nothing sets a directory back. `send` and `send_scan` change it only through `receive`, and a
   // claim on them would stop the prover from ruling out the guards in the requests that they're
   // given.
@@ -88,70 +101,39 @@ pub spec fn Directory.has_reached(self, generation: Int, version: Version) -> Bo
   @generation > generation or (@generation == generation and @version >= version)
 }
 
-spec fn rise_from_bottom<K: Key + Ordered + Copy + Owned>(starts: [Start<K>]) -> Bool {
-  starts.size > 0 and starts[0].edge is :bottom and every j in 0..starts.size {
-    starts[j].edge is not :top and every i in 0..j { starts[i].edge.precedes(starts[j].edge) }
-  }
+// Whether this is the last start that the edge doesn't precede.
+spec fn Starts.is_last_up_to(self, cut: Cut<K>, edge: Edge<K>) -> Bool {
+  not edge.precedes(edge_of(cut))
+    and every start in @others.entries() { start.key <= cut or edge.precedes(edge_of(start.key)) }
 }
 
-// Whether the start at this position is the last one below the key.
-spec fn is_last_below<K: Key + Ordered + Copy + Owned>(
-  starts: [Start<K>],
-  at: Int,
-  key: K,
-) -> Bool {
-  0 <= at < starts.size
-    and starts[at].edge.is_below(key)
-    and (at + 1 == starts.size or not starts[at + 1].edge.is_below(key))
-}
+fn Starts.address_from(self, edge: Edge<K>) -> Address {
+  claim never panics
+  claim terminates
+  claim (result == @lowest
+      and every start in @others.entries() { edge.precedes(edge_of(start.key)) })
+    or any start in @others.entries() { @is_last_up_to(start.key, edge) and result == start.value }
 
-fn address_at<K: Key + Ordered + Copy + Owned>(starts: Starts<K>, key: K) -> Address {
-  proved require rise_from_bottom(starts)
-  claim any at in 0..starts.size { is_last_below(starts, at, key) }
-  claim every at, start in starts {
-    if is_last_below(starts, at, key) { result == start.address }
-  }
+  if edge is :bottom { return @lowest }
 
-  at = starts[1..].partition_point(start => start.edge.is_below(key))
-  starts[at].address
-}
-
-// Whether the start at this position is the last one that the edge doesn't precede.
-spec fn is_last_up_to<K: Key + Ordered + Copy + Owned>(
-  starts: [Start<K>],
-  at: Int,
-  edge: Edge<K>,
-) -> Bool {
-  0 <= at < starts.size
-    and not edge.precedes(starts[at].edge)
-    and (at + 1 == starts.size or edge.precedes(starts[at + 1].edge))
-}
-
-fn address_from<K: Key + Ordered + Copy + Owned>(starts: Starts<K>, edge: Edge<K>) -> Address {
-  proved require rise_from_bottom(starts)
-  claim any at in 0..starts.size { is_last_up_to(starts, at, edge) }
-  claim every at, start in starts {
-    if is_last_up_to(starts, at, edge) { result == start.address }
-  }
-
-  at = starts[1..].partition_point(start => not edge.precedes(start.edge))
-  starts[at].address
+  reached = if cut_of(edge) is some(cut) { @others.iter().at_most(cut) } else { @others.iter() }
+  reached.descending().next()?.value else @lowest
 }
 
 // Returns the shard and the worker that this copy names for a scan from this edge.
-pub spec fn Directory.address_from(self, edge: Edge<K>) -> Address { address_from(@starts, edge) }
+pub spec fn Directory.address_from(self, edge: Edge<K>) -> Address { @starts.address_from(edge) }
 
 // Returns a directory that knows nothing. The reply to its first request fills it in.
 pub fn Directory.new() -> Directory<K> {
-  address = Address { shard: blank, worker: none }
-  Directory { generation: blank, version: blank, starts: [Start { edge: :bottom, address }] }
+  starts = Starts<K> { lowest: Address { shard: blank, worker: none }, others: SortedMap.new() }
+  Directory { generation: blank, version: blank, starts }
 }
 
 pub fn Directory.route(self, key: K) -> Route {
   claim result.generation == @generation and result.version == @version
   claim result.address() == @address_from(:before(key))
 
-  @route_to(address_at(@starts, key))
+  @route_to(@starts.address_from(:before(key)))
 }
 
 // Returns the route for a scan, which goes to the shard where its range starts.
@@ -159,7 +141,7 @@ pub fn Directory.route_scan(self, range: KeyRange<K>) -> Route {
   claim result.generation == @generation and result.version == @version
   claim result.address() == @address_from(range.start)
 
-  @route_to(address_from(@starts, range.start))
+  @route_to(@starts.address_from(range.start))
 }
 
 fn Directory.route_to(self, address: Address) -> Route {
@@ -168,11 +150,20 @@ fn Directory.route_to(self, address: Address) -> Route {
 
 // Returns the shards that this copy knows of, in key order.
 pub fn Directory.shards(self) -> List<Listing<K>> {
-  List.filled_by(@starts.size, at => {
-    end = @starts.get(at + 1)?.edge else Edge<K>.top
-    Address { shard, worker } = @starts[at].address
-    Listing { id: shard, range: KeyRange { start: @starts[at].edge, end }, worker }
-  })
+  var shards: List<Listing<K>> = [listing_from(Edge<K>.bottom, @starts.lowest)]
+  for start in @starts.others.iter() {
+    shards[shards.size - 1].range.end = edge_of(start.key)
+    shards.push(listing_from(edge_of(start.key), start.value))
+  }
+
+  shards
+}
+
+fn listing_from<K: Key + Ordered + Copy + Owned>(
+  take start: Edge<K>,
+  address: Address,
+) -> Listing<K> {
+  Listing { id: address.shard, range: KeyRange { start, end: :top }, worker: address.worker }
 }
 
 // Brings the directory up to the correction's generation and version. It returns false, and changes
@@ -211,7 +202,7 @@ pub fn Directory.apply(edit self, correction: Correction<K>) -> ignorable Bool {
     return false
   }
 
-  assign_all(edit @starts, correction.shards)
+  @starts.assign_all(correction.shards)
   @generation = correction.generation
   @version = correction.version
   true
@@ -276,110 +267,113 @@ spec fn is_assigned<K: Key + Ordered + Copy + Owned>(
   }) or (address == earlier and every listing in listings { not listing.range.has_start(edge) })
 }
 
-// Shifting the starts this many times costs about as much as moving them one by one.
-const max_shifts = 16
-
-// Gives each range to its shard. Each would shift all the starts above it, so if there are many,
-// the starts are set aside, and put back as the ranges reach them.
-fn assign_all<K: Key + Ordered + Copy + Owned>(edit starts: Starts<K>, listings: [Listing<K>]) {
-  proved require rise_from_bottom(starts)
-  claim rise_from_bottom(starts)
+fn Starts.assign_all(edit self, listings: [Listing<K>]) {
   claim every edge: Edge<K> {
-    is_assigned(address_from(starts, edge), edge, listings, address_from(old starts, edge))
+    is_assigned(@address_from(edge), edge, listings, (old self).address_from(edge))
   }
 
-  kept = if listings.size > max_shifts { 1 } else { starts.size }
-  aside = starts.split_off(kept)
-  var done = 0
-  for at, start in take aside {
-    invariant 0 <= done <= listings.size and rise_from_bottom(starts)
-    invariant if kept + at < (old starts).size {
-      starts[starts.size - 1].edge.precedes((old starts)[kept + at].edge)
-        and every listing in listings[..done] {
-          listing.range.end.precedes((old starts)[kept + at].edge)
-        }
-    }
-
+  for done, listing in listings {
     invariant every edge: Edge<K> {
-      if kept + at == (old starts).size or edge.precedes((old starts)[kept + at].edge) {
-        is_assigned(
-          address_from(starts, edge),
-          edge,
-          listings[..done],
-          address_from(old starts, edge),
-        )
-      }
+      is_assigned(@address_from(edge), edge, listings[..done], (old self).address_from(edge))
     }
 
-    while done < listings.size and listings[done].range.end.precedes(start.edge) {
-      invariant 0 <= done <= listings.size and rise_from_bottom(starts)
-      invariant starts[starts.size - 1].edge.precedes(start.edge)
-      invariant every listing in listings[..done] { listing.range.end.precedes(start.edge) }
-      invariant every edge: Edge<K> {
-        if edge.precedes(start.edge) {
-          is_assigned(
-            address_from(starts, edge),
-            edge,
-            listings[..done],
-            address_from(old starts, edge),
-          )
-        }
-      }
-
-      assign(edit starts, listings[done])
-      done += 1
-    }
-
-    add_start(edit starts, start)
+    @assign(listing.range, listing.address())
   }
-
-  for at in done..listings.size { assign(edit starts, listings[at]) }
-}
-
-// Adds a start above all the others.
-fn add_start<K: Key + Ordered + Copy + Owned>(edit starts: Starts<K>, take start: Start<K>) {
-  proved require rise_from_bottom(starts)
-  proved require starts[starts.size - 1].edge.precedes(start.edge) and start.edge is not :top
-  claim rise_from_bottom(starts)
-  claim every edge: Edge<K> {
-    address_from(starts, edge)
-      == if edge.precedes((old start).edge) {
-        address_from(old starts, edge)
-      } else {
-        (old start).address
-      }
-  }
-
-  starts.push(start)
 }
 
 // Gives a range to a shard, and leaves every other key where it was.
-fn assign<K: Key + Ordered + Copy + Owned>(edit starts: Starts<K>, listing: Listing<K>) {
-  proved require rise_from_bottom(starts)
-  claim rise_from_bottom(starts)
+fn Starts.assign(edit self, range: KeyRange<K>, address: Address) {
   claim every edge: Edge<K> {
-    address_from(starts, edge)
-      == if listing.range.has_start(edge) {
-        listing.address()
-      } else {
-        address_from(old starts, edge)
-      }
+    @address_from(edge)
+      == if range.has_start(edge) { address } else { (old self).address_from(edge) }
   }
 
-  claim starts[starts.size - 1].edge == (old starts)[(old starts).size - 1].edge
-    or not listing.range.end.precedes(starts[starts.size - 1].edge)
-
-  range = listing.range
   if not range.start.precedes(range.end) { return }
 
-  to = 1 + starts[1..].partition_point(start => not range.end.precedes(start.edge))
-  from = starts[..to].partition_point(start => start.edge.precedes(range.start))
-  prove every at, start in starts { start.edge.precedes(range.start) == (at < from) }
-  prove every at, start in starts { range.end.precedes(start.edge) == (at >= to) }
-  var fresh: List<Start<K>> = [Start { edge: range.start, address: listing.address() }]
-  if range.end is not :top {
-    fresh.push(Start { edge: range.end, address: starts[to - 1].address })
+  @cut_at(range.end)
+  spec divided = self
+  @clear(range)
+  if cut_of(range.start) is some(cut) { _ = @others.put(cut, address) } else { @lowest = address }
+  prove every start in @others.entries() {
+    if edge_of(start.key) == range.start {
+      start.value == address
+    } else {
+      has_entry(divided.others.entries(), start) and not range.is_cut_by(edge_of(start.key))
+    }
   }
 
-  starts.replace_range(from, to, fresh)
+  prove every start in divided.others.entries() {
+    range.has_start(edge_of(start.key)) or has_entry(@others.entries(), start)
+  }
+
+  prove range.start is :bottom
+    or any start in @others.entries() { edge_of(start.key) == range.start }
+  prove range.end is :top or any start in @others.entries() { edge_of(start.key) == range.end }
+  prove every edge: Edge<K> {
+    if range.has_start(edge) { @address_from(edge) == address }
+  }
+
+  prove every edge: Edge<K> {
+    if edge.precedes(range.start) { @address_from(edge) == divided.address_from(edge) }
+  }
+
+  prove every edge: Edge<K> {
+    if range.end is not :top and not edge.precedes(range.end) {
+      @address_from(edge) == divided.address_from(edge)
+    }
+  }
+}
+
+// Has a shard start at the edge, without changing any key's address.
+fn Starts.cut_at(edit self, at: Edge<K>) {
+  claim cut_of(at) is none or any start in @others.entries() { edge_of(start.key) == at }
+  claim every edge: Edge<K> { @address_from(edge) == (old self).address_from(edge) }
+
+  cut = cut_of(at) else return
+  _ = @others.put(cut, @address_from(at))
+  prove every start in (old self).others.entries() { has_entry(@others.entries(), start) }
+  prove every start in @others.entries() {
+    has_entry((old self).others.entries(), start)
+      or (edge_of(start.key) == at and start.value == (old self).address_from(at))
+  }
+}
+
+// Removes the starts that cut the range.
+fn Starts.clear(edit self, range: KeyRange<K>) {
+  claim every start in @others.entries() {
+    has_entry((old self).others.entries(), start) and not range.is_cut_by(edge_of(start.key))
+  }
+
+  claim every start in (old self).others.entries() {
+    range.is_cut_by(edge_of(start.key)) or has_entry(@others.entries(), start)
+  }
+
+  while @first_inside(range) is some(cut) {
+    invariant @others.is_valid()
+    invariant every start in @others.entries() { has_entry((old self).others.entries(), start) }
+    invariant every start in (old self).others.entries() {
+      range.is_cut_by(edge_of(start.key)) or has_entry(@others.entries(), start)
+    }
+
+    decreases @others.size
+
+    _ = @others.remove(cut)
+  }
+}
+
+fn Starts.first_inside(self, range: KeyRange<K>) -> Cut<K>? {
+  claim if result is some(cut) {
+    @others.has(cut) and range.is_cut_by(edge_of(cut))
+  } else {
+    every start in @others.entries() { not range.is_cut_by(edge_of(start.key)) }
+  }
+
+  var above = if cut_of(range.start) is some(cut) {
+    @others.iter().greater_than(cut)
+  } else {
+    @others.iter()
+  }
+
+  first = try above.next()
+  if range.is_cut_by(edge_of(first.key)) { first.key } else { none }
 }

@@ -86,7 +86,7 @@ test "a long correction, in any order, does what its listings would do one at a 
   var one_by_one = copy at_once
 
   empty = Listing<SmallKey> { id: 1, range: KeyRange { start: :bottom, end: :bottom } }
-  shards = List.filled(max_shifts, empty) + news
+  shards = List.filled(16, empty) + news
   expect at_once.apply(Correction { generation: 1, since: 1, version: 2, shards })
   for shard in shards {
     one_by_one.apply(Correction { generation: 1, since: 1, version: 2, shards: [shard] })
