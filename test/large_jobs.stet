@@ -90,6 +90,21 @@ fn Job.grow_over_many_shards(edit self) {
   check(@weights() == [0, 1_000_000, 0])
 }
 
+fn Job.trim_from_the_top(edit self) {
+  for key in 0..200_000 { @put(key) }
+  for key in 0..200_000 by 2 { @keep_together(key, key + 1) }
+  var last = 199_999
+  @keep_together(0, last)
+  while last > 3 {
+    @keep_together(0, last - 2)
+    check(@map.release(0, last))
+    last -= 2
+  }
+
+  check(@weights().size == 3845 and @weights().all(weight => weight <= 200))
+  for key in 0..200_000 by 2 { check(@map.shard_of(key).range.has(key + 1)) }
+}
+
 // Does the work on a new map, and returns whether it ended in time.
 fn run<E>(title: Str, time_limit: Duration, work: fn(edit Job) fails E) -> Bool {
   if Env.args().first() is some(word) and not title.contains("{word}") { return true }
@@ -118,6 +133,7 @@ fn main() -> u8 {
     run("grow a group over large shards", 5s, (edit job) => job.grow_over_large_shards(false)),
     run("grow a chain over large shards", 5s, (edit job) => job.grow_over_large_shards(true)),
     run("grow a group over many shards", 5s, Job.grow_over_many_shards),
+    run("trim a group of pairs from the top", 5s, Job.trim_from_the_top),
   ]
 
   if passes.has(false) { 1 } else { 0 }
