@@ -96,9 +96,11 @@ fn grow_group(keys: [Int]) -> Duration {
   )
 }
 
-// A group of all the keys gives them up from its ends, `step` at a time.
-fn shrink_group(keys: [Int], step: Int) -> Duration {
+// A group of all the keys gives them up from its ends, `step` at a time. Other groups of those keys
+// may be declared first.
+fn shrink_group(keys: [Int], step: Int, others: [(Int, Int)] = []) -> Duration {
   var map = filled(keys.size, up_to(100)), low = 0, high = keys.size - 1
+  for (first, last) in others { map.keep_together(first, last) }
   map.keep_together(low, high)
   time_of(
     () => for leaving in keys[..keys.size - 1].chunks(step) {
@@ -111,6 +113,16 @@ fn shrink_group(keys: [Int], step: Int) -> Duration {
       if not map.release(first, last) { panic("a group was forgotten") }
     }
   )
+}
+
+// Returns groups of the keys 0..count. The seed decides how long they can be, so they may be apart,
+// overlap or nest.
+fn drawn_groups(count: Int, seed: Int) -> List<(Int, Int)> {
+  var rng = random.new(seed)
+  List.filled_by(count / 2, _ => {
+    first = rng.below(count)
+    (first, min(first + rng.below(1 << (2 * seed)), count - 1))
+  })
 }
 
 // Ways for many groups to hold one another together.
@@ -281,6 +293,17 @@ fn main() -> u8 {
     for (step, size) in [(1, 1 << 15), (300, 1 << 18)] {
       title = "shrink a group {order} by {step}"
       passes.push(scales(title, size, count => shrink_group(order.keys(count), step)))
+    }
+
+    for seed in 0..4 {
+      title = "shrink a group {order} around others, draw {seed}"
+      passes.push(
+        scales(
+          title,
+          1 << 14,
+          count => shrink_group(order.keys(count), 1, drawn_groups(count, seed)),
+        )
+      )
     }
   }
 
