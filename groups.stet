@@ -5,38 +5,25 @@
 
 import sorted { SortedMap, has_entry, is_ascending }
 import ./keyspace { Edge, KeyRange }
+import ./spans { Span, Spans }
 
 pub type Groups<K: Key + Ordered + Copy + Owned> {
-  declared: SortedMap<(K, K), ()>,  // Each group's first and last key.
-  cover: Cover<K>,
+  declared: Spans<K>,
+  blocks: SortedMap<K, K>,  // Each block's last key, by its first.
 }
-  claim @declared.is_valid()
-  claim every group in @declared.entries() { group.key.0 <= group.key.1 }
-
-  // The cover is made of declared groups, and holds them all.
-  claim every span in @cover.outer.entries() { @declared.has((span.key, span.value)) }
-  claim every group in @declared.entries() { @cover.holds(group.key.0, group.key.1) }
+  claim @declared.is_valid() and are_apart(@blocks)
+  claim every group in @declared.all() { group.0 <= group.1 }
 
   // The blocks forbid just the cuts that the groups do.
-  claim every edge: Edge<K> { cuts_one_of(@cover.blocks, edge) == @are_separated_by(edge) }
+  claim every edge: Edge<K> { cuts_one_of(@blocks, edge) == @are_separated_by(edge) }
 
-// The groups that aren't inside any other, and the blocks that they form. Each is kept as its last
-// key, by its first. Outer groups end in the order that they start, so when one goes, its two
-// neighbors show how much of its block still holds.
-type Cover<K: Key + Ordered + Copy + Owned> { outer: SortedMap<K, K>, blocks: SortedMap<K, K> }
-  claim are_unnested(@outer) and are_apart(@blocks)
-  claim every edge: Edge<K> { cuts_one_of(@blocks, edge) == cuts_one_of(@outer, edge) }
-
-// Whether a single group has all the keys from first to last.
-spec fn Cover.holds(self, first: K, last: K) -> Bool {
-  any span in @outer.entries() { span.key <= first and last <= span.value }
-}
-
-pub spec fn Groups.has(self, group: (K, K)) -> Bool { @declared.has(group) }
+pub spec fn Groups.has(self, group: (K, K)) -> Bool { @declared.all().has(group) }
 
 // Whether a boundary at this edge would part two keys of some group.
-pub spec fn Groups.are_separated_by(self, edge: Edge<K>) -> Bool {
-  any group in @declared.entries() { edge.is_between(group.key.0, group.key.1) }
+pub spec fn Groups.are_separated_by(self, edge: Edge<K>) -> Bool { separates(@declared, edge) }
+
+spec fn separates<K: Key + Ordered + Copy + Owned>(groups: Spans<K>, edge: Edge<K>) -> Bool {
+  any group in groups.all() { edge.is_between(group.0, group.1) }
 }
 
 pub spec fn Groups.forbid_cutting(self, range: KeyRange<K>) -> Bool {
@@ -50,14 +37,6 @@ spec fn cuts_one_of<K: Key + Ordered + Copy + Owned>(
   edge: Edge<K>,
 ) -> Bool {
   any span in spans.entries() { edge.is_between(span.key, span.value) }
-}
-
-spec fn are_unnested<K: Key + Ordered + Copy + Owned>(spans: SortedMap<K, K>) -> Bool {
-  spans.is_valid() and every span in spans.entries() {
-    every later in spans.entries() {
-      if span.key < later.key { span.value < later.value }
-    }
-  }
 }
 
 spec fn are_apart<K: Key + Ordered + Copy + Owned>(blocks: SortedMap<K, K>) -> Bool {
@@ -76,12 +55,7 @@ pub SeparatesGroup is Shown {
   }
 }
 
-pub fn Groups.new() -> Groups<K> {
-  Groups {
-    declared: SortedMap.new(),
-    cover: Cover { outer: SortedMap.new(), blocks: SortedMap.new() },
-  }
-}
+pub fn Groups.new() -> Groups<K> { Groups { declared: :empty, blocks: SortedMap.new() } }
 
 internal fn Groups.add(edit self, first: K, last: K) {
   proved require first <= last
@@ -93,8 +67,8 @@ internal fn Groups.add(edit self, first: K, last: K) {
     @are_separated_by(edge) == ((old self).are_separated_by(edge) or edge.is_between(first, last))
   }
 
-  _ = @declared.put((first, last), ())
-  @cover.add(first, last)
+  @declared.add((copy first, copy last))
+  if span_around(@blocks, first).1 < last { add_block(edit @blocks, first, last) }
 }
 
 // Returns false if no such group was declared.
@@ -104,16 +78,86 @@ pub fn Groups.remove(edit self, first: K, last: K) -> Bool {
     if @are_separated_by(edge) { (old self).are_separated_by(edge) }
   }
 
-  if @declared.remove((first, last)) is none { return false }
-  if @cover.outer.get(first) != last { return true }
+  claim every edge: Edge<K> {
+    if (old self).are_separated_by(edge) {
+      @are_separated_by(edge) or (result and edge.is_between(first, last))
+    }
+  }
 
-  @cover.remove(first, last)
-  @cover.add_those_inside(first, last, @declared)
+  claim every group: (K, K) {
+    @has(group) == ((old self).has(group) and group != (first, last))
+  }
+
+  if not @declared.remove((copy first, copy last)) { return false }
+
+  open_gaps(edit @blocks, first, last, @declared)
   true
 }
 
+// Allows each cut between two keys of one block, unless a group forbids it. Each step goes as far
+// as any group reaches, so it passes over those that are inside another.
+fn open_gaps<K: Key + Ordered + Copy + Owned>(
+  edit blocks: SortedMap<K, K>,
+  first: K,
+  last: K,
+  groups: Spans<K>,
+) {
+  proved require are_apart(blocks) and groups.is_valid()
+  proved require every edge: Edge<K> {
+    cuts_one_of(blocks, edge) == (separates(groups, edge) or edge.is_between(first, last))
+  }
+
+  claim are_apart(blocks)
+  claim every edge: Edge<K> { cuts_one_of(blocks, edge) == separates(groups, edge) }
+
+  var reached = copy first
+  while reached < last {
+    invariant are_apart(blocks)
+    invariant every edge: Edge<K> {
+      cuts_one_of(blocks, edge) == (separates(groups, edge) or edge.is_between(reached, last))
+    }
+
+    decreases stops_above(reached, last, groups)
+
+    var next = groups.reach_from(reached)
+    if next == reached {
+      next = groups.next_start(reached, last)
+      prove every edge: Edge<K> {
+        if edge.is_between(reached, next) { not separates(groups, edge) }
+      }
+
+      open_block(edit blocks, reached, next)
+    }
+
+    proof stop_is_passed(reached, next, last, groups)
+    reached = next
+  }
+}
+
+// Counts the places above this key where a step of `open_gaps` could still end.
+spec fn stops_above<K: Key + Ordered + Copy + Owned>(key: K, last: K, groups: Spans<K>) -> Int {
+  groups.all().count(group => key < group.0)
+    + groups.all().count(group => key < group.1)
+    + (if key < last { 1 } else { 0 })
+}
+
+proof fn stop_is_passed<K: Key + Ordered + Copy + Owned>(
+  key: K,
+  next: K,
+  last: K,
+  groups: Spans<K>,
+) {
+  require key < next
+  require next == last
+    or (any group in groups.all() { group.0 == next })
+    or any group in groups.all() { group.1 == next }
+  claim stops_above(next, last, groups) < stops_above(key, last, groups)
+}
+
 pub fn Groups.ranges(self) -> List<KeyRange<K>> {
-  @declared.iter().map((group, _) => KeyRange.inclusive(group.0, group.1))
+  var groups = List<Span<K>>()
+  @declared.list_in(edit groups)
+  groups.map(group => KeyRange.inclusive(group.0, group.1))
 }
 
 // Returns the smallest range that has the key and could be a shard: its block, or the key alone.
@@ -126,7 +170,7 @@ pub fn Groups.unit_around(self, key: K) -> KeyRange<K> {
     if result.is_cut_by(edge) { @are_separated_by(edge) }
   }
 
-  (first, last) = span_around(@cover.blocks, key)
+  (first, last) = span_around(@blocks, key)
   KeyRange.inclusive(first, last)
 }
 
@@ -142,103 +186,6 @@ pub fn Groups.is_unit(self, range: KeyRange<K>) -> Bool {
   }
 
   range.start is :before(key) and @unit_around(key) == range
-}
-
-// Returns the furthest that a group reaches if it starts at or below this key.
-fn Cover.reach_from(self, key: K) -> K? {
-  claim every last: K {
-    @holds(key, last) == (result is some(reach) and last <= reach)
-  }
-
-  @outer.iter().at_most(key).descending().next()?.value
-}
-
-fn Cover.add(edit self, first: K, last: K) {
-  claim every span in @outer.entries() {
-    has_entry((old self).outer.entries(), span) or (span.key == first and span.value == last)
-  }
-
-  claim @holds(first, last)
-  claim every span in (old self).outer.entries() { @holds(span.key, span.value) }
-
-  if @reach_from(first) is some(reach) and last <= reach { return }
-
-  while @outer.iter().at_least(first).next() is some(inner) and inner.value <= last {
-    invariant @outer.is_valid()
-    invariant every span in @outer.entries() { has_entry((old self).outer.entries(), span) }
-    invariant every span in (old self).outer.entries() {
-      has_entry(@outer.entries(), span) or (first <= span.key and span.value <= last)
-    }
-
-    decreases @outer.size
-
-    _ = @outer.remove(copy inner.key)
-  }
-
-  prove every span in @outer.entries() {
-    if span.key < first { span.value < last } else { first < span.key and last < span.value }
-  }
-
-  _ = @outer.put(first, last)
-  if first < last { add_block(edit @blocks, first, last) }
-}
-
-// Removes an outer group, and opens its block wherever neither neighbor reaches.
-fn Cover.remove(edit self, first: K, last: K) {
-  proved require @outer.get(first) == last
-  claim every span in @outer.entries() {
-    has_entry((old self).outer.entries(), span) and span.key != first
-  }
-
-  claim every span in (old self).outer.entries() {
-    has_entry(@outer.entries(), span) or (span.key == first and span.value == last)
-  }
-
-  _ = @outer.remove(first)
-  low = max(first, @outer.iter().less_than(first).descending().next()?.value else first)
-  high = min(last, @outer.iter().greater_than(first).next()?.key else last)
-  prove every edge: Edge<K> {
-    cuts_one_of(@outer, edge)
-      == (cuts_one_of((old self).outer, edge) and not edge.is_between(low, high))
-  }
-
-  if low < high { open_block(edit @blocks, low, high) }
-}
-
-// Adds the groups that one from first to last was hiding. Of those that start at the same key, only
-// the longest matters, and it stops once the rest are inside another.
-fn Cover.add_those_inside(edit self, first: K, last: K, declared: SortedMap<(K, K), ()>) {
-  proved require declared.is_valid()
-  proved require every span in @outer.entries() { declared.has((span.key, span.value)) }
-  proved require every group in declared.entries() {
-    @holds(group.key.0, group.key.1) or first <= group.key.0 <= group.key.1 <= last
-  }
-
-  claim every span in @outer.entries() { declared.has((span.key, span.value)) }
-  claim every group in declared.entries() { @holds(group.key.0, group.key.1) }
-
-  var rest = declared.iter().at_least((copy first, copy first)).at_most((copy last, copy last))
-  proof rest.is_ascending_when_valid()
-  while rest.next() is some(next) {
-    invariant rest.is_valid() and not rest.is_reversed() and is_ascending(rest.entries())
-    invariant every group in rest.entries() { has_entry(declared.entries(), group) }
-    invariant every span in @outer.entries() { declared.has((span.key, span.value)) }
-    invariant every group in declared.entries() {
-      @holds(group.key.0, group.key.1) or (has_entry(rest.entries(), group) and group.key.1 <= last)
-    }
-
-    decreases rest.entries().size
-
-    start = next.key.0
-    prove every group in rest.entries() { next.key < group.key }
-    if @reach_from(start) is some(reach) and last <= reach { return }
-
-    longest = rest.at_most((copy start, copy last)).descending().next() else next
-    @add(longest.key.0, longest.key.1)
-    spec unread = rest.entries()
-    rest = rest.greater_than(longest.key)
-    prove rest.entries().size <= unread.size
-  }
 }
 
 // Returns the first and last keys of the block that has this key, or the key twice if none has.

@@ -22,7 +22,7 @@ test "removing a group frees only what it held together" {
   var groups = groups_of([(1, 3), (5, 7), (3, 5)])
   expect not groups.remove(1, 7)
   expect groups.remove(3, 5)
-  expect groups.cover.blocks.iter().map((first, last) => (first, last)) == [(1, 3), (5, 7)]
+  expect groups.blocks.iter().map((first, last) => (first, last)) == [(1, 3), (5, 7)]
 }
 
 type SmallKey = Int where 0 <= it <= 9
@@ -58,6 +58,6 @@ test "a removed group leaves no trace" (spans: List<(SmallKey, SmallKey)>, picks
   while not left.is_empty() {
     (first, last) = left.remove(Int(picks[left.size % 8]) % left.size)
     expect groups.remove(first, last)
-    expect groups.cover == groups_of(left).cover
+    expect groups.blocks == groups_of(left).blocks and groups.ranges() == groups_of(left).ranges()
   }
 }
