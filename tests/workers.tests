@@ -63,6 +63,31 @@ test "handovers that touch are joined only if both of their workers are the same
   expect collect(edit map) == "(.., 30) 2 to 1; [30, 40) 3 to 1"
 }
 
+test "a write between a move and the move back is shipped only if each move is collected" {
+  var map = Table.new(by_weight(50, 200), generation: 1)
+  for worker in [1, 2] { map.add_worker(worker) }
+  _ = map.collect_handovers()
+
+  collects_between = each(true, false)
+  map.move_shard(5, 2)
+  if collects_between { expect collect(edit map) == "(.., ..) 1 to 2" }
+  put(edit map, 5, weight: 1)
+  map.move_shard(5, 1)
+  expect collect(edit map) == if collects_between { "(.., ..) 2 to 1" } else { "" }
+}
+
+test "a load on the first worker is shipped from it only if adding that worker was collected" {
+  var map = Table.new(by_weight(0, 10), generation: 1)
+  collects_first = each(true, false)
+  map.add_worker(1)
+  if collects_first { expect collect(edit map) == "(.., ..) none to 1" }
+  for key in [10, 20] { put(edit map, key, weight: 6) }
+  map.add_worker(2)
+  map.balance(10, :weight)
+  expect collect(edit map)
+    == if collects_first { "(.., 20) 1 to 2" } else { "(.., 20) none to 2; [20, ..) none to 1" }
+}
+
 test "a call that fails says why, and neither it nor a move to the same place changes anything" {
   var map = two_workers()
   expect map.add_worker(2) fails :already_added(2)
