@@ -285,7 +285,38 @@ fn collect_and_ship<K: Key + Ordered + Copy + Owned>(
   claim result == map.shard_of(key).worker and map.was_on(key, result)
 
   handovers = map.collect_handovers()
-  handovers.last_where(handover => handover.range.has(key))?.to else holder
+  handovers.last_where(handover => handover.range.has(key) and handover.from == holder)?.to
+    else holder
+}
+
+// Each put of a key leaves a file with the worker that served it, while anything at all happens to
+// a new map. If the owner collects and ships after each call that changes the version, as README.md
+// says to, then the latest file is always with the key's worker.
+fn ship_writes<K: Key + Ordered + Copy + Owned>(
+  limits: Limits,
+  generation: Generation,
+  changes: [Change<K>],
+  key: K,
+) -> Bool {
+  claim result
+
+  var map = ShardMap<K, Int>.new(limits, generation), holder: Worker? = none
+  for change in changes {
+    // Between calls, there's nothing left to ship.
+    invariant holder == map.shard_of(key).worker and map.was_on(key, holder)
+
+    version = map.version()
+    if change is :request(route, :put(written, value, weight)) and written == key {
+      reply = ask(edit map, route, :put(key, value, weight)) catch _ { continue }
+      if reply is :done(_, _) { holder = route.worker }
+    } else {
+      _ = make(edit map, change)
+    }
+
+    if map.version() != version { holder = collect_and_ship(edit map, key, holder) }
+  }
+
+  holder == map.shard_of(key).worker
 }
 
 // A correction that the map has given out can reach a caller at any later time, or never, or twice.
@@ -486,6 +517,7 @@ fn use_rules<K: Key + Ordered + Copy + Owned>(
 
   look_at(map, keys[0])
   _ = ship_files(limits, generation, changes, keys[0])
+  _ = ship_writes(limits, generation, changes, keys[0])
   var kept = map.directory(), blank = Directory<K>.new()
   _ = catch_up(edit map, edit kept, history, :get(keys[0])) catch _ { return false }
   send_twice(edit map, edit kept, :get(keys[0])) catch _ { return false }
