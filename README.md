@@ -68,15 +68,25 @@ until you add the first.
 ```stet
 import local/shardmap { Bounds, Directory, Limits, ShardMap }
 
+// Do this after each call that can change a key's worker, before you serve another request.
+fn ship(edit map: ShardMap<Int, Text>) {
+  for handover in map.collect_handovers() {
+    if handover.from is some(from) {
+      Console.print("ship {handover.range} from {from} to {handover.to}")
+    }
+  }
+}
+
 fn main() {
   limits = Limits { weight: Bounds { lower: 0, upper: 10 } }
   var map = ShardMap<Int, Text>.new(limits, generation: Clock.now().ms())
-  map.add_worker(1)            // The first worker takes every shard.
-  _ = map.collect_handovers()  // This is (.., ..) from none to 1, so there are no files to ship.
+  map.add_worker(1)  // The first worker takes every shard.
+  ship(edit map)     // There are no files yet, but without this the next handovers are from none.
 
   var directory = Directory<Int>.new()
   for (key, weight) in [(10, 6), (20, 7), (30, 8), (40, 9)] {
     _ = directory.send(key, route => map.put(route, key, "a file", weight))
+    ship(edit map)
   }
 
   map.add_worker(2)  // This moves nothing, until you balance.
@@ -86,11 +96,7 @@ fn main() {
   for total in map.workers() { Console.print("{total.worker} has {total.load.weight}") }
 
   // This prints ship (.., 20) from 1 to 2, then ship [40, ..) from 1 to 2.
-  for handover in map.collect_handovers() {
-    if handover.from is some(from) {
-      Console.print("ship {handover.range} from {from} to {handover.to}")
-    }
-  }
+  ship(edit map)
 
   // This prints asking 1, which is refused and corrected, and then asking 2.
   _ = directory.send(40, route => {
@@ -107,7 +113,7 @@ fn main() {
 | `move_shard(key, worker)` | Moves the shard that owns the key, unless it's there already. |
 | `balance(max_moves, measure)` | Evens out `:weight`, or `:traffic` in this period and the last together. Answers with the number of moves. |
 | `workers()` | Lists them in number order, each with its `shard_count` and total `load`. |
-| `collect_handovers()` | Lists each `range` whose worker differs from what it was at the last collection, or else when the map was made, with `from` and `to`. Keys that left and came back aren't listed. Nothing piles up if you never call it. |
+| `collect_handovers()` | Lists each `range` whose worker differs from what it was at the last collection, or else when the map was made, with `from` and `to`. Keys that left and came back aren't listed, so [collect in time](#when-to-collect-and-ship). Nothing piles up if you never call it. |
 
 Adding a worker twice, naming an unknown one and removing the last one change nothing, and fail with a
 `WorkerError`: `:already_added(worker)`, `:unknown(worker)` or `:last(worker)`.
@@ -123,6 +129,33 @@ Adding a worker twice, naming an unknown one and removing the last one change no
 - Of equally loaded receivers, in balancing and removal, the one with the fewest shards comes first. Any
   other **tie** goes to the lower worker number, or the shard with lower keys.
 - A rebuilt map starts with no workers, and knows nothing of where the old one's keys were.
+
+### When to collect and ship
+
+Handovers are net changes. They compare each key's worker now with its worker at the last collection, and
+know nothing of the writes in between. So **after any call that can change a key's worker, collect and
+ship before you serve another request.** These calls can:
+- `add_worker`, for the first worker, and `remove_worker`, `move_shard` and `balance`.
+- Any that can merge or join shards: `put`, `remove`, `keep_together`, `release`, `fix_boundary`,
+  `unfix_boundary`, `set_limits` and `end_period`, and also `get` and `scan` if traffic is limited.
+
+A call that leaves `version()` as it was has moved nothing, and collecting then costs nothing, so it's
+simplest to collect after every call. One collection also does for several of the owner's calls in a row,
+if you serve no request between them. Ship collections in the order that you got them, and keep a removed
+worker running until its files have left.
+
+A write can move its own key, by causing a merge. So first carry it out on the worker that its route named,
+and then collect and ship.
+
+If you collect late, nothing fails, but files can be left on the wrong worker for good:
+- **A shard that leaves and comes back isn't listed.** Move one from worker 1 to 2, put a key in it and
+  move it back. If you collected after the first move, you now get a handover from 2 to 1. If you didn't,
+  you get none, and that file stays on worker 2. Likewise, a shard that goes from 1 to 2 to 3 is listed as
+  from 1 to 3, which leaves behind what 2 was given.
+- **The first collection after you add the first worker is all from none.** Add worker 1, load it, add
+  worker 2, balance and only then collect. No handover is from 1, so the loop above ships nothing. Collect
+  right after adding the first worker, even if the map is empty. If it isn't, a handover from none means
+  that you have to bring those files from wherever you've kept them.
 
 ## Fixed boundaries
 
@@ -147,11 +180,15 @@ fn main() {
   _ = map.collect_handovers()  // The map is empty, so there are no files to ship.
 
   var directory = map.directory()
-  for key in 0..50_000 { _ = directory.send(key, route => map.put(route, key, "a file")) }
+  var handover_count = 0
+  for key in 0..50_000 {
+    _ = directory.send(key, route => map.put(route, key, "a file"))
+    handover_count += map.collect_handovers().size
+  }
 
   // This prints 1 has 6250, and so on up to 8 has 6250, and then 0 handovers.
   for total in map.workers() { Console.print("{total.worker} has {total.load.weight}") }
-  Console.print("{map.collect_handovers().size} handovers")
+  Console.print("{handover_count} handovers")
 }
 ```
 
@@ -277,6 +314,8 @@ such as a copy of this map that has changed separately.
 - Applying each collection of handovers in turn gives the true worker of every key. A collection has just
   the keys whose worker differs, with the right old and new ones. It's in key order, and no two of its
   ranges could be joined. What the map keeps for handovers doesn't grow between collections.
+- If you collect and ship after each call that changes `version()`, the file of a key's latest put is
+  always on that key's worker. The list above of the calls that can move a key isn't proved.
 - Adding a worker twice, naming an unknown one and removing the last one fail, and change nothing. No
   other call about workers fails. Moving a shard to where it already is changes nothing.
 - The first worker takes every shard, and a later one moves none. `move_shard` puts the key's shard on
