@@ -1,11 +1,7 @@
 # Notes
 
 ## Open questions
-- What should happen when a fixed boundary and an inseparable group clash? The ticket for fixed
-  boundaries doesn't say, and a shard can't begin inside a group (rule 2). For now the group wins,
-  whichever came first. Fixing a boundary that would separate a group fails, and changes nothing.
-  Declaring a group across fixed boundaries unfixes them, and answers with their keys. Would you rather
-  have that declaration fail?
+None.
 
 ## Rules that must always hold
 1. Every possible key belongs to exactly one shard: there are no gaps and no overlaps.
@@ -31,6 +27,11 @@
 18. Never collecting the handovers doesn't make memory grow.
 19. A shard begins at every key that the map lists as a fixed boundary.
 20. Fixing and unfixing never lose, repeat or change an entry.
+21. A group outranks a fixed boundary, whichever came first. Fixing one that would separate a group fails.
+    Declaring a group across fixed boundaries succeeds, unfixes them, and answers with their keys.
+22. If I collect and ship after each call that changes the version, no write is left on the wrong worker.
+23. The order in which I put keys, or grow or trim a group, never turns a job of seconds into one of
+    minutes, unless there are 100,000 shards or more, or groups are nested thousands deep.
 
 ## Other rules
 - A request from an outdated directory of the map's generation is carried out if it reached the right
@@ -40,6 +41,7 @@
 - A write is accepted even if it puts one key, or one inseparable group, over an upper limit by itself.
   The key or group gets a shard of its own, which stays over the limit.
 - A map of 100,000 shards or more needn't be fast. Nor need groups that are nested thousands deep.
+  Having hundreds of callers is ordinary use.
 - A shard that's over both upper limits is cut at its midpoint of weight first.
 - A cut leaves as little as it can on its fuller side. Of cuts that tie, one that leaves the upper
   side at least as full comes first, and then the one that's nearest to the midpoint.
@@ -62,3 +64,9 @@
 - A boundary can be fixed at a group's first key, since that separates nothing.
 - Releasing a group doesn't bring back the fixed boundaries that it unfixed.
 - A shard (1, ..) doesn't begin at 2. So fixing 2 cuts it, and leaves an empty (1, 2) unless that merges.
+- The answer of `keep_together` may be ignored, so that importers keep working.
+- A copy of a map keeps its generation. To restore a map, rebuild it with a higher one.
+- A merge picks its worker by weight, and not by the number of entries.
+- Balancing by traffic, where none was counted, makes no moves and doesn't fail.
+- A request that names a shard that's gone is refused, even if it names the right worker. So a slow caller
+  can run out of tries while its shard keeps splitting.
