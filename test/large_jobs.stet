@@ -90,6 +90,25 @@ fn Job.grow_over_many_shards(edit self) {
   check(@weights() == [0, 1_000_000, 0])
 }
 
+// The owner collects after every call, as README.md says to.
+fn Job.grow_and_collect(edit self) {
+  for worker in [1, 2] { @map.add_worker(worker) }
+  var handover_count = 0
+  for key in 0..1_000_000 {
+    @put(key)
+    handover_count += @map.collect_handovers().size
+  }
+
+  check(handover_count == 1)
+  @map.balance(Int.max_value(), :weight)
+  for key in 0..500_000 {
+    _ = @map.collect_handovers()
+    @keep_together(0, key)
+  }
+
+  check(@map.shard_of(0).load.weight == 500_000)
+}
+
 fn Job.trim_from_the_top(edit self) {
   for key in 0..200_000 { @put(key) }
   for key in 0..200_000 by 2 { @keep_together(key, key + 1) }
@@ -133,6 +152,7 @@ fn main() -> u8 {
     run("grow a group over large shards", 5s, (edit job) => job.grow_over_large_shards(false)),
     run("grow a chain over large shards", 5s, (edit job) => job.grow_over_large_shards(true)),
     run("grow a group over many shards", 5s, Job.grow_over_many_shards),
+    run("collect as a map and a group grow", 5s, Job.grow_and_collect),
     run("trim a group of pairs from the top", 5s, Job.trim_from_the_top),
   ]
 
