@@ -235,9 +235,11 @@ fn stretch_among_many(keys: [Int]) -> Duration {
 // What happens to one shard or two.
 type SmallChange = split | merge | move
 
-// Each key starts with a shard of its own, which is changed in turn. This times only the
-// corrections of a caller who follows, since the owner's share is the same for any number of them.
-fn keep_up(keys: [Int], change: SmallChange) -> Duration {
+// What has to learn of each change.
+type Follower = directory | handovers
+
+// Each key starts with a shard of its own, which is changed in turn. This times only the follower.
+fn keep_up(keys: [Int], change: SmallChange, follower: Follower) -> Duration {
   var map = filled(keys.size, up_to(1))
   for worker in [1, 2] { map.add_worker(worker) }
   var caller = map.directory(), elapsed = 0ms
@@ -248,12 +250,16 @@ fn keep_up(keys: [Int], change: SmallChange) -> Duration {
       :move => map.move_shard(key, 2)
     }
 
-    elapsed += time_of(() => if map.correction_since(1, caller.version) is some(news) {
-      caller.apply(news)
+    elapsed += time_of(() => match follower {
+      :directory => if map.correction_since(1, caller.version) is some(news) { caller.apply(news) }
+      :handovers => _ = map.collect_handovers()
     })
   }
 
-  if caller.shards() != map.directory().shards() { panic("the caller didn't keep up") }
+  if follower is :directory and caller.shards() != map.directory().shards() {
+    panic("the caller didn't keep up")
+  }
+
   elapsed
 }
 
@@ -278,8 +284,17 @@ fn main() -> u8 {
 
     for change in SmallChange.all {
       title = "keep up with each {change} {order}"
-      passes.push(scales(title, 1 << 15, count => keep_up(order.keys(count), change)))
+      passes.push(scales(title, 1 << 15, count => keep_up(order.keys(count), change, :directory)))
     }
+
+    // A split or a merge shifts the list that's kept for handovers, as it does the map's own.
+    passes.push(
+      scales(
+        "collect each move {order}",
+        1 << 13,
+        count => keep_up(order.keys(count), :move, :handovers),
+      )
+    )
 
     for seed in 0..2 * draw_count {
       title = "{order}, draw {seed}"
