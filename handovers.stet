@@ -2,7 +2,10 @@
 
 import ./directory { Version, Worker }
 import ./keyspace { Edge, KeyRange }
-import ./layout { Layout, Shard, are_in_order, cover_all_keys, follow_on }
+import ./layout {
+  Layout, Shard, are_in_order, are_linked, cover_all_keys, follow_on, have_same_keys,
+}
+import ./roster { is_among }
 
 pub data Handover<K: Key + Ordered + Copy + Owned> { range: KeyRange<K>, from: Worker?, to: Worker }
 
@@ -33,7 +36,7 @@ spec fn Handover.is_apart_from(self, next: Handover<K>) -> Bool {
 }
 
 // The shards as they were at the last collection. Moves aren't logged, but found by comparing with
-// this. So they cost a request nothing, and don't pile up.
+// this. So they cost a request nothing, and don't pile up. Their loads may be older.
 pub type Snapshot<K: Key + Ordered + Copy + Owned> { version: Version, shards: List<Shard<K>> }
   claim cover_all_keys(@shards)
 
@@ -68,11 +71,102 @@ internal fn Snapshot.advance(edit self, layout: Layout<K>) -> List<Handover<K>> 
   claim tell_of_all(result, old @shards, layout.shards)
 
   proof are_in_order(@shards)
-  if @version == layout.version { return [] }
+  proof are_in_order(layout.shards)
+  (from, to) = layout.changed_since(@version)
+  if from >= to { return [] }
 
-  handovers = between(@shards, layout.shards)
-  self = Snapshot.of(layout)
+  // The shards below and above those are the same in both lists.
+  end = @shards.size - (layout.shards.size - to)
+  proof differ_only_within(@shards, layout.shards, from, to)
+  handovers = between(@shards[from..end], layout.shards[from..to])
+  proof tell_of_the_rest(handovers, @shards, layout.shards, from, to)
+  @shards.replace_range(from, end, layout.shards[from..to])
+  @version = layout.version
+  prove @shards.size == layout.shards.size
+    and every at, shard in layout.shards { @shards[at].listing() == shard.listing() }
   handovers
+}
+
+// Whether the lists are alike, except for the later one's from..to and what that has replaced.
+spec fn are_alike_around<K: Key + Ordered + Copy + Owned>(
+  earlier: [Shard<K>],
+  later: [Shard<K>],
+  from: Int,
+  to: Int,
+) -> Bool {
+  end = earlier.size - (later.size - to)
+  0 <= from < to <= later.size
+    and from < end
+    and have_same_keys(earlier[from..end], later[from..to])
+    and (every at in 0..from { earlier[at].listing() == later[at].listing() })
+    and every at in to..later.size { earlier[at - to + end].listing() == later[at].listing() }
+}
+
+proof fn differ_only_within<K: Key + Ordered + Copy + Owned>(
+  earlier: [Shard<K>],
+  later: [Shard<K>],
+  from: Int,
+  to: Int,
+) {
+  require cover_all_keys(earlier), cover_all_keys(later), 0 <= from < to <= later.size
+  require every at, shard in later { from <= at < to or is_among(shard.listing(), earlier) }
+  claim are_alike_around(earlier, later, from, to)
+  decreases from + later.size - to
+
+  are_in_order(earlier)
+  are_in_order(later)
+  end = earlier.size - (later.size - to)
+  if from > 0 {
+    differ_only_within(earlier, later, from - 1, to)
+    prove earlier[from - 1].listing() == later[from - 1].listing()
+  } else if to < later.size {
+    differ_only_within(earlier, later, from, to + 1)
+    prove earlier[end].listing() == later[to].listing()
+  }
+}
+
+// The keys outside the part that differs have no handovers, and need none.
+proof fn tell_of_the_rest<K: Key + Ordered + Copy + Owned>(
+  handovers: [Handover<K>],
+  earlier: [Shard<K>],
+  later: [Shard<K>],
+  from: Int,
+  to: Int,
+) {
+  require are_linked(earlier), are_linked(later), are_alike_around(earlier, later, from, to)
+
+  spec end = earlier.size - (later.size - to)
+  spec part = KeyRange { start: later[from].range.start, end: later[to - 1].range.end }
+
+  require tell_of_all(handovers, earlier[from..end], later[from..to])
+  require every handover in handovers { part.covers(handover.range) }
+
+  claim tell_of_all(handovers, earlier, later)
+
+  are_in_order(earlier)
+  are_in_order(later)
+  prove every key: K {
+    every at, was in earlier {
+      if was.range.has(key) { part.has(key) == (from <= at < end) }
+    }
+  }
+
+  prove every key: K {
+    every at, now in later {
+      if now.range.has(key) { part.has(key) == (from <= at < to) }
+    }
+  }
+
+  prove every at, now in later { from <= at < to or is_among(now.listing(), earlier) }
+  prove every key: K {
+    every was in earlier {
+      every now in later {
+        if was.range.has(key) and now.range.has(key) and not part.has(key) {
+          was.worker == now.worker
+        }
+      }
+    }
+  }
 }
 
 pub spec fn tell_of_all<K: Key + Ordered + Copy + Owned>(
@@ -105,14 +199,17 @@ fn between<K: Key + Ordered + Copy + Owned>(
   earlier: [Shard<K>],
   later: [Shard<K>],
 ) -> List<Handover<K>> {
-  proved require cover_all_keys(earlier) and cover_all_keys(later)
+  proved require are_linked(earlier) and are_linked(later) and have_same_keys(earlier, later)
   proved require (every was in earlier { was.worker is none })
     or every now in later { now.worker is not none }
   claim are_tidy(result) and tell_of_all(result, earlier, later)
 
+  spec whole = KeyRange { start: later[0].range.start, end: later[later.size - 1].range.end }
+  claim every handover in result { whole.covers(handover.range) }
+
   proof are_in_order(earlier)
   proof are_in_order(later)
-  spec var reached = Edge<K>.bottom
+  spec var reached = whole.start
   var handovers = List<Handover<K>>(), i = 0, j = 0
   while i < earlier.size and j < later.size {
     invariant 0 <= i <= earlier.size and 0 <= j <= later.size
@@ -120,11 +217,12 @@ fn between<K: Key + Ordered + Copy + Owned>(
       earlier[i].range.meets(later[j].range)
         and reached == earlier[i].range.overlap(later[j].range).start
     } else {
-      reached is :top
+      reached == whole.end
     }
 
     invariant are_tidy(handovers)
       and every handover in handovers { not reached.precedes(handover.range.end) }
+    invariant every handover in handovers { not handover.range.start.precedes(whole.start) }
     invariant tell_of_keys_below(reached, handovers, earlier, later)
     decreases earlier.size - i + later.size - j
 
@@ -150,6 +248,10 @@ fn add_joining<K: Key + Ordered + Copy + Owned>(
   proved require every handover in handovers { not next.range.start.precedes(handover.range.end) }
   claim are_tidy(handovers)
   claim every handover in handovers { not (old next).range.end.precedes(handover.range.end) }
+  claim every handover in handovers {
+    any earlier in old handovers + [old next] { earlier.range.start == handover.range.start }
+  }
+
   claim every key: K {
     if (old next).range.has(key) {
       tell_of(handovers, key, (old next).from, (old next).to)

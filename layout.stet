@@ -260,6 +260,27 @@ pub fn Layout.correction_since(self, version: Version) -> Correction<K> {
   Correction { generation: @generation, since, version: @version, shards }
 }
 
+// Returns the positions from..to of the shortest row that has every shard newer than the version.
+pub fn Layout.changed_since(self, version: Version) -> (Size, Size) {
+  claim result.1 <= @shards.size
+  claim every at, shard in @shards { shard.id <= version or result.0 <= at < result.1 }
+
+  newer = @roster.newer_than(version)
+  var from = @shards.size, to: Size = 0
+  for done, listing in newer {
+    invariant to <= @shards.size
+    invariant every at, shard in @shards {
+      from <= at < to or not newer[..done].has(shard.listing())
+    }
+
+    found = @find_from(listing.range.start)
+    from = min(from, found)
+    to = max(to, found + 1)
+  }
+
+  (from, to)
+}
+
 // Returns a correction unless the route names this generation, the shard at this position and its
 // worker. If that shard is no newer than a route that misses it, then another map was given this
 // generation, and none of the caller's directory can be kept.
@@ -745,7 +766,7 @@ fn splice<K: Key + Ordered + Copy + Owned>(
 }
 
 // Whether two rows of neighbors start and end at the same places.
-spec fn have_same_keys<K: Key + Ordered + Copy + Owned>(
+pub spec fn have_same_keys<K: Key + Ordered + Copy + Owned>(
   shards: [Shard<K>],
   others: [Shard<K>],
 ) -> Bool {
