@@ -194,6 +194,10 @@ pub fn Contents.put(edit self, key: K, take value: V, weight: Amount) -> Stored<
     }
   }
 
+  claim if succeeds {
+    @total_weight() == (old self).total_weight() - weight_of(result) + weight
+  }
+
   room = Int.max_value() - @stored.weight()
   if weight > room and weight - weight_of(@stored.items.get(key)) > room { fail TooHeavy {} }
 

@@ -385,15 +385,7 @@ internal fn Layout.keep_together<K: Key + Ordered + Copy + Owned, V: Copy + Owne
   from = @find(first)
   to = @find(last)
   proof are_in_order(@shards)
-
-  // The fixed boundaries in the group's way are just those between the shards that it spans.
-  prove every key in @rules.fixed {
-    (first < key <= last)
-      == any shard in @shards[from + 1..to + 1] { shard.range.start == :before(key) }
-  } by {
-    prove @shards[@find(key)].range.start == :before(key)
-    prove (first < key <= last) == (from < @find(key) <= to)
-  }
+  proof @spans_fixed_boundaries(first, last, from, to)
 
   @rules.groups.add(first, last)
   if from >= to { return [] }
@@ -431,6 +423,20 @@ internal fn Layout.keep_together<K: Key + Ordered + Copy + Owned, V: Copy + Owne
   prove @rules.allow_edges_of(spanning)
   rebalance(edit @shards, edit @version, edit @roster, from, to + 1, @rules, contents, [spanning])
   unfixed
+}
+
+// The fixed boundaries in a group's way are just those between the shards that it spans.
+proof fn Layout.spans_fixed_boundaries(self, first: K, last: K, from: Size, to: Size) {
+  require from <= to < @shards.size, @shards[from].range.has(first), @shards[to].range.has(last)
+  claim every key in @rules.fixed {
+    (first < key <= last)
+      == any shard in @shards[from + 1..to + 1] { shard.range.start == :before(key) }
+  } by {
+    prove @shards[@find(key)].range.start == :before(key)
+    prove (first < key <= last) == (from < @find(key) <= to)
+  }
+
+  are_in_order(@shards)
 }
 
 // Unfixes the boundaries where these shards begin, and returns the keys of those that were fixed.
@@ -494,6 +500,7 @@ internal fn Layout.fix_boundary<K: Key + Ordered + Copy + Owned, V: Copy + Owned
   proved require have_true_loads(@shards, contents)
   claim have_true_loads(@shards, contents)
   claim fails == (old self).rules.groups.are_separated_by(:before(key))
+  claim if fails or (old self).rules.fixed.has(key) { identical(self, old self) }
   claim every shard in old @shards {
     if @rules.find_steady(shard.load) and not shard.range.has(key) { @shards.has(shard) }
   }
