@@ -272,13 +272,7 @@ fn Starts.assign_all(edit self, listings: [Listing<K>]) {
     is_assigned(@address_from(edge), edge, listings, (old self).address_from(edge))
   }
 
-  for done, listing in listings {
-    invariant every edge: Edge<K> {
-      is_assigned(@address_from(edge), edge, listings[..done], (old self).address_from(edge))
-    }
-
-    @assign(listing.range, listing.address())
-  }
+  for listing in listings { @assign(listing.range, listing.address()) }
 }
 
 // Gives a range to a shard, and leaves every other key where it was.
@@ -294,6 +288,8 @@ fn Starts.assign(edit self, range: KeyRange<K>, address: Address) {
   spec divided = self
   @clear(range)
   if cut_of(range.start) is some(cut) { _ = @others.put(cut, address) } else { @lowest = address }
+
+  // The range now has a start at each end and none inside, and the other starts are as they were.
   prove every start in @others.entries() {
     if edge_of(start.key) == range.start {
       start.value == address
@@ -350,11 +346,6 @@ fn Starts.clear(edit self, range: KeyRange<K>) {
 
   while @first_inside(range) is some(cut) {
     invariant @others.is_valid()
-    invariant every start in @others.entries() { has_entry((old self).others.entries(), start) }
-    invariant every start in (old self).others.entries() {
-      range.is_cut_by(edge_of(start.key)) or has_entry(@others.entries(), start)
-    }
-
     decreases @others.size
 
     _ = @others.remove(cut)

@@ -97,12 +97,8 @@ internal fn total<K: Key + Ordered + Copy + Owned, V: Copy + Owned>(
   proved require map.is_valid() and weight_in(map.entries(), range) <= Int.max_value()
   claim result == weight_in(map.entries(), range)
 
-  items = inside(map, range)
-  spec all = items.entries()
-  prove all.sum(item => item.value.weight) == weight_in(map.entries(), range)
   var sum = 0
-  for item in copy items {
-    invariant _rest.is_valid() and not _rest.is_reversed()
+  for item in inside(map, range) {
     invariant sum + _rest.entries().sum(unread => unread.value.weight)
       == weight_in(map.entries(), range)
 
@@ -130,7 +126,6 @@ internal fn key_past<K: Key + Ordered + Copy + Owned, V: Copy + Owned>(
     invariant 0 <= at <= all.size and identical(_rest.entries(), all[at..])
     invariant 0 <= left and left == mark - all[..at].sum(passed => passed.value.weight)
 
-    prove at < all.size and identical(item, all[at])
     left -= item.value.weight
     if left < 0 {
       proof sum_up_to(all, at)

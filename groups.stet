@@ -112,7 +112,6 @@ fn open_gaps<K: Key + Ordered + Copy + Owned>(
 
   var reached = copy first
   while reached < last {
-    invariant are_apart(blocks)
     invariant every edge: Edge<K> {
       cuts_one_of(blocks, edge) == (separates(groups, edge) or edge.is_between(reached, last))
     }
@@ -122,6 +121,8 @@ fn open_gaps<K: Key + Ordered + Copy + Owned>(
     var next = groups.reach_from(reached)
     if next == reached {
       next = groups.next_start(reached, last)
+
+      // No group reaches past here, and none starts before the next key.
       prove every edge: Edge<K> {
         if edge.is_between(reached, next) { not separates(groups, edge) }
       }
@@ -220,7 +221,6 @@ fn add_block<K: Key + Ordered + Copy + Owned>(edit blocks: SortedMap<K, K>, firs
   spanned = blocks.iter().at_least(low).at_most(high)
   absorbed = spanned.map((start, _) => start)
   prove every at, block in spanned.entries() { at < absorbed.size and absorbed[at] == block.key }
-  prove every start in absorbed { low <= start <= high }
 
   for done, start in absorbed {
     invariant blocks.is_valid()

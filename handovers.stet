@@ -158,15 +158,6 @@ proof fn tell_of_the_rest<K: Key + Ordered + Copy + Owned>(
   }
 
   prove every at, now in later { from <= at < to or is_among(now.listing(), earlier) }
-  prove every key: K {
-    every was in earlier {
-      every now in later {
-        if was.range.has(key) and now.range.has(key) and not part.has(key) {
-          was.worker == now.worker
-        }
-      }
-    }
-  }
 }
 
 pub spec fn tell_of_all<K: Key + Ordered + Copy + Owned>(

@@ -477,11 +477,8 @@ internal fn Layout.release<K: Key + Ordered + Copy + Owned, V: Copy + Owned>(
 
   at = @find(first)
   if not @rules.groups.remove(first, last) { return false }
-  prove not @shards[at].range.end.is_between(first, last)
-  prove every edge: Edge<K> {
-    if edge.is_between(first, last) { @shards[at].range.is_cut_by(edge) }
-  }
 
+  // The group was inside that one shard, so no other has a new place to be cut.
   prove every other, shard in @shards {
     every edge: Edge<K> {
       if other != at and shard.range.is_cut_by(edge) { not edge.is_between(first, last) }
@@ -698,15 +695,8 @@ fn rebalance<K: Key + Ordered + Copy + Owned, V: Copy + Owned>(
   window = shards[low..from]
     + (if drafts.is_empty() { shards[from..to] } else { drafts })
     + shards[to..high]
-  prove are_linked(window) and have_same_keys(window, shards[low..high])
-  prove every shard in window { shards[low..high].has(shard) or drafts.has(shard) }
-  prove every i in low..high {
-    (from <= i < to and drafts.size > 0) or window.has(shards[i])
-  }
 
   var run = Run.of(window, version, rules, contents)
-  prove follow_on(run.shards, run.version, shards[low..high], version - drafts.size)
-
   prove every i in low..high {
     if rules.find_steady(shards[i].load) {
       (from <= i < to and drafts.size > 0) or run.shards.has(shards[i])
@@ -720,6 +710,7 @@ fn rebalance<K: Key + Ordered + Copy + Owned, V: Copy + Owned>(
     }
   }
 
+  // The run fits in among the other shards: no merge is due at its ends, and no id clashes.
   prove low == 0 or not rules.call_for_merging(shards[low - 1], run.shards[0])
   prove high == shards.size
     or not rules.call_for_merging(run.shards[run.shards.size - 1], shards[high])
@@ -736,9 +727,6 @@ fn rebalance<K: Key + Ordered + Copy + Owned, V: Copy + Owned>(
 
   // This spares the prover a long search.
   prove every shard in shards { (old shards).has(shard) or redrawn.has(shard) }
-  prove every at, shard in shards {
-    low <= at < low + redrawn.size or (rules.allow_edges_of(shard) and rules.allow_load_of(shard))
-  }
 }
 
 // Replaces the shards at low..high, in both the list and the roster.
@@ -758,18 +746,8 @@ fn splice<K: Key + Ordered + Copy + Owned>(
   claim shards == (old shards)[..low] + old redrawn + (old shards)[high..]
 
   proof ids_differ(shards, version)
-  prove every at, shard in shards {
-    is_among(shard.listing(), shards[low..high]) == (low <= at < high)
-  }
-
   roster.replace(shards[low..high], redrawn, version)
-  prove every at, shard in shards { low <= at < high or roster.has(shard.listing()) }
   shards.replace_range(low, high, redrawn)
-  prove every at, shard in old redrawn { shards[low + at] == shard }
-  prove every at in 0..low { shards[at] == (old shards)[at] }
-  prove every at in high..(old shards).size {
-    shards[at - high + low + (old redrawn).size] == (old shards)[at]
-  }
 }
 
 // Whether two rows of neighbors start and end at the same places.
@@ -858,13 +836,8 @@ fn Run.of<K: Key + Ordered + Copy + Owned, V: Copy + Owned>(
       if rules.find_steady(shards[i].load) { run.shards.has(shards[i]) }
     }
 
-    invariant every shard in run.shards { rules.allow_draft(shard) }
     invariant if at > 0 and rules.allow_load_of(shards[0]) {
       run.shards[0].load.is_at_least(shards[0].load)
-    }
-
-    invariant if at > 0 and rules.allow_load_of(shards[at - 1]) {
-      run.shards[run.shards.size - 1].load.is_at_least(shards[at - 1].load)
     }
 
     run.add_splitting(shards[at], rules, contents)
@@ -898,7 +871,6 @@ fn Run.inherit<K: Key + Ordered + Copy + Owned, V: Copy + Owned>(
 
   proof are_in_order(@shards)
   inherit(edit @shards, earlier, contents)
-  prove every at, shard in @shards { shard.id == (old @shards)[at].id }
   prove every at, shard in old @shards {
     if rules.allow_worker_of(shard) { @shards[at] == shard }
   }

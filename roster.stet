@@ -42,10 +42,6 @@ pub fn Roster.newer_than(self, version: Version) -> List<Listing<K>> {
   found = @listings.iter().greater_than(version)
   var newer = found.map((_, listing) => listing)
   prove every at, entry in found.entries() { at < newer.size and newer[at] == entry.value }
-  prove every listing in newer { @has(listing) and listing.id > version }
-  prove every listing: Listing<K> {
-    if @has(listing) and listing.id > version { newer.has(listing) }
-  }
 
   newer.sort_with((one, other) => one.range.start.precedes(other.range.start))
   newer
@@ -90,7 +86,6 @@ internal fn Roster.replace(edit self, earlier: [Shard<K>], shards: [Shard<K>], v
   }
 
   ids = Set.of(shards.map(shard => shard.id))
-  prove every shard in shards { ids.has(shard.id) }
   prove every id in ids {
     any shard in shards { shard.id == id }
   }
@@ -106,7 +101,6 @@ internal fn Roster.replace(edit self, earlier: [Shard<K>], shards: [Shard<K>], v
   }
 
   spec kept = self
-  prove every shard in shards { shard.id > version or kept.has(shard.listing()) }
   prove every listing: Listing<K> {
     is_among(listing, shards)
       or kept.has(listing) == ((old self).has(listing) and not is_among(listing, earlier))
@@ -115,10 +109,6 @@ internal fn Roster.replace(edit self, earlier: [Shard<K>], shards: [Shard<K>], v
   for done, shard in shards {
     invariant every at, other in shards {
       if at < done or other.id <= version { @has(other.listing()) }
-    }
-
-    invariant every listing: Listing<K> {
-      is_among(listing, shards) or @has(listing) == kept.has(listing)
     }
 
     if shard.id > version { @add(shard) }

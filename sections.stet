@@ -165,7 +165,6 @@ fn Section.grow<K: Key + Ordered + Copy + Owned, V: Copy + Owned>(
   }
 
   @parts[at].grow(key, growth, map, earlier)
-  prove @sums_up(map)
   if @parts[at].is_too_wide() {
     @split_part(at, map)
   } else if growth.size < 0 {
@@ -184,7 +183,6 @@ fn Section.split_part<K: Key + Ordered + Copy + Owned, V: Copy + Owned>(
 
   upper = @parts[at].split_off(map)
   @parts.insert(at + 1, upper)
-  prove divide(@parts, @range)
 }
 
 // Keeps the lower half of the entries or parts, and returns the upper.
@@ -274,7 +272,6 @@ fn Section.append<K: Key + Ordered + Copy + Owned, V: Copy + Owned>(
   @weight += upper.weight
   @size += upper.size
   @parts.append(upper.parts)
-  prove @height == 0 or divide(@parts, @range)
 }
 
 // Returns the weight of this section's entries that are in the range.

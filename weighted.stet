@@ -90,9 +90,7 @@ internal fn WeightedMap.key_past(self, mark: Amount, range: KeyRange<K>) -> K {
   proved require mark < @weight_in(range)
   claim passes_at(result, mark, @items.entries(), range)
 
-  prove range.start.precedes(range.end)
   proof totals_add_up(@items.entries(), :bottom, range.start, range.end)
-  proof totals_add_up(@items.entries(), :bottom, range.end, :top)
   key = @totals.key_past(@weigh(KeyRange { start: :bottom, end: range.start }) + mark, @items)
 
   // The running total only grows, so it can't have passed that mark outside the range.
