@@ -1,7 +1,11 @@
 # Notes
 
 ## Open questions
-None.
+- May `shards()` return a copy, in place of a borrowed slice? The slice needs the shards in one list, and a
+  call that changes their number shifts those above it. That leaves a gap in rule 23, for jobs in which
+  nearly every put splits or merges. Putting each of a million keys at weight 300 and then 1, with limits
+  of 50 and 200, takes 6 s in ascending order and 27 s in descending, so a few million would take minutes.
+  A tree would mend that, but each call of `shards()` would then read every shard. For now it's a slice.
 
 ## Rules that must always hold
 1. Every possible key belongs to exactly one shard: there are no gaps and no overlaps.

@@ -139,7 +139,7 @@ ship before you serve another request.** These calls can:
 - Any that can merge or join shards: `put`, `remove`, `keep_together`, `release`, `fix_boundary`,
   `unfix_boundary`, `set_limits` and `end_period`, and also `get` and `scan` if traffic is limited.
 
-A call that leaves `version()` as it was has moved nothing, and collecting then costs nothing, so it's
+A call that leaves `version()` as it was has moved nothing, and collecting then costs next to nothing, so it's
 simplest to collect after every call. One collection also does for several of the owner's calls in a row,
 if you serve no request between them. Ship collections in the order that you got them, and keep a removed
 worker running until its files have left.
@@ -239,21 +239,31 @@ a count of restarts, or the time if your clock never goes back. Routes and corre
 
 ## Speed
 
-A request takes logarithmic time. With a million Int keys in 7,000 shards, one took about 2 µs,
-counting its splits and four callers' corrections. Some calls do more:
-- A split reads the entries on the shorter side of its cut. A split by weight also reads those below
-  the midpoint, but steps over a group that makes up most of the shard.
-- A split, a merge or a correction passes once over the list of shards, so choose limits that keep them
-  to some tens of thousands. Filling 40,000 shards took 1 s, and 200,000 took 37 s.
+A request takes logarithmic time, and so does finding where to cut a shard, however many entries it has
+and whatever they weigh. With a million Int keys in 7,000 shards, in random order and with traffic counted,
+a request took about 2 µs, counting its splits and four callers' corrections. Some calls do more:
+- A correction takes logarithmic time for each shard that it lists, both to make and to apply. With 500
+  callers who took turns, a million puts into a map of three million took 1 s in ascending order, 3 s in
+  descending and 12 s in random.
+- **A call that changes the number of shards shifts the list of those above it,** so choose limits that
+  keep them to some tens of thousands. Filling 30,000 shards took 0.4 s in ascending order, and 1.6 s in
+  descending. It adds up if nearly every call splits or merges. Putting each of a million keys over the
+  upper limit, and then at weight 1, took 6 s in ascending order and 27 s in descending, for 20,000 shards.
+  That grows with the square of the map's size.
 - Fixing a boundary costs as much as a split, and unfixing one as much as a merge. Fixing 10,000 in an
-  empty map took 1 ms in ascending order, and 21 ms in descending. For 90,000 that was 15 ms and 3 s.
+  empty map took 3 ms in ascending order, and 60 ms in descending. For 90,000 that was 50 ms and 9 s.
   `fixed_boundaries` sorts them at each call.
-- Listing workers, balancing and removing a worker read every shard, as does collecting handovers if any
-  shard has changed. Each move of a balancing or a removal reads every worker. With 10,000 shards on one
-  of 100 workers, balancing fully took 5 ms, and removing that worker took 1 ms. With 90,000 on one of
-  1,000, they took 0.2 s and 0.1 s.
-- `release` reads the groups that only the released one enclosed. That adds up if thousands are nested
-  like rings, and you release them from the outside in: 10,000 took 2 s.
+- `keep_together` takes logarithmic time for each shard and group that it joins. Growing a group over a
+  million entries, a key at a time, took 1 to 2 s.
+- `release` takes logarithmic time for each group that only the released one enclosed, and each shard that
+  it splits off. Trimming a group of 100,000 pairs, a pair at a time, took 0.2 s. To trim one, declare the
+  smaller group before you release the larger, or else all of it is split and joined again each time.
+- `end_period`, `set_limits`, `directory`, listing workers, balancing, adding the first worker and removing
+  any read every shard. Each move of a balancing or a removal reads every worker. With 10,000 shards on one
+  of 100 workers, balancing fully took 6 ms, and removing that worker took 2 ms. With 90,000 on one of
+  1,000, they took 0.3 s and 0.1 s.
+- Collecting handovers reads the shards from the lowest to the highest that has changed since the last
+  collection, if any has. If their number has changed, it also shifts a list, as a split does.
 
 ## What's proved
 
@@ -337,9 +347,9 @@ such as a copy of this map that has changed separately.
 **Panics and hangs**
 - Every call ends, if the closures that you pass it do.
 - No index, sum or other check in the package's own code can fail, unless the shard ids, a worker's count
-  of shards, or the requests in one period, pass the largest Int. This doesn't cover running out of memory
-  or stack, or Stet's own libraries.
-- `stet add` doesn't use these proofs, so it still reports 1 call of `panic`, 41 unproved guards and 3
+  of shards, or the requests in one period, pass the largest Int, or the height of one of its trees passes
+  the largest Size. This doesn't cover running out of memory or stack, or Stet's own libraries.
+- `stet add` doesn't use these proofs, so it still reports 1 call of `panic`, 63 unproved guards and 2
   loops that may not end. All are ruled out, but for the guards on those counters and on the stack. A
   program that says `must terminate` or `must not panic` can't be released with this package.
 
@@ -358,13 +368,15 @@ worker.
 - A scan of many pages while the shards change.
 - That `send` returns the first answer that it gets, applies the correction that comes with it, and
   gives up after `max_tries`.
-- Speed. test/scaling.stet checks that catching up, cutting large shards and releasing groups don't take
-  quadratic time. test/many_workers.stet checks that balancing or dealing out 10,000 shards takes two
-  seconds at most. test/many_boundaries.stet checks the same of fixing 10,000 boundaries, and that requests
-  keep their pace afterward. They miss one case that is quadratic: repeated splits just above many light
-  entries, which can take minutes at two million keys. REVIEWS.md has examples.
+- That a correction's shards are in key order.
+- Speed, including that the package's trees stay balanced. test/scaling.stet checks that puts, corrections,
+  collections, and growing, trimming and releasing groups don't take quadratic time, in several orders and
+  on drawn maps. It leaves out the shifting of the list of shards. test/large_jobs.stet gives jobs of up to
+  four million keys five or ten seconds each. test/many_workers.stet checks that balancing or dealing out
+  10,000 shards takes two seconds at most. test/many_boundaries.stet checks the same of fixing 10,000
+  boundaries, and that requests keep their pace afterward.
 - Several tasks that share a map, and sending replies as JSON or bytes.
-- That splits don't nest deeply enough to run out of stack.
+- That neither splits nor trees nest deeply enough to run out of stack.
 - Other types of keys and values. test/importers.sh releases and runs a program that uses six.
 
 **Checked at run time**
