@@ -372,9 +372,9 @@ worker.
 - Speed, including that the package's trees stay balanced. test/scaling.stet checks that puts, corrections,
   collections, and growing, trimming and releasing groups don't take quadratic time, in several orders and
   on drawn maps. It leaves out the shifting of the list of shards. test/large_jobs.stet gives jobs of up to
-  four million keys five or ten seconds each. test/many_workers.stet checks that balancing or dealing out
-  10,000 shards takes two seconds at most. test/many_boundaries.stet checks the same of fixing 10,000
-  boundaries, and that requests keep their pace afterward.
+  four million keys five or ten seconds of CPU time each. test/many_workers.stet checks that balancing or
+  dealing out 10,000 shards takes two seconds at most. test/many_boundaries.stet checks the same of fixing
+  10,000 boundaries, and that requests keep their pace afterward.
 - Several tasks that share a map, and sending replies as JSON or bytes.
 - That neither splits nor trees nest deeply enough to run out of stack.
 - Other types of keys and values. test/importers.sh releases and runs a program that uses six.

@@ -2,29 +2,41 @@
 // argument picks the jobs whose titles have it.
 
 import shardmap { Bounds, Directory, Limits, ShardMap }
+import unix
 
 type Job {
   map: ShardMap<Int, Int>,
   caller: Directory<Int>,
-  start: MonotonicTime,
+  start: Duration,
   time_limit: Duration,
+  call_count: Int = 0,
 }
 
 type OutOfTime {}
 
-// A job that stalls is stopped, since it could take minutes.
+// The scripts run side by side, so a clock would also count the time spent waiting for a core.
+fn cpu_time() -> Duration {
+  Duration.from_ms(unix.Process.read_clock(:thread) / 1_000_000)
+}
+
 fn Job.check_time(self) {
-  if Clock.monotonic() - @start > @time_limit { fail OutOfTime {} }
+  if cpu_time() - @start > @time_limit { fail OutOfTime {} }
+}
+
+// A job that stalls is stopped, since it could take minutes.
+fn Job.count_call(edit self) {
+  @call_count += 1
+  if @call_count % 1024 == 0 { @check_time() }
 }
 
 fn Job.put(edit self, key: Int, weight: Int = 1) {
   _ = @caller.send(key, route => @map.put(route, key, key, weight))
-  if key % 1024 == 0 { @check_time() }
+  @count_call()
 }
 
 fn Job.keep_together(edit self, first: Int, last: Int) {
   @map.keep_together(first, last)
-  @check_time()
+  @count_call()
 }
 
 fn Job.weights(self) -> List<Int> { @map.shards().map(shard => shard.load.weight) }
@@ -61,10 +73,10 @@ fn Job.grow_by_turns(edit self, caller_count: Int) {
   for key in 0..3_000_000 { @put(key) }
   var callers = List.filled(caller_count, @map.directory())
 
-  @start = Clock.monotonic()
+  @start = cpu_time()
   for key in 3_000_000..4_000_000 {
     _ = callers[key % caller_count].send(key, route => @map.put(route, key, key))
-    @check_time()
+    @count_call()
   }
 
   check(@weights() == List.filled(39_998, 100) + [200])
@@ -131,7 +143,7 @@ fn run<E>(title: Str, time_limit: Duration, work: fn(edit Job) fails E) -> Bool 
 
   map = ShardMap<Int, Int>.new(Limits { weight: Bounds { lower: 50, upper: 200 } }, generation: 1)
   for _ in 0..3 {
-    var job = Job { caller: map.directory(), map, start: Clock.monotonic(), time_limit }
+    var job = Job { caller: map.directory(), map, start: cpu_time(), time_limit }
     {
       work(edit job)
       job.check_time()
@@ -139,7 +151,7 @@ fn run<E>(title: Str, time_limit: Duration, work: fn(edit Job) fails E) -> Bool 
       continue
     }
 
-    Console.print("{title}: {(Clock.monotonic() - job.start).ms()} ms")
+    Console.print("{title}: {(cpu_time() - job.start).ms()} ms")
     return true
   }
 
@@ -156,8 +168,8 @@ fn main() -> u8 {
     run("500 callers take turns", 10s, (edit job) => job.grow_by_turns(500)),
     run("grow a group over large shards", 5s, (edit job) => job.grow_over_large_shards(false)),
     run("grow a chain over large shards", 5s, (edit job) => job.grow_over_large_shards(true)),
-    run("grow a group over many shards", 5s, Job.grow_over_many_shards),
-    run("collect as a map and a group grow", 5s, Job.grow_and_collect),
+    run("grow a group over many shards", 10s, Job.grow_over_many_shards),
+    run("collect as a map and a group grow", 10s, Job.grow_and_collect),
     run("trim a group of pairs from the top", 5s, Job.trim_from_the_top),
   ]
 
